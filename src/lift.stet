@@ -1,0 +1,82 @@
+// One attempt at a job. Nothing here knows about the screen or the real clock, so the same keys on
+// the same ticks always end the same way.
+import ./crane { Control, Crane, Point }
+import ./harbor { crate_height }
+import ./jobs { Job }
+import ./landing { Accident, Outcome, Reading, is_soft_touchdown_on_mark, judge }
+import ./swing { tick_seconds, ticks_per_second }
+
+// The crate slips its sling at 60 degrees, well before a real cable would go slack.
+const min_cosine = 0.5
+
+pub type Lift {
+  pub readonly job: Job,
+  pub readonly crane: Crane,
+  pub readonly ticks: Size,
+  pub readonly reading: Reading,
+  pub readonly outcome: Outcome?,
+}
+  claim (@outcome == some(:landed)) == is_soft_touchdown_on_mark(@reading, @job.harbor.leeway)
+
+  // No lift goes on past the bell, and the clock is never blamed before it.
+  claim @ticks <= @job.seconds * ticks_per_second
+  claim if @outcome is none { @ticks < @job.seconds * ticks_per_second }
+  claim if @outcome is some(:out_of_time) { @ticks == @job.seconds * ticks_per_second }
+
+pub fn Lift.new(take job: Job) -> Lift {
+  crane = Crane.new(job.trolley_x, job.cable)
+  base = base_from_mark(job, crane)
+  reading = measure(base, base)
+  outcome = judge(reading, job.harbor.leeway, accident(job, crane), false)
+  Lift { job, crane, ticks: 0, reading, outcome }
+}
+
+pub fn Lift.seconds(self) -> F64 { F64(@ticks) * tick_seconds }
+
+pub fn Lift.ticks_left(self) -> Size { @job.seconds * ticks_per_second - @ticks }
+
+pub fn Lift.press(edit self, control: Control) {
+  claim if old @outcome is not none { identical(self, old self) }
+
+  if @outcome is none { @crane.press(control) }
+}
+
+pub fn Lift.tick(edit self) {
+  // An outcome is final.
+  claim if old @outcome is not none { identical(self, old self) }
+
+  if @outcome is not none { return }
+  before = base_from_mark(@job, @crane)
+  is_time_up = @ticks_left() == 1
+  @crane.tick(0.0)
+  @ticks += 1
+  @reading = measure(before, base_from_mark(@job, @crane))
+  @outcome = judge(@reading, @job.harbor.leeway, accident(@job, @crane), is_time_up)
+}
+
+// Where the middle of the crate's base is, as seen from the mark.
+fn base_from_mark(job: Job, crane: Crane) -> Point {
+  load = crane.load()
+  mark = job.harbor.mark()
+  Point { x: load.x - mark.x, y: load.y - crate_height / 2.0 - mark.y }
+}
+
+// Speeds come from how far the crate really moved in the tick, so they include the swing, both
+// motors and the barge. The height is rounded up, so that it's 0 only when the crate is down.
+fn measure(before: Point, now: Point) -> Reading {
+  Reading {
+    height: whole((now.y * 100.0).ceil()),
+    offset: whole(now.x * 100.0),
+    sink: whole((before.y - now.y) / tick_seconds * 100.0),
+    slide: whole((now.x - before.x) / tick_seconds * 100.0),
+  }
+}
+
+fn whole(centimeters: F64) -> Int {
+  centimeters.round().to_int() else panic("the crate has left the harbor")
+}
+
+fn accident(job: Job, crane: Crane) -> Accident? {
+  if crane.swing.cosine() < min_cosine { return :thrown }
+  job.harbor.collision(crane.load())
+}
