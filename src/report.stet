@@ -1,0 +1,70 @@
+// The words that tell the player how a lift ended.
+import ./landing { Accident, Faults, Leeway, Outcome, Reading, max_sink, max_slide }
+
+pub fn headline(outcome: Outcome) -> Str {
+  match outcome {
+    :landed => "Safely aboard!"
+    :bad_landing(_) => "Bad landing"
+    :accident(_) => "Crate lost"
+    :out_of_time => "Out of time"
+  }
+}
+
+// `reading` is the one that the judge saw.
+pub fn explanation(outcome: Outcome, reading: Reading, leeway: Leeway) -> List<Text> {
+  match outcome {
+    :landed => [
+      "Down at {meters(reading.sink)} m/s, {meters(reading.offset.abs())} m from the mark's center.",
+    ]
+    :bad_landing(faults) => fault_lines(faults, reading, leeway)
+    :accident(cause) => [describe(cause)]
+    :out_of_time => ["The clock ran out with the crate still in the air."]
+  }
+}
+
+fn fault_lines(faults: Faults, reading: Reading, leeway: Leeway) -> List<Text> {
+  var lines = List<Text>()
+  if faults.is_off_mark {
+    side = if reading.offset < 0 { "left" } else { "right" }
+    distance = meters(reading.offset.abs())
+    lines.push("Off the mark: {distance} m {side} of center (limit {meters(leeway)}).")
+  }
+
+  if faults.is_too_hard {
+    lines.push("Too hard: it hit at {meters(reading.sink)} m/s (limit {meters(max_sink)}).")
+  }
+
+  if faults.is_too_sideways {
+    speed = meters(reading.slide.abs())
+    lines.push("Too fast sideways: it skidded at {speed} m/s (limit {meters(max_slide)}).")
+  }
+
+  lines
+}
+
+table describe(accident: Accident) -> Str {
+  :hit_quay  => "It hit the quay. Keep it up until it's over the barge."
+  :hit_hull  => "It struck the barge's hull, and missed the open deck."
+  :hit_cabin => "It hit the barge's cabin, which is past the mark."
+  :hit_water => "It missed the barge and went into the water."
+  :thrown    => "It swung too high and slipped out of its sling."
+}
+
+pub fn meters(centimeters: Int) -> Text { (F64(centimeters) / 100.0).to_fixed(2) }
+
+test "a bad landing lists each of its faults, with the number and the limit" {
+  faults = Faults { is_off_mark: true, is_too_hard: true, is_too_sideways: true }
+  reading = Reading { height: 0, offset: -121, sink: 101, slide: -51 }
+  expect explanation(:bad_landing(faults), reading, 120) == [
+    "Off the mark: 1.21 m left of center (limit 1.20).",
+    "Too hard: it hit at 1.01 m/s (limit 1.00).",
+    "Too fast sideways: it skidded at 0.51 m/s (limit 0.50).",
+  ]
+}
+
+test "a bad landing doesn't mention what went well" {
+  faults = Faults { is_off_mark: true, is_too_hard: false, is_too_sideways: false }
+  reading = Reading { height: 0, offset: 300, sink: 20, slide: 0 }
+  expect explanation(:bad_landing(faults), reading, 120)
+    == ["Off the mark: 3.00 m right of center (limit 1.20)."]
+}
