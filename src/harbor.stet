@@ -19,6 +19,10 @@ pub fn Box.around(middle: Point, width: F64, height: F64) -> Box {
   }
 }
 
+pub fn Box.width(self) -> F64 { @right - @left }
+
+pub fn Box.height(self) -> F64 { @top - @bottom }
+
 pub fn Box.overlaps(self, other: Box) -> Bool {
   @left < other.right and other.left < @right and @bottom < other.top and other.bottom < @top
 }
