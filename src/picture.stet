@@ -184,12 +184,20 @@ pub fn Picture.show(self, edit frame: Frame, has_rich_color: Bool) {
   }
 }
 
-// The first pixel gives the background, and the one that's least like it gives the foreground.
+// The first pixel gives the background. If the others have several inks, the foreground is the one
+// that keeps an outline, or else the commonest.
 fn in_two_colors(pixels: [Ink]) -> (Int, Style) {
   back = pixels[0]
   if pixels.all(pixel => pixel.rgb == back.rgb) { return (0, Style { background: back.color() }) }
 
-  front = pixels.max_by(pixel => difference(pixel, back)) else panic("a cell has pixels")
+  front = pixels.max_by(
+    pixel => (
+      pixel.is_backdrop() != back.is_backdrop(),
+      pixel != back,
+      pixels.count(other => other == pixel),
+      difference(pixel, back),
+    )
+  ) else panic("a cell has pixels")
   mask = mask_of(pixels, pixel => difference(pixel, front) < difference(pixel, back))
   (mask, Style { color: front.color(), background: back.color() })
 }

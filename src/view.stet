@@ -1,13 +1,15 @@
 // How the screen is put together, and what each key does.
 import extra/term_ui as ui
-import extra/tui { Key }
+import extra/tui { Frame, Key }
 import ./app { App, Command }
+import ./picture { Picture }
 import ./report
+import ./scene
 
 const frame_time = 33ms
 
 // This runs again after every key or timer, so the state changes only inside a handler.
-pub fn show(edit app: App) {
+pub fn show(edit app: App, has_rich_color: Bool) {
   if ui.every("frame", frame_time) { app.catch_up(ui.elapsed()) }
   ui.intercept_keys(event => {
     :key(pressed, :plain | :shift) = event else return false
@@ -18,6 +20,7 @@ pub fn show(edit app: App) {
   })
 
   ui.label(app.lift.job.name)
+  ui.canvas((edit frame) => paint_harbor(edit frame, app, has_rich_color))
   ui.label("AIM {report.meters(app.lift.reading.offset.abs())} m")
   if app.lift.outcome is some(outcome) {
     ui.label(report.headline(outcome))
@@ -25,6 +28,13 @@ pub fn show(edit app: App) {
       ui.text(line)
     }
   }
+}
+
+fn paint_harbor(edit frame: Frame, app: App, has_rich_color: Bool) {
+  if frame.columns == 0 or frame.rows == 0 { return }
+  var picture = Picture.new(frame.columns, frame.rows)
+  scene.paint(edit picture, app.lift)
+  picture.show(edit frame, has_rich_color)
 }
 
 fn command_for(key: Key) -> Command? {

@@ -1,5 +1,4 @@
 // A Session runs the view with no terminal.
-import extra/tui { Frame }
 
 const down = "\x1b[B"
 const right = "\x1b[C"
@@ -12,7 +11,7 @@ fn Player.new(columns: Int = 80, rows: Int = 24) -> Player {
 
 fn Player.frame(edit self) -> Frame {
   edit app = @app
-  @session.render((edit provider) => with ui.View = edit provider { show(edit app) })
+  @session.render((edit provider) => with ui.View = edit provider { show(edit app, true) })
 }
 
 fn Player.screen(edit self) -> Text { @frame().text() }
@@ -49,4 +48,9 @@ test "a failure says what went wrong, and r starts again" {
   expect player.screen().contains("It hit the quay.")
   player.type_keys("r")
   expect not player.screen().contains("It hit the quay.")
+}
+
+test "a screen of any size can be drawn" (columns: u8, rows: u8) {
+  var player = Player.new(Int(columns), Int(rows) / 3)
+  expect player.frame().columns == Int(columns)
 }

@@ -1,0 +1,134 @@
+// Paints the working part of the harbor: the quay, the crane, the barge and the crate.
+import ./crane { Point, rail_height }
+import ./harbor { Box, cabin, crate_at, crate_height, crate_width, hull, quay }
+import ./lift { Lift }
+import ./motor { Drive }
+import ./picture { Ink, Picture }
+
+const concrete = Ink { rgb: 0x9a9a94, plain: :white }
+const masonry = [Ink { rgb: 0x5e5c5a, plain: :white }, Ink { rgb: 0x6c6965, plain: :white }]
+const girder = Ink { rgb: 0xd0452f, plain: :red }
+const tower = Ink { rgb: 0x8a3a30 }
+const lattice = Ink { rgb: 0x8a3a30, plain: :red }
+const machinery = Ink { rgb: 0xf5c431, plain: :yellow }
+const steel = Ink { rgb: 0xf4f4f0, plain: :usual }
+const timber = Ink { rgb: 0xe3a857, plain: :yellow }
+const batten = Ink { rgb: 0x96602a, plain: :yellow }
+const hull_paint = Ink { rgb: 0x8f2f2a, plain: :red }
+const deck_paint = Ink { rgb: 0x3c4148, plain: :red }
+const cabin_paint = Ink { rgb: 0xe8e4d8, plain: :white }
+const lit_window = Ink { rgb: 0x3f7fa8 }
+const mark_waiting = Ink { rgb: 0xffdf3a, plain: :yellow }
+const mark_found = Ink { rgb: 0x4cf06e, plain: :green }
+const plumb_line = Ink { rgb: 0xc8d4dc, plain: :cyan }
+const water = Ink { rgb: 0x1d5f86, plain: :blue }
+
+pub fn paint(edit picture: Picture, lift: Lift) {
+  paint_crane(edit picture)
+  paint_barge(edit picture, lift)
+  picture.fill(Box { ..picture.view, top: 0.0 }, water)
+  paint_quay(edit picture)
+  paint_load(edit picture, lift)
+}
+
+fn paint_quay(edit picture: Picture) {
+  picture.shade(quay, point => {
+    course = (point.y / 0.8).floor()
+    masonry[(point.x / 2.4 + course * 1.5).floor_mod(2.0).to_int_clamped(0, 1)]
+  })
+
+  picture.fill(Box { ..quay, bottom: quay.top - 0.4 }, concrete)
+}
+
+// The tower stands behind the crate's path, so it's part of the backdrop.
+fn paint_crane(edit picture: Picture) {
+  (left, right) = (0.4, 2.4)
+  for level in 0..6 {
+    y = quay.top + F64(level) * 1.95
+    (from, to) = if level % 2 == 0 { (left, right) } else { (right, left) }
+    picture.line(Point { x: from, y }, Point { x: to, y: y + 1.95 }, lattice)
+  }
+
+  for x in [left, right] {
+    picture.fill(Box { left: x - 0.2, right: x + 0.2, bottom: quay.top, top: 14.0 }, tower)
+  }
+
+  boom = Box { left: -1.5, right: Drive.trolley.high + 1.4, bottom: rail_height + 0.2, top: 14.1 }
+  for bay in 0..15 {
+    x = boom.left + 0.4 + F64(bay) * 2.0
+    picture.line(Point { x, y: boom.top }, Point { x: x + 1.0, y: 14.9 }, lattice)
+    picture.line(Point { x: x + 1.0, y: 14.9 }, Point { x: x + 2.0, y: boom.top }, lattice)
+  }
+
+  picture.line(
+    Point { x: boom.left + 1.4, y: 14.9 },
+    Point { x: boom.right - 1.5, y: 14.9 },
+    lattice,
+  )
+  picture.fill(boom, girder)
+}
+
+fn paint_barge(edit picture: Picture, lift: Lift) {
+  harbor = lift.job.harbor
+  mark = picture.snap(harbor.mark())
+  body = hull(mark)
+  picture.shade(body, point => {
+    rake = (body.top - point.y - 0.4) * 0.7
+    if body.left + rake < point.x < body.right - rake / 2.0 { hull_paint } else { none }
+  })
+
+  picture.fill(Box { ..body, bottom: body.top - 0.4 }, deck_paint)
+
+  house = cabin(mark)
+  picture.fill(house, cabin_paint)
+  picture.fill(Box.around(Point { x: house.left + 0.9, y: house.top - 0.8 }, 1.0, 0.7), lit_window)
+
+  // The crate is on the mark when all of it is within the painted strip.
+  half_width = crate_width / 2.0 + F64(harbor.leeway) / 100.0
+  ink = if lift.reading.is_on_mark(harbor.leeway) { mark_found } else { mark_waiting }
+  strip = Box {
+    left: mark.x - half_width,
+    right: mark.x + half_width,
+    bottom: mark.y - 0.4,
+    top: mark.y,
+  }
+
+  picture.fill(strip, ink)
+  for x in [strip.left, strip.right] {
+    picture.write(Point { x, y: mark.y + 2.5 * picture.pixel_height }, "▾", ink)
+  }
+}
+
+fn paint_load(edit picture: Picture, lift: Lift) {
+  pivot = lift.crane.pivot()
+  load = lift.crane.load()
+  base = picture.snap(Point { x: load.x, y: load.y - crate_height / 2.0 })
+  crate = crate_at(Point { x: base.x, y: base.y + crate_height / 2.0 })
+
+  // A dotted line shows what's directly below the crate.
+  var y = 0.5
+  while y < crate.bottom {
+    picture.dot(Point { x: load.x, y }, plumb_line)
+    y += 4.0 * picture.pixel_height
+  }
+
+  // The sling's ring is on the line from the trolley to the middle of the crate.
+  share = 1.0 - 1.7 / lift.crane.cable()
+  ring = Point { x: pivot.x + (load.x - pivot.x) * share, y: pivot.y + (load.y - pivot.y) * share }
+  picture.line(pivot, ring, steel)
+  for x in [crate.left + 0.2, crate.right - 0.2] {
+    picture.line(ring, Point { x, y: crate.top }, steel)
+  }
+
+  picture.fill(Box.around(picture.snap(Point { ..pivot, y: pivot.y + 0.2 }), 1.8, 0.8), machinery)
+  paint_crate(edit picture, crate)
+}
+
+fn paint_crate(edit picture: Picture, crate: Box) {
+  picture.shade(crate, point => {
+    across = (point.x - crate.left) / crate.width()
+    up = (point.y - crate.bottom) / crate.height()
+    is_frame = not (0.1 < across < 0.9 and 0.1 < up < 0.9)
+    if is_frame or (across - up).abs() < 0.12 { batten } else { timber }
+  })
+}
