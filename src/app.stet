@@ -16,7 +16,11 @@ pub type Phase = ready | running | paused | over
 pub type Command = move(Control) | confirm | pause | retry
 
 // `clock` is the time that the lift has been played up to.
-pub type App { pub readonly lift: Lift, pub readonly phase: Phase = :ready, clock: Duration = 0s }
+pub type App {
+  pub readonly lift: Lift,
+  pub readonly phase: Phase = :ready,
+  pub readonly clock: Duration = 0s,
+}
 
 pub fn App.new() -> App { App { lift: Lift.new(jobs[0]) } }
 

@@ -1,4 +1,5 @@
 // The jobs, in the order that they're offered.
+import ./backdrop { Sky }
 import ./harbor { Harbor }
 
 pub type Seconds = Int where 1 <= it <= 999
@@ -11,6 +12,7 @@ pub data Job {
   trolley_x: F64,
   cable: F64,
   harbor: Harbor,
+  sky: Sky,
 }
 
 pub const jobs: List<Job> = [
@@ -21,5 +23,6 @@ pub const jobs: List<Job> = [
     trolley_x: 9.0,
     cable: 7.0,
     harbor: Harbor { berth: 20.0, leeway: 120 },
+    sky: :dawn,
   },
 ]

@@ -1,4 +1,5 @@
 // Paints the working part of the harbor: the quay, the crane, the barge and the crate.
+import ./backdrop { paint_sea, paint_sky }
 import ./crane { Point, rail_height }
 import ./harbor { Box, cabin, crate_at, crate_height, crate_width, hull, quay }
 import ./lift { Lift }
@@ -15,18 +16,19 @@ const steel = Ink { rgb: 0xf4f4f0, plain: :usual }
 const timber = Ink { rgb: 0xe3a857, plain: :yellow }
 const batten = Ink { rgb: 0x96602a, plain: :yellow }
 const hull_paint = Ink { rgb: 0x8f2f2a, plain: :red }
-const deck_paint = Ink { rgb: 0x3c4148, plain: :red }
+const deck_paint = Ink { rgb: 0x23272e, plain: :red }
 const cabin_paint = Ink { rgb: 0xe8e4d8, plain: :white }
 const lit_window = Ink { rgb: 0x3f7fa8 }
 const mark_waiting = Ink { rgb: 0xffdf3a, plain: :yellow }
 const mark_found = Ink { rgb: 0x4cf06e, plain: :green }
 const plumb_line = Ink { rgb: 0xc8d4dc, plain: :cyan }
-const water = Ink { rgb: 0x1d5f86, plain: :blue }
 
-pub fn paint(edit picture: Picture, lift: Lift) {
+// `seconds` moves the scenery, which carries on while a lift is waiting or over.
+pub fn paint(edit picture: Picture, lift: Lift, seconds: F64) {
+  paint_sky(edit picture, lift.job.sky, seconds)
   paint_crane(edit picture)
   paint_barge(edit picture, lift)
-  picture.fill(Box { ..picture.view, top: 0.0 }, water)
+  paint_sea(edit picture, lift.job.sky, seconds)
   paint_quay(edit picture)
   paint_load(edit picture, lift)
 }
@@ -120,7 +122,10 @@ fn paint_load(edit picture: Picture, lift: Lift) {
     picture.line(ring, Point { x, y: crate.top }, steel)
   }
 
-  picture.fill(Box.around(picture.snap(Point { ..pivot, y: pivot.y + 0.2 }), 1.8, 0.8), machinery)
+  // The trolley reaches the bottom of a row, so that the cable's first dot touches it.
+  trolley = Box.around(picture.snap(Point { ..pivot, y: pivot.y + 0.3 }), 1.8, 0.6)
+  bottom = pivot.y - pivot.y.floor_mod(2.0 * picture.pixel_height)
+  picture.fill(Box { ..trolley, bottom }, machinery)
   paint_crate(edit picture, crate)
 }
 

@@ -33,7 +33,7 @@ pub fn show(edit app: App, has_rich_color: Bool) {
 fn paint_harbor(edit frame: Frame, app: App, has_rich_color: Bool) {
   if frame.columns == 0 or frame.rows == 0 { return }
   var picture = Picture.new(frame.columns, frame.rows)
-  scene.paint(edit picture, app.lift)
+  scene.paint(edit picture, app.lift, app.clock.float_seconds())
   picture.show(edit frame, has_rich_color)
 }
 
