@@ -2,13 +2,16 @@
 import extra/term_ui as ui
 import extra/tui { Frame, Key }
 import ./app { App, Command }
+import ./landing { Outcome }
+import ./panel { Line, bad, faint, good, run, strong }
 import ./picture { Picture }
 import ./report
 import ./scene
 
 const frame_time = 33ms
 
-// This runs again after every key or timer, so the state changes only inside a handler.
+// This runs again after every key or timer, so the state changes only inside a handler. Only `draw`
+// sees the window's size, and it can't change the game.
 pub fn show(edit app: App, has_rich_color: Bool) {
   if ui.every("frame", frame_time) { app.catch_up(ui.elapsed()) }
   ui.intercept_keys(event => {
@@ -19,22 +22,7 @@ pub fn show(edit app: App, has_rich_color: Bool) {
     true
   })
 
-  ui.label(app.lift.job.name)
-  ui.canvas((edit frame) => paint_harbor(edit frame, app, has_rich_color))
-  ui.label("AIM {report.meters(app.lift.reading.offset.abs())} m")
-  if app.lift.outcome is some(outcome) {
-    ui.label(report.headline(outcome))
-    for line in report.explanation(outcome, app.lift.reading, app.lift.job.harbor.leeway) {
-      ui.text(line)
-    }
-  }
-}
-
-fn paint_harbor(edit frame: Frame, app: App, has_rich_color: Bool) {
-  if frame.columns == 0 or frame.rows == 0 { return }
-  var picture = Picture.new(frame.columns, frame.rows)
-  scene.paint(edit picture, app.lift, app.clock.float_seconds())
-  picture.show(edit frame, has_rich_color)
+  ui.canvas((edit frame) => draw(edit frame, app, has_rich_color))
 }
 
 fn command_for(key: Key) -> Command? {
@@ -50,4 +38,57 @@ fn command_for(key: Key) -> Command? {
     :char('r') => :retry
     else => none
   }
+}
+
+const lift_keys: List<(Text, Text)> = [
+  ("←→", "nudge"),
+  ("z x", "inch"),
+  ("↑↓", "cable"),
+  ("p", "pause"),
+  ("r", "retry"),
+  ("q", "quit"),
+]
+
+fn draw(edit frame: Frame, app: App, has_rich_color: Bool) {
+  above = panel.flow(panel.status(app.lift), frame.columns)
+  var below = panel.flow(panel.gauges(app.lift), frame.columns)
+  below.append(panel.flow(panel.key_help(lift_keys), frame.columns))
+  panel.draw_bar(edit frame, frame.rows - below.size, below)
+  panel.draw_bar(edit frame, 0, above)
+
+  rows = frame.rows - above.size - below.size
+  if rows > 0 and frame.columns > 0 {
+    var picture = Picture.new(frame.columns, rows), harbor = Frame.new((frame.columns, rows))
+    scene.paint(edit picture, app.lift, app.clock.float_seconds())
+    picture.show(edit harbor, has_rich_color)
+    frame.put_frame(0, above.size, harbor)
+  }
+
+  panel.draw_card(edit frame, card(app))
+}
+
+fn card(app: App) -> List<Line> {
+  if app.lift.outcome is some(outcome) { return result_card(app, outcome) }
+  match app.phase {
+    :ready => [
+      [run(app.lift.job.name, strong)],
+      [run(app.lift.job.brief)],
+      [run("Set the crate on the yellow mark. Tap ↓ to land: holding it is too fast.")],
+      [run("The clock starts with your first move.", faint)],
+    ]
+    :paused => [[run("Paused", strong)], [run("Press p to go on.")]]
+    :running | :over => []
+  }
+}
+
+fn result_card(app: App, outcome: Outcome) -> List<Line> {
+  var lines: List<Line> = [
+    [run(report.headline(outcome), if outcome is :landed { good } else { bad })],
+  ]
+  for line in report.explanation(outcome, app.lift.reading, app.lift.job.harbor.leeway) {
+    lines.push([run(line)])
+  }
+
+  lines.push([run("Press Enter to try again.", faint)])
+  lines
 }

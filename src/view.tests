@@ -54,3 +54,32 @@ test "a screen of any size can be drawn" (columns: u8, rows: u8) {
   var player = Player.new(Int(columns), Int(rows) / 3)
   expect player.frame().columns == Int(columns)
 }
+
+test "the instruments show what the judge would see" {
+  var player = Player.new()
+  expect player.screen().contains("First Light  TIME 75.0  SWING  0.0 m")
+  expect player.screen()
+    .contains("AIM ✗11.00 m →  HEIGHT  4.50 m  DROP ✓ 0.00/1.00 m/s  SIDE ✓ 0.00/0.50 m/s")
+  player.type_keys(down, times: 20, wait: 50ms)
+  expect player.screen().contains("TIME 74.0") and player.screen().contains("DROP ✗")
+}
+
+test "a narrow window still has every instrument, and the reason for a failure" {
+  var player = Player.new(40, 14)
+  player.type_keys("\r")  // This puts away the briefing, which fills so small a window.
+  for name in ["TIME", "SWING", "AIM", "HEIGHT", "DROP", "SIDE", "quit"] {
+    expect player.screen().contains(name)
+  }
+
+  player.type_keys(down, times: 14)
+  expect player.screen().contains("It hit the quay.")
+}
+
+test "a card briefs the player until the first move, and another shows a pause" {
+  var player = Player.new()
+  expect player.screen().contains("The clock starts with your first move.")
+  player.type_keys(right)
+  expect not player.screen().contains("╭")
+  player.type_keys("p")
+  expect player.screen().contains("Paused")
+}
