@@ -33,6 +33,11 @@ pub fn Motor.new(drive: Drive, position: F64) -> Motor {
 
 pub fn Motor.is_idle(self) -> Bool { @position == @goal and @guide == @goal and @speed == 0.0 }
 
+// Whether it has all but finished its last nudge.
+pub fn Motor.is_settled(self) -> Bool { (@goal - @position).abs() < 0.05 and @speed.abs() < 0.2 }
+
+pub fn Motor.has_room(self, distance: F64) -> Bool { @drive.low <= @goal + distance <= @drive.high }
+
 pub fn Motor.nudge(edit self, distance: F64) {
   within_lead = (@goal + distance).clamp(@guide - @drive.lead, @guide + @drive.lead)
   @goal = within_lead.clamp(@drive.low, @drive.high)

@@ -134,11 +134,23 @@ fn Picture.cell_at(self, point: Point) -> Int? {
 
 // Writes text over the pixels, centered on a point.
 pub fn Picture.write(edit self, middle: Point, text: Str, ink: Ink) {
-  var x = middle.x - F64(text.char_count() - 1) * @pixel_width
-  for char in text.chars {
-    if @cell_at(Point { x, y: middle.y }) is some(cell) { @letters[cell] = Letter { char, ink } }
-    x += 2.0 * @pixel_width
+  for place, char in text.char_list() {
+    if @cell_of_letter(middle, text, place) is some(cell) { @letters[cell] = Letter { char, ink } }
   }
+}
+
+// Writes text on a background of its own.
+pub fn Picture.label(edit self, middle: Point, text: Str, ink: Ink, background: Ink) {
+  for place in 0..text.char_count() {
+    cell = @cell_of_letter(middle, text, place) else continue
+    for edit pixel in @pixels[cell * 4..cell * 4 + 4] { pixel = background }
+  }
+
+  @write(middle, text, ink)
+}
+
+fn Picture.cell_of_letter(self, middle: Point, text: Str, place: Int) -> Int? {
+  @cell_at(Point { ..middle, x: middle.x + F64(2 * place + 1 - text.char_count()) * @pixel_width })
 }
 
 // Adds a Braille dot. That would blur an object's edge, so it only shows against the backdrop.

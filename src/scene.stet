@@ -1,6 +1,7 @@
 // Paints the working part of the harbor: the quay, the crane, the barge and the crate.
 import ./backdrop { paint_sea, paint_sky }
-import ./crane { Point, rail_height }
+import ./coach { advice }
+import ./crane { Control, Point, rail_height }
 import ./harbor { Box, cabin, crate_at, crate_height, crate_width, hull, quay }
 import ./lift { Lift }
 import ./motor { Drive }
@@ -21,6 +22,8 @@ const cabin_paint = Ink { rgb: 0xe8e4d8, plain: :white }
 const lit_window = Ink { rgb: 0x3f7fa8 }
 const mark_waiting = Ink { rgb: 0xffdf3a, plain: :yellow }
 const mark_found = Ink { rgb: 0x4cf06e, plain: :green }
+const cue_ink = Ink { rgb: 0xffffff, plain: :green }
+const cue_plate = Ink { rgb: 0x12803a }
 const plumb_line = Ink { rgb: 0xc8d4dc, plain: :cyan }
 
 // `seconds` moves the scenery, which carries on while a lift is waiting or over.
@@ -31,6 +34,7 @@ pub fn paint(edit picture: Picture, lift: Lift, seconds: F64) {
   paint_sea(edit picture, lift.job.sky, seconds)
   paint_quay(edit picture)
   paint_load(edit picture, lift)
+  if lift.job.is_coached and lift.outcome is none { paint_cue(edit picture, lift) }
 }
 
 fn paint_quay(edit picture: Picture) {
@@ -136,4 +140,21 @@ fn paint_crate(edit picture: Picture, crate: Box) {
     is_frame = not (0.1 < across < 0.9 and 0.1 < up < 0.9)
     if is_frame or (across - up).abs() < 0.12 { batten } else { timber }
   })
+}
+
+table cue(control: Control) -> Str {
+  :left       => "← now"
+  :right      => "now →"
+  :inch_left  => "z now"
+  :inch_right => "now x"
+  :raise      => "↑ now"
+  :lower      => "↓ now"
+}
+
+// The cue goes beside the crate, where the player is looking, on the side to nudge toward.
+fn paint_cue(edit picture: Picture, lift: Lift) {
+  control = advice(lift.crane, lift.job.harbor.mark().x) else return
+  load = lift.crane.load()
+  x = load.x + control.travel.sign() * (crate_width / 2.0 + 10.0 * picture.pixel_width)
+  picture.label(Point { ..load, x }, " {cue(control)} ", cue_ink, cue_plate)
 }

@@ -106,6 +106,12 @@ fn Swing.half_cosine(self) -> F64 { (1.0 - fraction(@chord).powi(2) / 4.0).sqrt(
 // How far the crate would travel from the bottom of its swing to the top, in a straight line.
 pub fn Swing.reach(self, cable: F64) -> F64 { cable * fraction(@chord).hypot(fraction(@pace)) }
 
+// Roughly how far to the right of the trolley the crate will be, if it's left alone that long.
+pub fn Swing.lean_after(self, cable: F64, seconds: F64) -> F64 {
+  angle = frequency(cable) * seconds
+  cable * (fraction(@chord) * angle.cos() + fraction(@pace) * angle.sin())
+}
+
 fn fraction(stored: Int) -> F64 { F64(stored) / F64(unit) }
 
 fn nearest(number: F64) -> Int {

@@ -83,3 +83,16 @@ test "a card briefs the player until the first move, and another shows a pause" 
   player.type_keys("p")
   expect player.screen().contains("Paused")
 }
+
+test "the cue shows when a second nudge will calm the swing" {
+  var player = Player.new()
+  player.type_keys(right)
+  while not player.screen().contains("now →") {
+    expect player.app.lift.ticks < 300
+    player.type_keys("", wait: 50ms)
+  }
+
+  player.type_keys("", wait: 250ms)
+  player.type_keys(right, wait: 2s)
+  expect player.app.lift.crane.swing.reach(7.0) < 0.3
+}

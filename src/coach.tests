@@ -1,0 +1,88 @@
+import ./jobs { Job, jobs }
+import ./lift { Lift }
+
+type Decimeters = Int where 25 <= it <= 120
+type ReactionTicks = Int where 0 <= it <= 30
+
+test "there's no advice for a crate that hangs still" {
+  expect advice(Crane.new(10.0, 7.0), 20.0) is none
+}
+
+test "taking the advice within 0.3 s always calms the swing" (
+  length: Decimeters,
+  start: [Control; 2],
+  wait: u8,
+  reaction: ReactionTicks,
+) {
+  var crane = Crane.new(15.0, F64(length) / 10.0)
+  for control in start { crane.press(control) }
+  for _ in 0..300 + 3 * Int(wait) { crane.tick(0.0) }
+  for _ in 0..800 {
+    if advice(crane, 15.0) is some(control) {
+      for _ in 0..reaction { crane.tick(0.0) }
+      var ignored = copy crane
+      crane.press(control)
+      for _ in 0..200 {
+        crane.tick(0.0)
+        ignored.tick(0.0)
+      }
+
+      expect crane.swing.reach(crane.cable()) < ignored.swing.reach(ignored.cable())
+      return
+    }
+
+    crane.tick(0.0)
+  }
+
+  // A whole swing went by with no advice, so there was little to calm.
+  expect crane.swing.reach(crane.cable()) < slight_swing
+}
+
+// A stand-in for a player. It taps at most four keys a second, and each lands a quarter of a second
+// after it looked. `calm_from` is the tick when its last small correction has played out.
+type Pilot { calm_from: Int = 0 }
+
+const look_ticks = 25
+
+fn Pilot.choose(edit self, lift: Lift) -> Control? {
+  crane = lift.crane
+  mark_x = lift.job.harbor.mark().x
+  aim = mark_x - crane.pivot().x
+  reach = crane.swing.reach(crane.cable())
+  if aim.abs() > 3.0 {
+    return if aim > 0.0 { :right } else { :left }
+  }
+
+  if lift.ticks >= @calm_from {
+    var correction = advice(crane, mark_x)
+    if correction is none and reach < 0.3 and aim.abs() > 0.25 {
+      correction = if aim > 0.0 { :inch_right } else { :inch_left }
+    }
+
+    if correction is not none {
+      @calm_from = lift.ticks + 3 * look_ticks
+      return correction
+    }
+  }
+
+  is_lined_up = reach < 0.35 and aim.abs() + reach < F64(lift.job.harbor.leeway) / 100.0
+  if lift.reading.height > 200 { return :lower }
+  if is_lined_up and lift.ticks / look_ticks % 2 == 0 { :lower } else { none }
+}
+
+fn fly(job: Job, first_look: Int) -> Lift {
+  var lift = Lift.new(job), pilot = Pilot {}
+  for _ in 0..first_look { lift.tick() }
+  while lift.outcome is none {
+    choice = pilot.choose(lift)
+    for _ in 0..look_ticks { lift.tick() }
+    if choice is some(control) { lift.press(control) }
+  }
+
+  lift
+}
+
+test "every job can be done at a human pace, with time to spare" {
+  lift = fly(jobs[each(0..jobs.size)], each(0, 110, 220, 330))
+  expect lift.outcome == :landed and lift.ticks_left() >= 1000
+}
