@@ -5,6 +5,9 @@ import ./landing { Accident, Leeway, deck_reach }
 pub const crate_width = 2.0
 pub const crate_height = 1.6
 
+const container_width = 2.4
+pub const container_height = 2.0
+
 const deck_height = 1.2
 const deck_half_width = F64(deck_reach) / 100.0
 
@@ -47,18 +50,47 @@ pub fn cabin(mark: Point) -> Box {
   Box { left, right: left + 2.0, bottom: mark.y, top: mark.y + 2.2 }
 }
 
+// A stack on the barge moves with it, and its x is measured from the mark.
+pub data Stack { x: F64, containers: Int, is_on_barge: Bool = false }
+
+pub fn Stack.box(self, mark: Point) -> Box {
+  (x, bottom) = if @is_on_barge { (mark.x + @x, mark.y) } else { (@x, quay.top) }
+  Box {
+    left: x - container_width / 2.0,
+    right: x + container_width / 2.0,
+    bottom,
+    top: bottom + F64(@containers) * container_height,
+  }
+}
+
+// Whether a cable from `pivot` down to `load` passes through the top of the box.
+fn is_snagged_on(box: Box, pivot: Point, load: Point) -> Bool {
+  if load.y >= box.top { return false }
+  x = pivot.x + (load.x - pivot.x) * (pivot.y - box.top) / (pivot.y - load.y)
+  box.left < x < box.right
+}
+
 // `berth` is the x of the barge's mark.
-pub data Harbor { berth: F64, leeway: Leeway }
+pub data Harbor { berth: F64, leeway: Leeway, stacks: List<Stack> = [] }
 
 pub fn Harbor.mark(self) -> Point { Point { x: @berth, y: deck_height } }
 
-// What a crate with its middle at `load` has run into, if anything. The open deck counts as hull
-// here, since it's for the judge to tell a touchdown from a crash.
-pub fn Harbor.collision(self, load: Point) -> Accident? {
+// What a crate that hangs from `pivot` to `load` has run into, if anything. The open deck counts as
+// hull here, since it's for the judge to tell a touchdown from a crash.
+pub fn Harbor.collision(self, pivot: Point, load: Point) -> Accident? {
   crate = crate_at(load)
   mark = @mark()
+  if @stacks.any(stack => crate.overlaps(stack.box(mark))) { return :hit_stack }
+  if @stacks.any(stack => is_snagged_on(stack.box(mark), pivot, load)) { return :snagged }
   if crate.overlaps(quay) { return :hit_quay }
   if crate.overlaps(cabin(mark)) { return :hit_cabin }
   if crate.overlaps(hull(mark)) { return :hit_hull }
   if crate.bottom <= 0.0 { :hit_water } else { none }
+}
+
+test "the cable can snag on a stack that the crate is clear of" {
+  harbor = Harbor { berth: 22.0, leeway: 100, stacks: [Stack { x: 9.0, containers: 3 }] }
+  load = Point { x: 6.5, y: 3.0 }
+  expect harbor.collision(Point { x: 10.0, y: 13.5 }, load) == :snagged
+  expect harbor.collision(Point { x: 9.0, y: 13.5 }, load) is none
 }

@@ -1,6 +1,6 @@
 // The jobs, in the order that they're offered.
 import ./backdrop { Sky }
-import ./harbor { Harbor }
+import ./harbor { Harbor, Stack }
 
 pub type Seconds = Int where 1 <= it <= 999
 
@@ -26,5 +26,36 @@ pub const jobs: List<Job> = [
     harbor: Harbor { berth: 20.0, leeway: 120 },
     sky: :dawn,
     is_coached: true,
+  },
+  Job {
+    name: "Over the Top",
+    brief: "Haul the crate up over the stack. A short cable swings faster, so your timing changes.",
+    seconds: 70,
+    trolley_x: 4.5,
+    cable: 9.5,
+    harbor: Harbor {
+      berth: 21.0,
+      leeway: 100,
+      stacks: [Stack { x: 8.0, containers: 2 }, Stack { x: 10.5, containers: 3 }],
+    },
+    sky: :noon,
+    is_coached: true,
+  },
+  Job {
+    name: "Tight Stow",
+    brief: "The mark is between two stacks, and there are no more cues. Calm the swing up high.",
+    seconds: 65,
+    trolley_x: 5.5,
+    cable: 8.0,
+    harbor: Harbor {
+      berth: 21.5,
+      leeway: 70,
+      stacks: [
+        Stack { x: 10.0, containers: 1 },
+        Stack { x: -3.2, containers: 2, is_on_barge: true },
+        Stack { x: 3.2, containers: 2, is_on_barge: true },
+      ],
+    },
+    sky: :sunset,
   },
 ]

@@ -25,7 +25,7 @@ pub fn Reading.is_gentle(self) -> Bool { @sink <= max_sink }
 pub fn Reading.is_steady(self) -> Bool { -max_slide <= @slide <= max_slide }
 
 // The ways to lose the crate before it reaches the deck.
-pub type Accident = hit_quay | hit_hull | hit_cabin | hit_water | thrown
+pub type Accident = hit_quay | hit_hull | hit_cabin | hit_stack | hit_water | snagged | thrown
 
 // A bad landing may have several faults at once.
 pub data Faults { is_off_mark: Bool, is_too_hard: Bool, is_too_sideways: Bool }

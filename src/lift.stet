@@ -78,5 +78,5 @@ fn whole(centimeters: F64) -> Int {
 
 fn accident(job: Job, crane: Crane) -> Accident? {
   if crane.swing.cosine() < min_cosine { return :thrown }
-  job.harbor.collision(crane.load())
+  job.harbor.collision(crane.pivot(), crane.load())
 }

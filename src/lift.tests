@@ -69,6 +69,20 @@ test "coming at the barge from below its deck isn't a touchdown" {
   expect lift.repeat(:inch_right, 100) == :accident(:hit_hull)
 }
 
+test "a stack has to be cleared" {
+  var low = Lift.new(jobs[1]), high = Lift.new(Job { ..jobs[1], cable: 4.0 })
+  expect low.repeat(:right, 100) == :accident(:hit_stack)
+  expect high.repeat(:right, 100) == :out_of_time
+}
+
+test "nothing stands in the way of any part of a job's mark" {
+  job = jobs[each(0..jobs.size)]
+  mark = job.harbor.mark()
+  x = mark.x + F64(each(-1, 0, 1) * job.harbor.leeway) / 100.0
+  expect job.harbor.collision(Point { x, y: 13.5 }, Point { x, y: mark.y + 0.81 }) is none
+  expect Lift.new(job).outcome is none
+}
+
 test "pumping the swing throws the crate" {
   var lift = hanging_at(15.0, 3.0)
   while lift.outcome is none {

@@ -46,6 +46,8 @@ table describe(accident: Accident) -> Str {
   :hit_quay  => "It hit the quay. Keep it up until it's over the barge."
   :hit_hull  => "It struck the barge's hull, and missed the open deck."
   :hit_cabin => "It hit the barge's cabin, which is past the mark."
+  :hit_stack => "It hit a stack of containers. Raise it clear, and allow for the swing."
+  :snagged   => "The cable dragged across a stack of containers."
   :hit_water => "It missed the barge and went into the water."
   :thrown    => "It swung too high and slipped out of its sling."
 }

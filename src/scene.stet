@@ -2,10 +2,10 @@
 import ./backdrop { paint_sea, paint_sky }
 import ./coach { advice }
 import ./crane { Control, Point, rail_height }
-import ./harbor { Box, cabin, crate_at, crate_height, crate_width, hull, quay }
+import ./harbor { Box, cabin, container_height, crate_at, crate_height, crate_width, hull, quay }
 import ./lift { Lift }
 import ./motor { Drive }
-import ./picture { Ink, Picture }
+import ./picture { Ink, Picture, mix }
 
 const concrete = Ink { rgb: 0x9a9a94, plain: :white }
 const masonry = [Ink { rgb: 0x5e5c5a, plain: :white }, Ink { rgb: 0x6c6965, plain: :white }]
@@ -22,6 +22,13 @@ const cabin_paint = Ink { rgb: 0xe8e4d8, plain: :white }
 const lit_window = Ink { rgb: 0x3f7fa8 }
 const mark_waiting = Ink { rgb: 0xffdf3a, plain: :yellow }
 const mark_found = Ink { rgb: 0x4cf06e, plain: :green }
+
+const container_paints = [
+  Ink { rgb: 0x1f9c8c, plain: :cyan },
+  Ink { rgb: 0xb8487c, plain: :magenta },
+  Ink { rgb: 0x3c62c8, plain: :blue },
+]
+
 const cue_ink = Ink { rgb: 0xffffff, plain: :green }
 const cue_plate = Ink { rgb: 0x12803a }
 const plumb_line = Ink { rgb: 0xc8d4dc, plain: :cyan }
@@ -33,6 +40,7 @@ pub fn paint(edit picture: Picture, lift: Lift, seconds: F64) {
   paint_barge(edit picture, lift)
   paint_sea(edit picture, lift.job.sky, seconds)
   paint_quay(edit picture)
+  paint_stacks(edit picture, lift)
   paint_load(edit picture, lift)
   if lift.job.is_coached and lift.outcome is none { paint_cue(edit picture, lift) }
 }
@@ -102,6 +110,22 @@ fn paint_barge(edit picture: Picture, lift: Lift) {
   picture.fill(strip, ink)
   for x in [strip.left, strip.right] {
     picture.write(Point { x, y: mark.y + 2.5 * picture.pixel_height }, "▾", ink)
+  }
+}
+
+fn paint_stacks(edit picture: Picture, lift: Lift) {
+  mark = picture.snap(lift.job.harbor.mark())
+  rib_width = max(0.3, picture.pixel_width)
+  for place, stack in lift.job.harbor.stacks {
+    box = stack.box(mark)
+    for level in 0..stack.containers {
+      ink = container_paints[(place + level) % container_paints.size]
+      rib = Ink { ..ink, rgb: mix(ink.rgb, 0x000000, 0.18) }
+      bottom = box.bottom + F64(level) * container_height
+      picture.shade(Box { ..box, bottom, top: bottom + container_height }, point => {
+        if ((point.x - box.left) / rib_width).floor_mod(2.0) < 1.0 { ink } else { rib }
+      })
+    }
   }
 }
 
