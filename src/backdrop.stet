@@ -37,7 +37,7 @@ fn air(sky: Sky, height: F64) -> Ink {
 }
 
 // Where something that's blown along at `speed` has got to. It wraps around just out of view.
-pub fn carried(view: Box, start: F64, speed: F64, seconds: F64) -> F64 {
+fn carried(view: Box, start: F64, speed: F64, seconds: F64) -> F64 {
   width = view.width() + 10.0
   view.left - 5.0 + (start * width + speed * seconds).floor_mod(width)
 }
@@ -83,6 +83,16 @@ fn paint_gulls(edit picture: Picture, seconds: F64) {
     y = 8.0 + gull * 1.3 + (seconds * 0.4 + gull).sin() * 0.6
     wings = if (seconds * 1.5 + gull * 0.3).floor_mod(1.0) < 0.6 { "v" } else { "-" }
     picture.write(Point { x, y }, wings, Ink { rgb: 0xe0e4ec })
+  }
+}
+
+// Streaks fly across the scene, more of them the harder it blows.
+pub fn paint_wind(edit picture: Picture, force: F64, seconds: F64) {
+  for number in 0..(force.abs() * 30.0).ceil().to_int_clamped() {
+    streak = F64(number)
+    x = carried(picture.view, scatter(streak, 4.0), force.sign() * 16.0, seconds)
+    y = 1.5 + scatter(streak, 5.0) * 11.0
+    picture.line(Point { x, y }, Point { x: x + 1.8, y }, Ink { rgb: 0xc4d0dc, plain: :cyan })
   }
 }
 

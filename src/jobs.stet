@@ -1,6 +1,7 @@
 // The jobs, in the order that they're offered.
 import ./backdrop { Sky }
 import ./harbor { Harbor, Stack }
+import ./wind { Gust }
 
 pub type Seconds = Int where 1 <= it <= 999
 
@@ -12,6 +13,7 @@ pub data Job {
   trolley_x: F64,
   cable: F64,
   harbor: Harbor,
+  gusts: List<Gust> = [],
   sky: Sky,
   is_coached: Bool = false,
 }
@@ -57,5 +59,21 @@ pub const jobs: List<Job> = [
       ],
     },
     sky: :sunset,
+  },
+  Job {
+    name: "Squall",
+    brief: "Gusts set the crate swinging. Heed the warning at the top, and land in a lull.",
+    seconds: 65,
+    trolley_x: 4.5,
+    cable: 6.0,
+    harbor: Harbor { berth: 22.0, leeway: 90, stacks: [Stack { x: 9.5, containers: 2 }] },
+    gusts: [
+      Gust { start: 4.0, strength: 0.7 },
+      Gust { start: 15.0, strength: -0.6 },
+      Gust { start: 27.0, strength: 0.6 },
+      Gust { start: 41.0, strength: 0.5 },
+      Gust { start: 54.0, strength: -0.6 },
+    ],
+    sky: :overcast,
   },
 ]

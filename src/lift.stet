@@ -4,7 +4,8 @@ import ./crane { Control, Crane, Point }
 import ./harbor { crate_height }
 import ./jobs { Job }
 import ./landing { Accident, Outcome, Reading, is_soft_touchdown_on_mark, judge }
-import ./swing { tick_seconds, ticks_per_second }
+import ./swing { energy, tick_seconds, ticks_per_second }
+import ./wind
 
 // The crate slips its sling at 60 degrees, well before a real cable would go slack.
 const min_cosine = 0.5
@@ -33,6 +34,8 @@ pub fn Lift.new(take job: Job) -> Lift {
 
 pub fn Lift.seconds(self) -> F64 { F64(@ticks) * tick_seconds }
 
+pub fn Lift.wind(self) -> F64 { wind.force(@job.gusts, @seconds()) }
+
 pub fn Lift.ticks_left(self) -> Size { @job.seconds * ticks_per_second - @ticks }
 
 pub fn Lift.press(edit self, control: Control) {
@@ -42,13 +45,19 @@ pub fn Lift.press(edit self, control: Control) {
 }
 
 pub fn Lift.tick(edit self) {
+  // With the motors idle, only a gust can make the swing grow.
+  claim if (old @crane).is_idle()
+      and not @job.gusts.any(gust => gust.is_blowing((old self).seconds())) {
+    energy(@crane.swing) <= energy((old @crane).swing)
+  }
+
   // An outcome is final.
   claim if old @outcome is not none { identical(self, old self) }
 
   if @outcome is not none { return }
   before = base_from_mark(@job, @crane)
   is_time_up = @ticks_left() == 1
-  @crane.tick(0.0)
+  @crane.tick(@wind())
   @ticks += 1
   @reading = measure(before, base_from_mark(@job, @crane))
   @outcome = judge(@reading, @job.harbor.leeway, accident(@job, @crane), is_time_up)

@@ -83,6 +83,14 @@ test "nothing stands in the way of any part of a job's mark" {
   expect Lift.new(job).outcome is none
 }
 
+test "a gust sets the crate swinging the way that it blows" {
+  var lift = Lift.new(jobs[3])
+  lift.wait(400)
+  expect lift.crane.load().x == 4.5
+  lift.wait(250)
+  expect lift.crane.load().x > 5.0
+}
+
 test "pumping the swing throws the crate" {
   var lift = hanging_at(15.0, 3.0)
   while lift.outcome is none {

@@ -4,6 +4,7 @@ import ./landing { max_sink, max_slide }
 import ./lift { Lift }
 import ./report { meters }
 import ./swing { ticks_per_second }
+import ./wind
 
 const slate = tui.Color.numbered(234)
 pub const normal = Style { color: :numbered(255), background: slate }
@@ -19,7 +20,7 @@ pub type Line = List<Run>
 
 pub fn run(text: Str, style: Style = normal) -> Run { Run { text, style } }
 
-// The job, its clock and the size of the swing.
+// The job, its clock, the size of the swing and the wind.
 pub fn status(lift: Lift) -> List<Line> {
   tenths = (lift.ticks_left() * 10).ceil_div(ticks_per_second)
   time = "{tenths / 10}.{tenths % 10}".pad_start(4)
@@ -28,7 +29,18 @@ pub fn status(lift: Lift) -> List<Line> {
     [run(lift.job.name, strong)],
     [run("TIME ", faint), run(time, if tenths <= hurry_seconds * 10 { bad } else { normal })],
     [run("SWING ", faint), run("{reach} m")],
+    [run("WIND ", faint), wind_warning(lift)],
   ]
+}
+
+fn wind_warning(lift: Lift) -> Run {
+  gust = wind.forecast(lift.job.gusts, lift.seconds()) else return run("calm".pad_end(15))
+  arrows = if gust.strength > 0.0 { "→→→" } else { "←←←" }
+  if gust.is_blowing(lift.seconds()) {
+    run("{arrows} GUST".pad_end(15), bad)
+  } else {
+    run("{arrows} gust coming", strong)
+  }
 }
 
 // What the judge would see if the crate touched down now. Each gauge keeps its width as it changes.

@@ -1,5 +1,5 @@
 // Paints the working part of the harbor: the quay, the crane, the barge and the crate.
-import ./backdrop { paint_sea, paint_sky }
+import ./backdrop { paint_sea, paint_sky, paint_wind }
 import ./coach { advice }
 import ./crane { Control, Point, rail_height }
 import ./harbor { Box, cabin, container_height, crate_at, crate_height, crate_width, hull, quay }
@@ -36,6 +36,7 @@ const plumb_line = Ink { rgb: 0xc8d4dc, plain: :cyan }
 // `seconds` moves the scenery, which carries on while a lift is waiting or over.
 pub fn paint(edit picture: Picture, lift: Lift, seconds: F64) {
   paint_sky(edit picture, lift.job.sky, seconds)
+  if lift.outcome is none { paint_wind(edit picture, lift.wind(), lift.seconds()) }
   paint_crane(edit picture)
   paint_barge(edit picture, lift)
   paint_sea(edit picture, lift.job.sky, seconds)
