@@ -1,4 +1,4 @@
-import ./harbor { crate_at }
+import ./harbor { cabin, crate_at }
 import ./jobs { Job, jobs }
 import ./lift { Lift }
 
@@ -47,10 +47,12 @@ const look_ticks = 25
 
 fn Pilot.choose(edit self, lift: Lift) -> Control? {
   crane = lift.crane
-  mark_x = lift.job.harbor.mark().x
+
+  // It waits for a drifting barge near where that turns, as the job's briefing suggests.
+  mark_x = lift.job.harbor.berth + 0.8 * lift.job.harbor.drift
   aim = mark_x - crane.pivot().x
   reach = crane.swing.reach(crane.cable())
-  clearance = crate_at(crane.load()).bottom - highest_stack_ahead(lift)
+  clearance = crate_at(crane.load()).bottom - highest_obstacle_ahead(lift)
   if aim.abs() > 3.0 and clearance < 0.3 { return :raise }
   if aim.abs() > 3.0 {
     return if aim > 0.0 { :right } else { :left }
@@ -68,14 +70,16 @@ fn Pilot.choose(edit self, lift: Lift) -> Control? {
     }
   }
 
-  is_lined_up = reach < 0.35 and aim.abs() + reach < F64(lift.job.harbor.leeway) / 100.0
+  miss = (lift.mark().x - crane.pivot().x).abs()
+  is_lined_up = reach < 0.35 and miss + reach < F64(lift.job.harbor.leeway) / 100.0
+  if not is_lined_up and clearance < 0.3 and miss + reach > 1.0 { return :raise }
   if not is_lined_up and clearance < 1.5 { return none }
   if lift.reading.height > 200 { return :lower }
   if is_lined_up and lift.ticks / look_ticks % 2 == 0 { :lower } else { none }
 }
 
-fn highest_stack_ahead(lift: Lift) -> F64 {
-  boxes = lift.job.harbor.stacks.map(stack => stack.box(lift.job.harbor.mark()))
+fn highest_obstacle_ahead(lift: Lift) -> F64 {
+  boxes = lift.job.harbor.stacks.map(stack => stack.box(lift.mark())) + [cabin(lift.mark())]
   ahead = boxes.filter(box => box.right > lift.crane.pivot().x - 4.0)
   ahead.max_by(box => box.top)?.top else 0.0
 }

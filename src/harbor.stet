@@ -1,4 +1,5 @@
 // Where everything that's solid is, in meters. The judge and the picture both go by these boxes.
+import math { tau }
 import ./crane { Point }
 import ./landing { Accident, Leeway, deck_reach }
 
@@ -7,6 +8,9 @@ pub const crate_height = 1.6
 
 const container_width = 2.4
 pub const container_height = 2.0
+
+const drift_period = 26.0
+const swell_period = 5.0
 
 const deck_height = 1.2
 const deck_half_width = F64(deck_reach) / 100.0
@@ -70,16 +74,27 @@ fn is_snagged_on(box: Box, pivot: Point, load: Point) -> Bool {
   box.left < x < box.right
 }
 
-// `berth` is the x of the barge's mark.
-pub data Harbor { berth: F64, leeway: Leeway, stacks: List<Stack> = [] }
+// The barge's mark drifts up to `drift` to each side of `berth`, and rises and falls by `swell`.
+pub data Harbor {
+  berth: F64,
+  leeway: Leeway,
+  stacks: List<Stack> = [],
+  drift: F64 = 0.0,
+  swell: F64 = 0.0,
+}
 
-pub fn Harbor.mark(self) -> Point { Point { x: @berth, y: deck_height } }
+pub fn Harbor.mark(self, seconds: F64) -> Point {
+  Point {
+    x: @berth + @drift * (tau * seconds / drift_period).sin(),
+    y: deck_height + @swell * (tau * seconds / swell_period).sin(),
+  }
+}
 
 // What a crate that hangs from `pivot` to `load` has run into, if anything. The open deck counts as
 // hull here, since it's for the judge to tell a touchdown from a crash.
-pub fn Harbor.collision(self, pivot: Point, load: Point) -> Accident? {
+pub fn Harbor.collision(self, pivot: Point, load: Point, seconds: F64) -> Accident? {
   crate = crate_at(load)
-  mark = @mark()
+  mark = @mark(seconds)
   if @stacks.any(stack => crate.overlaps(stack.box(mark))) { return :hit_stack }
   if @stacks.any(stack => is_snagged_on(stack.box(mark), pivot, load)) { return :snagged }
   if crate.overlaps(quay) { return :hit_quay }
@@ -91,6 +106,6 @@ pub fn Harbor.collision(self, pivot: Point, load: Point) -> Accident? {
 test "the cable can snag on a stack that the crate is clear of" {
   harbor = Harbor { berth: 22.0, leeway: 100, stacks: [Stack { x: 9.0, containers: 3 }] }
   load = Point { x: 6.5, y: 3.0 }
-  expect harbor.collision(Point { x: 10.0, y: 13.5 }, load) == :snagged
-  expect harbor.collision(Point { x: 9.0, y: 13.5 }, load) is none
+  expect harbor.collision(Point { x: 10.0, y: 13.5 }, load, 0.0) == :snagged
+  expect harbor.collision(Point { x: 9.0, y: 13.5 }, load, 0.0) is none
 }

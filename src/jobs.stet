@@ -76,4 +76,45 @@ pub const jobs: List<Job> = [
     ],
     sky: :overcast,
   },
+  Job {
+    name: "Loose Moorings",
+    brief: "The barge drifts to and fro. Follow it, or wait for it where it turns.",
+    seconds: 65,
+    trolley_x: 5.0,
+    cable: 8.5,
+    harbor: Harbor {
+      berth: 21.5,
+      leeway: 80,
+      stacks: [Stack { x: 10.0, containers: 2 }],
+      drift: 2.0,
+      swell: 0.1,
+    },
+    sky: :dawn,
+  },
+  Job {
+    name: "Night Shift",
+    brief: "Stacks, gusts and a barge that won't keep still. This is the last crate of the day.",
+    seconds: 80,
+    trolley_x: 4.5,
+    cable: 9.5,
+    harbor: Harbor {
+      berth: 22.0,
+      leeway: 70,
+      stacks: [
+        Stack { x: 8.0, containers: 1 },
+        Stack { x: 10.5, containers: 3 },
+        Stack { x: -3.3, containers: 1, is_on_barge: true },
+      ],
+      drift: 1.3,
+      swell: 0.15,
+    },
+    gusts: [
+      Gust { start: 7.0, strength: -0.6 },
+      Gust { start: 20.0, strength: 0.5 },
+      Gust { start: 36.0, strength: -0.5 },
+      Gust { start: 53.0, strength: 0.5 },
+      Gust { start: 69.0, strength: -0.5 },
+    ],
+    sky: :night,
+  },
 ]

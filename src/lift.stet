@@ -26,13 +26,15 @@ pub type Lift {
 
 pub fn Lift.new(take job: Job) -> Lift {
   crane = Crane.new(job.trolley_x, job.cable)
-  base = base_from_mark(job, crane)
+  base = base_from(job.harbor.mark(0.0), crane)
   reading = measure(base, base)
-  outcome = judge(reading, job.harbor.leeway, accident(job, crane), false)
+  outcome = judge(reading, job.harbor.leeway, accident(job, crane, 0.0), false)
   Lift { job, crane, ticks: 0, reading, outcome }
 }
 
 pub fn Lift.seconds(self) -> F64 { F64(@ticks) * tick_seconds }
+
+pub fn Lift.mark(self) -> Point { @job.harbor.mark(@seconds()) }
 
 pub fn Lift.wind(self) -> F64 { wind.force(@job.gusts, @seconds()) }
 
@@ -55,18 +57,17 @@ pub fn Lift.tick(edit self) {
   claim if old @outcome is not none { identical(self, old self) }
 
   if @outcome is not none { return }
-  before = base_from_mark(@job, @crane)
+  before = base_from(@mark(), @crane)
   is_time_up = @ticks_left() == 1
   @crane.tick(@wind())
   @ticks += 1
-  @reading = measure(before, base_from_mark(@job, @crane))
-  @outcome = judge(@reading, @job.harbor.leeway, accident(@job, @crane), is_time_up)
+  @reading = measure(before, base_from(@mark(), @crane))
+  @outcome = judge(@reading, @job.harbor.leeway, accident(@job, @crane, @seconds()), is_time_up)
 }
 
 // Where the middle of the crate's base is, as seen from the mark.
-fn base_from_mark(job: Job, crane: Crane) -> Point {
+fn base_from(mark: Point, crane: Crane) -> Point {
   load = crane.load()
-  mark = job.harbor.mark()
   Point { x: load.x - mark.x, y: load.y - crate_height / 2.0 - mark.y }
 }
 
@@ -85,7 +86,7 @@ fn whole(centimeters: F64) -> Int {
   centimeters.round().to_int() else panic("the crate has left the harbor")
 }
 
-fn accident(job: Job, crane: Crane) -> Accident? {
+fn accident(job: Job, crane: Crane, seconds: F64) -> Accident? {
   if crane.swing.cosine() < min_cosine { return :thrown }
-  job.harbor.collision(crane.pivot(), crane.load())
+  job.harbor.collision(crane.pivot(), crane.load(), seconds)
 }

@@ -77,9 +77,10 @@ test "a stack has to be cleared" {
 
 test "nothing stands in the way of any part of a job's mark" {
   job = jobs[each(0..jobs.size)]
-  mark = job.harbor.mark()
+  seconds = each(0.0, 6.5, 19.5)
+  mark = job.harbor.mark(seconds)
   x = mark.x + F64(each(-1, 0, 1) * job.harbor.leeway) / 100.0
-  expect job.harbor.collision(Point { x, y: 13.5 }, Point { x, y: mark.y + 0.81 }) is none
+  expect job.harbor.collision(Point { x, y: 13.5 }, Point { x, y: mark.y + 0.81 }, seconds) is none
   expect Lift.new(job).outcome is none
 }
 
@@ -89,6 +90,17 @@ test "a gust sets the crate swinging the way that it blows" {
   expect lift.crane.load().x == 4.5
   lift.wait(250)
   expect lift.crane.load().x > 5.0
+}
+
+test "a landing is judged against the barge as it moves" {
+  harbor = Harbor { berth: 20.0, leeway: 100, drift: 3.0, swell: 0.3 }
+  var lift = Lift.new(Job { ..jobs[0], trolley_x: 20.0, cable: 11.4, harbor })
+
+  // The crate hangs still, and the deck slides and rises to meet it.
+  lift.wait(100)
+  expect lift.outcome
+    == :bad_landing(Faults { is_off_mark: false, is_too_hard: false, is_too_sideways: true })
+  expect lift.reading == Reading { height: 0, offset: -20, sink: 35, slide: -72 }
 }
 
 test "pumping the swing throws the crate" {

@@ -85,7 +85,7 @@ fn paint_crane(edit picture: Picture) {
 
 fn paint_barge(edit picture: Picture, lift: Lift) {
   harbor = lift.job.harbor
-  mark = picture.snap(harbor.mark())
+  mark = picture.snap(lift.mark())
   body = hull(mark)
   picture.shade(body, point => {
     rake = (body.top - point.y - 0.4) * 0.7
@@ -115,7 +115,7 @@ fn paint_barge(edit picture: Picture, lift: Lift) {
 }
 
 fn paint_stacks(edit picture: Picture, lift: Lift) {
-  mark = picture.snap(lift.job.harbor.mark())
+  mark = picture.snap(lift.mark())
   rib_width = max(0.3, picture.pixel_width)
   for place, stack in lift.job.harbor.stacks {
     box = stack.box(mark)
@@ -178,7 +178,7 @@ table cue(control: Control) -> Str {
 
 // The cue goes beside the crate, where the player is looking, on the side to nudge toward.
 fn paint_cue(edit picture: Picture, lift: Lift) {
-  control = advice(lift.crane, lift.job.harbor.mark().x) else return
+  control = advice(lift.crane, lift.mark().x) else return
   load = lift.crane.load()
   x = load.x + control.travel.sign() * (crate_width / 2.0 + 10.0 * picture.pixel_width)
   picture.label(Point { ..load, x }, " {cue(control)} ", cue_ink, cue_plate)
