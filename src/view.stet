@@ -7,6 +7,7 @@ import ./panel { Line, bad, faint, good, run, strong }
 import ./picture { Picture }
 import ./report
 import ./scene
+import ./score { score, stars }
 
 const frame_time = 33ms
 
@@ -87,6 +88,13 @@ fn result_card(app: App, outcome: Outcome) -> List<Line> {
   ]
   for line in report.explanation(outcome, app.lift.reading, app.lift.job.harbor.leeway) {
     lines.push([run(line)])
+  }
+
+  if score(app.lift) is some(earned) {
+    lines.push([
+      run("{stars(earned.total())} {earned.total()} points", strong),
+      run("  aim +{earned.aim}, touch +{earned.touch}, time +{earned.time}", faint),
+    ])
   }
 
   lines.push([run("Press Enter to try again.", faint)])

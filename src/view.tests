@@ -96,3 +96,15 @@ test "the cue shows when a second nudge will calm the swing" {
   player.type_keys(right, wait: 2s)
   expect player.app.lift.crane.swing.reach(7.0) < 0.3
 }
+
+// Does the first job. Nudges that are spread evenly over a whole swing cancel each other.
+fn Player.land_first_crate(edit self) {
+  @type_keys(right, times: 11, wait: 480ms)
+  @type_keys(down, times: 14)
+}
+
+test "a good landing shows its score" {
+  var player = Player.new()
+  player.land_first_crate()
+  expect player.screen().contains("Safely aboard!") and player.screen().contains("★★☆ 749 points")
+}
