@@ -1,8 +1,9 @@
-// The game around a lift: starting, pausing and trying again. It's told the time, and knows nothing
-// about the screen.
+// The game around a lift: choosing a job, pausing and keeping the best scores. It's told the time,
+// and knows nothing about the screen.
 import ./crane { Control }
 import ./jobs { jobs }
 import ./lift { Lift }
+import ./score { score }
 import ./swing { ticks_per_second }
 
 const tick = 1s / ticks_per_second
@@ -11,14 +12,18 @@ const tick = 1s / ticks_per_second
 const longest_gap = 2s
 
 // The clock starts at the player's first move, so a lift that's `ready` waits.
-pub type Phase = ready | running | paused | over
+pub type Phase = choosing | ready | running | paused | over
 
-pub type Command = move(Control) | confirm | pause | retry
+pub type Command = move(Control) | confirm | pause | retry | back
+
+pub type JobIndex = Int where 0 <= it < jobs.size
 
 // `clock` is the time that the lift has been played up to.
 pub type App {
+  pub readonly selected: JobIndex = 0,
+  pub readonly best_scores: Map<JobIndex, Int> = Map(),
   pub readonly lift: Lift,
-  pub readonly phase: Phase = :ready,
+  pub readonly phase: Phase = :choosing,
   pub readonly clock: Duration = 0s,
 }
 
@@ -30,7 +35,7 @@ pub fn App.catch_up(edit self, now: Duration) {
   while @phase is :running and @clock + tick <= now {
     @lift.tick()
     @clock += tick
-    if @lift.outcome is not none { @phase = :over }
+    if @lift.outcome is not none { @finish() }
   }
 
   if @phase is not :running { @clock = now }
@@ -41,18 +46,38 @@ pub fn App.handle(edit self, command: Command, now: Duration) {
   @catch_up(now)
 
   match (@phase, command) {
+    (:choosing, :move(:raise)) => @set_up((@selected - 1).floor_mod(jobs.size), :choosing)
+    (:choosing, :move(:lower)) => @set_up((@selected + 1) % jobs.size, :choosing)
+    (:choosing, :confirm) => @phase = :ready
+    (:choosing, _) => {}
     (:ready | :running, :move(control)) => {
       @phase = :running
       @lift.press(control)
     }
     (:running, :pause) => @phase = :paused
     (:ready, :confirm) | (:paused, :pause | :confirm) => @phase = :running
-    (_, :retry) | (:over, :confirm) => @start()
+    (:over, :confirm) if @lift.outcome is some(:landed) => @move_on()
+    (_, :retry) | (:over, :confirm) => @set_up(@selected, :ready)
+    (_, :back) => @set_up(@selected, :choosing)
     else => {}
   }
 }
 
-fn App.start(edit self) {
-  @lift = Lift.new(jobs[0])
-  @phase = :ready
+fn App.set_up(edit self, index: JobIndex, phase: Phase) {
+  @selected = index
+  @lift = Lift.new(jobs[index])
+  @phase = phase
+}
+
+fn App.finish(edit self) {
+  @phase = :over
+  earned = score(@lift) else return
+  edit best = @best_scores.get_or_insert(@selected, earned.total())
+  best = max(best, earned.total())
+}
+
+pub fn App.next_job(self) -> JobIndex? { JobIndex.of(@selected + 1) }
+
+fn App.move_on(edit self) {
+  if @next_job() is some(next) { @set_up(next, :ready) } else { @set_up(@selected, :choosing) }
 }

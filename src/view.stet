@@ -2,12 +2,10 @@
 import extra/term_ui as ui
 import extra/tui { Frame, Key }
 import ./app { App, Command }
-import ./landing { Outcome }
-import ./panel { Line, bad, faint, good, run, strong }
+import ./cards { card }
+import ./panel
 import ./picture { Picture }
-import ./report
 import ./scene
-import ./score { score, stars }
 
 const frame_time = 33ms
 
@@ -36,10 +34,13 @@ fn command_for(key: Key) -> Command? {
     :char('x') => :move(:inch_right)
     :enter => :confirm
     :char('p' | ' ') => :pause
+    :escape => :back
     :char('r') => :retry
     else => none
   }
 }
+
+const list_keys: List<(Text, Text)> = [("↑↓", "choose a job"), ("Enter", "start"), ("q", "quit")]
 
 const lift_keys: List<(Text, Text)> = [
   ("←→", "nudge"),
@@ -47,13 +48,19 @@ const lift_keys: List<(Text, Text)> = [
   ("↑↓", "cable"),
   ("p", "pause"),
   ("r", "retry"),
+  ("Esc", "jobs"),
   ("q", "quit"),
 ]
 
 fn draw(edit frame: Frame, app: App, has_rich_color: Bool) {
   above = panel.flow(panel.status(app.lift), frame.columns)
-  var below = panel.flow(panel.gauges(app.lift), frame.columns)
-  below.append(panel.flow(panel.key_help(lift_keys), frame.columns))
+  below = if app.phase is :choosing {
+    panel.flow(panel.key_help(list_keys), frame.columns)
+  } else {
+    panel.flow(panel.gauges(app.lift), frame.columns)
+      + panel.flow(panel.key_help(lift_keys), frame.columns)
+  }
+
   panel.draw_bar(edit frame, frame.rows - below.size, below)
   panel.draw_bar(edit frame, 0, above)
 
@@ -66,37 +73,4 @@ fn draw(edit frame: Frame, app: App, has_rich_color: Bool) {
   }
 
   panel.draw_card(edit frame, card(app))
-}
-
-fn card(app: App) -> List<Line> {
-  if app.lift.outcome is some(outcome) { return result_card(app, outcome) }
-  match app.phase {
-    :ready => [
-      [run(app.lift.job.name, strong)],
-      [run(app.lift.job.brief)],
-      [run("Set the crate on the yellow mark. Tap ↓ to land: holding it is too fast.")],
-      [run("The clock starts with your first move.", faint)],
-    ]
-    :paused => [[run("Paused", strong)], [run("Press p to go on.")]]
-    :running | :over => []
-  }
-}
-
-fn result_card(app: App, outcome: Outcome) -> List<Line> {
-  var lines: List<Line> = [
-    [run(report.headline(outcome), if outcome is :landed { good } else { bad })],
-  ]
-  for line in report.explanation(outcome, app.lift.reading, app.lift.job.harbor.leeway) {
-    lines.push([run(line)])
-  }
-
-  if score(app.lift) is some(earned) {
-    lines.push([
-      run("{stars(earned.total())} {earned.total()} points", strong),
-      run("  aim +{earned.aim}, touch +{earned.touch}, time +{earned.time}", faint),
-    ])
-  }
-
-  lines.push([run("Press Enter to try again.", faint)])
-  lines
 }

@@ -5,8 +5,11 @@ const right = "\x1b[C"
 
 type Player { app: App, session: ui.Session }
 
+// Starts at the first job's briefing.
 fn Player.new(columns: Int = 80, rows: Int = 24) -> Player {
-  Player { app: App.new(), session: ui.Session.new((columns, rows)) }
+  var player = Player { app: App.new(), session: ui.Session.new((columns, rows)) }
+  player.type_keys("\r")
+  player
 }
 
 fn Player.frame(edit self) -> Frame {
@@ -107,4 +110,14 @@ test "a good landing shows its score" {
   var player = Player.new()
   player.land_first_crate()
   expect player.screen().contains("Safely aboard!") and player.screen().contains("★★☆ 749 points")
+}
+
+test "Esc goes back to the list of jobs, which shows the best scores" {
+  var player = Player.new()
+  player.land_first_crate()
+  player.type_keys("\r")
+  expect player.screen().contains("Haul the crate up over the stack.")
+  player.type_keys("\x1b")
+  expect player.screen().contains("  First Light      ★★☆  749")
+  expect player.screen().contains("▸ Over the Top     ☆☆☆    -")
 }
