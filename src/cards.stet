@@ -14,7 +14,7 @@ pub fn card(app: App) -> List<Line> {
     :ready => [
       [run(app.lift.job.name, strong)],
       [run(app.lift.job.brief)],
-      [run("Set the crate on the yellow mark. Tap ↓ to land: holding it is too fast.")],
+      [run("Tap ↓ to land on the mark. Holding is too fast.")],
       [run("The clock starts with your first move.", faint)],
     ]
     :paused => [[run("Paused", strong)], [run("Press p to go on.")]]

@@ -14,7 +14,7 @@ pub const good = Style { color: :numbered(83), background: slate, bold: true }
 pub const bad = Style { color: :numbered(203), background: slate, bold: true }
 
 const hurry_seconds = 10
-const max_card_width = 62
+const max_card_width = 48
 
 pub type Line = List<Run>
 
@@ -89,7 +89,7 @@ pub fn draw_bar(edit frame: Frame, top: Int, rows: [Line]) {
   }
 }
 
-// Draws a box of text near the top of the frame, which leaves the barge in view.
+// Draws a box of text in the sky over the water, which leaves the quay and the barge in view.
 pub fn draw_card(edit frame: Frame, paragraphs: [Line]) {
   widest = paragraphs.map(line => tui.row_width(line)).max() else return
   width = min(min(widest, max_card_width), frame.columns - 4)
@@ -100,8 +100,8 @@ pub fn draw_card(edit frame: Frame, paragraphs: [Line]) {
     if line.is_empty() { rows.push([]) } else { rows.append(tui.wrap(line, width)) }
   }
 
-  left = (frame.columns - width - 4) / 2
-  top = max((frame.rows - rows.size - 2) / 4, 0)
+  left = (frame.columns * 2 / 3 - width / 2).clamp(0, frame.columns - width - 4)
+  top = max((frame.rows - rows.size - 2) / 5, 0)
   edge = "─".repeat(width + 2)
   frame.put(left, top, "╭{edge}╮", faint)
   for place, row in rows {

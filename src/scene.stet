@@ -17,7 +17,7 @@ const steel = Ink { rgb: 0xf4f4f0, plain: :usual }
 const timber = Ink { rgb: 0xe3a857, plain: :yellow }
 const batten = Ink { rgb: 0x96602a, plain: :yellow }
 const hull_paint = Ink { rgb: 0x8f2f2a, plain: :red }
-const deck_paint = Ink { rgb: 0x23272e, plain: :red }
+const deck_paint = Ink { rgb: 0xc8503c, plain: :red }
 const cabin_paint = Ink { rgb: 0xe8e4d8, plain: :white }
 const lit_window = Ink { rgb: 0x3f7fa8 }
 const mark_waiting = Ink { rgb: 0xffdf3a, plain: :yellow }
