@@ -25,6 +25,7 @@ pub type App {
   pub readonly lift: Lift,
   pub readonly phase: Phase = :choosing,
   pub readonly clock: Duration = 0s,
+  pub readonly finished_at: Duration = 0s,
 }
 
 pub fn App.new() -> App { App { lift: Lift.new(jobs[0]) } }
@@ -71,6 +72,7 @@ fn App.set_up(edit self, index: JobIndex, phase: Phase) {
 
 fn App.finish(edit self) {
   @phase = :over
+  @finished_at = @clock
   earned = score(@lift) else return
   edit best = @best_scores.get_or_insert(@selected, earned.total())
   best = max(best, earned.total())

@@ -3,6 +3,7 @@ import extra/term_ui as ui
 import extra/tui { Frame, Key }
 import ./app { App, Command }
 import ./cards { card }
+import ./effects
 import ./panel
 import ./picture { Picture }
 import ./scene
@@ -68,6 +69,11 @@ fn draw(edit frame: Frame, app: App, has_rich_color: Bool) {
   if rows > 0 and frame.columns > 0 {
     var picture = Picture.new(frame.columns, rows), harbor = Frame.new((frame.columns, rows))
     scene.paint(edit picture, app.lift, app.clock.float_seconds())
+    if app.lift.outcome is some(outcome) {
+      seconds = (app.clock - app.finished_at).float_seconds()
+      effects.paint_burst(edit picture, outcome, app.lift.crane.load(), seconds)
+    }
+
     picture.show(edit harbor, has_rich_color)
     frame.put_frame(0, above.size, harbor)
   }
