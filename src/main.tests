@@ -45,3 +45,22 @@ test "it says so if there's no terminal" {
   Terminal.attached = false
   expect main() == 1 and Log.lines.any(line => line.contains("can't use the terminal"))
 }
+
+test "resizing the window, even to nothing, doesn't change how a lift ends" {
+  run_as_written()
+  Stdin.after(1s, "\r")
+  for press in 0..11 { Stdin.after(2s + 480ms * press, "l") }
+  for press in 0..14 { Stdin.after(7280ms + 500ms * press, "j") }
+
+  if each(false, true) {
+    for place, (columns, rows) in [(20, 6), (0, 0), (1, 1), (130, 40), (7, 90), (80, 24)] {
+      Terminal.after(2500ms + 2221ms * place, columns, rows)
+      Signals.after(2500ms + 2221ms * place, :winch)
+    }
+  }
+
+  Stdin.after(15s, "q")
+  expect main() == 0
+  expect last_screen().contains("TIME 63.0") and last_screen().contains("749 points")
+  expect last_screen().contains("Down at 0.72 m/s, 0.16 m from the mark's center.")
+}

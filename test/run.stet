@@ -1,6 +1,4 @@
 // Types into the built program, PROGRAM, on a terminal of its own, and checks what it draws.
-//
-// Keep this to starting, a key or two and quitting. Test whole screens with a ui.Session.
 import exec
 import net
 import settings
@@ -25,7 +23,6 @@ fn main() {
     input_permit: exec.any_input(),
   }
 
-  // To pass arguments, write "{program} ARG" in place of `program`.
   :started(child) = exec.start(program, options) else panic("it didn't start")
   terminal = Exec.stream(child, :input) else panic("it has no terminal")
   var screen = tui.Pane.new(80, 24, 0)
@@ -34,6 +31,13 @@ fn main() {
   wait_for(terminal, edit screen, "11.00 m")
   terminal.add("l".bytes)
   wait_for(terminal, edit screen, "10.")
+
+  // Lowering the crate where it is has to end on the quay, however slow this machine is.
+  while not screen.frame(0).text().contains("It hit the quay.") {
+    terminal.add("j".bytes)
+    _ = screen.push(tasks.limit_waits(10s, () => terminal.next()) else panic("it ended early"))
+  }
+
   terminal.add("q".bytes)
 
   // Read to the end, since it can't end while the terminal's buffer is full.
