@@ -32,7 +32,9 @@ pub fn Lift.new(take job: Job) -> Lift {
   Lift { job, crane, ticks: 0, reading, outcome }
 }
 
-pub fn Lift.seconds(self) -> F64 { F64(@ticks) * tick_seconds }
+fn seconds_at(ticks: Size) -> F64 { F64(ticks) * tick_seconds }
+
+pub fn Lift.seconds(self) -> F64 { seconds_at(@ticks) }
 
 pub fn Lift.mark(self) -> Point { @job.harbor.mark(@seconds()) }
 
@@ -61,8 +63,9 @@ pub fn Lift.tick(edit self) {
   is_time_up = @ticks_left() == 1
   @crane.tick(@wind())
   @ticks += 1
-  @reading = measure(before, base_from(@mark(), @crane))
-  @outcome = judge(@reading, @job.harbor.leeway, accident(@job, @crane, @seconds()), is_time_up)
+  now = seconds_at(@ticks)
+  @reading = measure(before, base_from(@job.harbor.mark(now), @crane))
+  @outcome = judge(@reading, @job.harbor.leeway, accident(@job, @crane, now), is_time_up)
 }
 
 // Where the middle of the crate's base is, as seen from the mark.
