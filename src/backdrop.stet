@@ -5,7 +5,7 @@ import ./picture { Ink, Picture, mix }
 
 // `orb` is the sun or the moon.
 pub table Sky | zenith: Int | horizon: Int | cloud: Int | sea: Int | orb: Int | orb_height: F64 {
-  dawn        | 0x2f4f8f    | 0xe8a080     | 0xd8a8b0   | 0x2a5f8f | 0xffe9b0 | 5.5
+  dawn        | 0x2c48b4    | 0xfca090     | 0xf0b0d8   | 0x2a5f8f | 0xffe9b0 | 5.5
   noon        | 0x2468b8    | 0x86bce0     | 0xb8d8f0   | 0x146896 | 0xfffbd8 | 11.0
   overcast    | 0x34383c    | 0x8c9094     | 0xa0a4a8   | 0x145c70 | 0xaab4ba | 9.5
   sunset      | 0x30205c    | 0xe06848     | 0xa85878   | 0x3a3c78 | 0xffc860 | 4.8
