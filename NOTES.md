@@ -14,3 +14,18 @@
 5. When I fail, I'm told what went wrong, and it's true.
 6. Resizing the window never changes what happens.
 7. Every job can be done in its time, at a human pace.
+
+## Other rules
+- The clock starts at the first move, or at Enter. It stops during a pause.
+- If the program is suspended for more than two seconds, it comes back paused.
+- A window that's too small doesn't pause the game.
+- The first touch ends a lift. Touching the quay, a stack, the hull, the cabin or the water loses
+  the crate, and so does dragging the cable across a stack or swinging past 60 degrees.
+- Positions and speeds are judged to the nearest centimeter, relative to the barge. A landing that's
+  exactly at a limit counts.
+- A nudge does nothing past the end of the rail or the cable. Presses can put the trolley at most
+  about two meters behind, so it stops soon after a held key is released.
+- The air halves a swing in about 35 seconds.
+- Gusts and drift are the same on every try. A gust lasts three seconds, and is announced two
+  seconds ahead.
+- Two stars take 550 points, and three take 750. The list of jobs keeps the best score for each.
