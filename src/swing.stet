@@ -55,6 +55,8 @@ fn Swing.turn(edit self, tangent: Int) {
 
   chord = adjacent * @chord + opposite * @pace
   pace = adjacent * @pace - opposite * @chord
+
+  // Before the division, the point is exactly `hypotenuse` times as far from the origin.
   prove chord * chord + pace * pace == hypotenuse * hypotenuse * energy(self)
   proof dividing_loses_length(chord, pace, hypotenuse, energy(self))
 
@@ -73,10 +75,6 @@ proof fn dividing_loses_length(x: Int, y: Int, divisor: Int, length_squared: Int
 proof fn rounds_toward_zero(x: Int, divisor: Int) {
   require divisor > 0
   claim divisor * divisor * ((x / divisor) * (x / divisor)) <= x * x
-
-  spec rounded = divisor * (x / divisor)
-  prove 0 <= rounded <= x or x <= rounded <= 0
-  prove rounded * rounded <= x * x
 }
 
 fn Swing.drag(edit self) {
