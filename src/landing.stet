@@ -39,19 +39,21 @@ pub spec fn is_soft_touchdown_on_mark(reading: Reading, leeway: Int) -> Bool {
     and -50 <= reading.slide <= 50
 }
 
+pub spec fn is_fair_blame(faults: Faults, reading: Reading, leeway: Int) -> Bool {
+  reading.height <= 0
+    and faults.is_off_mark == (reading.offset < -leeway or reading.offset > leeway)
+    and faults.is_too_hard == (reading.sink > 100)
+    and faults.is_too_sideways == (reading.slide < -50 or reading.slide > 50)
+    and (faults.is_off_mark or faults.is_too_hard or faults.is_too_sideways)
+}
+
 // Returns none while the lift goes on.
 pub fn judge(reading: Reading, leeway: Leeway, accident: Accident?, is_time_up: Bool) -> Outcome? {
   // A soft touchdown on the mark counts, whatever else happens in that instant. Nothing else does.
   claim (result == some(:landed)) == is_soft_touchdown_on_mark(reading, leeway)
 
   // A failure is blamed on what really happened, and a bad landing on each of its faults.
-  claim if result is some(:bad_landing(faults)) {
-    reading.height <= 0
-      and faults.is_off_mark == (reading.offset < -leeway or reading.offset > leeway)
-      and faults.is_too_hard == (reading.sink > 100)
-      and faults.is_too_sideways == (reading.slide < -50 or reading.slide > 50)
-      and (faults.is_off_mark or faults.is_too_hard or faults.is_too_sideways)
-  }
+  claim if result is some(:bad_landing(faults)) { is_fair_blame(faults, reading, leeway) }
 
   claim if result is some(:accident(blamed)) { accident == some(blamed) }
   claim if result is some(:out_of_time) { is_time_up }

@@ -3,7 +3,7 @@
 import ./crane { Control, Crane, Point }
 import ./harbor { crate_height }
 import ./jobs { Job }
-import ./landing { Accident, Outcome, Reading, is_soft_touchdown_on_mark, judge }
+import ./landing { Accident, Outcome, Reading, is_fair_blame, is_soft_touchdown_on_mark, judge }
 import ./swing { energy, tick_seconds, ticks_per_second }
 import ./wind
 
@@ -18,6 +18,9 @@ pub type Lift {
   pub readonly outcome: Outcome?,
 }
   claim (@outcome == some(:landed)) == is_soft_touchdown_on_mark(@reading, @job.harbor.leeway)
+  claim if @outcome is some(:bad_landing(faults)) {
+    is_fair_blame(faults, @reading, @job.harbor.leeway)
+  }
 
   // No lift goes on past the bell, and the clock is never blamed before it.
   claim @ticks <= @job.seconds * ticks_per_second
@@ -55,7 +58,8 @@ pub fn Lift.tick(edit self) {
     energy(@crane.swing) <= energy((old @crane).swing)
   }
 
-  // An outcome is final.
+  // The clock runs until there's an outcome, and that is final.
+  claim if old @outcome is none { @ticks == old @ticks + 1 }
   claim if old @outcome is not none { identical(self, old self) }
 
   if @outcome is not none { return }
