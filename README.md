@@ -50,5 +50,5 @@ These are about calls that return. Overflow and indexes are checked at run time.
 |-|-|
 | swing, motor, crane, wind | The physics |
 | harbor, jobs, lift, landing, score, coach | The rules |
-| app, view, main | The game's stages, its keys and the terminal |
+| app, keyboard, view, main | The game's stages, its keys and the terminal |
 | picture, scene, backdrop, effects, panel, cards, report | What's drawn and said |

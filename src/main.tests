@@ -1,6 +1,7 @@
 // These tests run the real main on a fake terminal. Time is simulated, so waiting takes no time.
 import sockets { FakeSignals }
 import system { FakeEnv, FakeLog, FakeStdin, FakeStdout }
+import tasks
 import unix { FakeTerminal }
 import extra/tui
 
@@ -63,4 +64,60 @@ test "resizing the window, even to nothing, doesn't change how a lift ends" {
   expect main() == 0
   expect last_screen().contains("TIME 63.0") and last_screen().contains("749 points")
   expect last_screen().contains("Down at 0.72 m/s, 0.16 m from the mark's center.")
+}
+
+// A terminal that takes this long over each frame.
+type SlowTerminal { frame_time: Duration }
+
+SlowTerminal is Stdout {
+  forward write, flush
+
+  fn write_unbuffered(self, data: [u8], more_ms: Int) -> Stdout.write_unbuffered {
+    _ = tasks.sleep(@frame_time)
+    Stdout.write_unbuffered(data, more_ms)
+  }
+}
+
+// A key that's held down repeats about 30 times a second.
+fn hold(key: Str, start: Duration, repeats: Int) {
+  for repeat in 0..repeats { Stdin.after(start + 33ms * repeat, key) }
+}
+
+test "a window that's slow to draw doesn't change what a held key does" {
+  run_as_written()
+  Stdin.after(1s, "\r")
+  hold("\x1b[C", 3s, 110)
+  hold("j", 9s, 90)
+  Stdin.after(18s, "q")
+  with Stdout = SlowTerminal { frame_time: each(0ms, 45ms, 170ms, 900ms) } { expect main() == 0 }
+  expect last_screen().contains("TIME 66.8  SWING  2.2 m")
+  expect last_screen()
+    .contains("AIM ✗ 1.95 m →  HEIGHT  0.00 m  DROP ✗ 2.34/1.00 m/s  SIDE ✗ 0.63/0.50 m/s")
+}
+
+test "Esc is a key of its own, unless the rest of an arrow follows it" {
+  run_as_written()
+
+  // The height is rounded up, here from a hair over 4.15.
+  (rest, shown) = each(("", "DOCKSIDE CRANE"), ("[B", "HEIGHT  4.16 m"))
+  Stdin.after(1s, "\r")
+  Stdin.after(3s, "\x1b")
+  if not rest.is_empty() { Stdin.after(3010ms, rest) }
+  Stdin.after(6s, "q")
+  expect main() == 0 and last_screen().contains(shown)
+}
+
+test "the game ends when its input does" {
+  run_as_written()
+  Stdin.stays_open = false
+  Stdin.after(1s, "\r")
+  expect main() == 130 and Terminal.mode is :normal
+}
+
+test "no key is lost or repeated, however the keyboard's core and the view's take turns" {
+  Stdin.after(100ms, "\r")
+  for press in 0..3 { Stdin.after(200ms + 33ms * press, "k") }
+  Stdin.after(3500ms, "q")
+  simulate(only: [], () => { expect main() == 0 })
+  expect last_screen().contains("HEIGHT  5.55 m")
 }

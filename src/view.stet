@@ -4,6 +4,7 @@ import extra/tui { Frame, Key }
 import ./app { App, Command }
 import ./cards { card }
 import ./effects
+import ./keyboard { Keyboard }
 import ./panel
 import ./picture { Picture }
 import ./scene
@@ -13,16 +14,33 @@ const frame_time = 33ms
 // This runs again after every key or timer, so the state changes only inside a handler. Only `draw`
 // sees the window's size, and it can't change the game.
 pub fn show(edit app: App, has_rich_color: Bool) {
-  if ui.every("frame", frame_time) { app.catch_up(ui.elapsed()) }
+  if ui.every("frame", frame_time) { play(edit app) }
+
+  // The keyboard has the same key, along with the time that it arrived.
   ui.intercept_keys(event => {
-    :key(pressed, :plain | :shift) = event else return false
-    key: Key = if pressed is :char(letter) { :char(letter.lower_ascii()) } else { pressed }
-    if key is :char('q') { ui.quit() }
-    if command_for(key) is some(command) { app.handle(command, ui.elapsed()) }
-    true
+    play(edit app)
+    event is :key(_, :plain | :shift)
   })
 
   ui.canvas((edit frame) => draw(edit frame, app, has_rich_color))
+}
+
+// Brings the game up to now, with each key at the time that it arrived.
+fn play(edit app: App) {
+  (arrivals, now) = Keyboard.take_arrivals()
+  for arrival in arrivals {
+    app.catch_up(arrival.time)
+    for event in arrival.events { handle_event(edit app, event, arrival.time) }
+  }
+
+  app.catch_up(now)
+}
+
+fn handle_event(edit app: App, event: tui.Event, time: Duration) {
+  :key(pressed, :plain | :shift) = event else return
+  key: Key = if pressed is :char(letter) { :char(letter.lower_ascii()) } else { pressed }
+  if key is :char('q') { ui.quit() }
+  if command_for(key) is some(command) { app.handle(command, time) }
 }
 
 fn command_for(key: Key) -> Command? {

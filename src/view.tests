@@ -1,4 +1,26 @@
-// A Session runs the view with no terminal.
+// A Session runs the view with no terminal, and the real keyboard listens to a fake one.
+import screen_io { ScreenIo }
+import sim
+import system { FakeStdin }
+import tasks
+
+type FakeScreen {}
+
+FakeScreen is ScreenIo {
+  forward size, palette, is_full_screen, hold, release, draw, write, wait_for_resize, suspend
+
+  fn read(self, max_bytes: Size) -> ScreenIo.read {
+    match Stdin.read(max_bytes) {
+      :ok(bytes) => :bytes(bytes)
+      :timed_out => :timed_out
+      else => :canceled
+    }
+  }
+}
+
+with Stdin = FakeStdin { input: [], stays_open: true },
+  ScreenIo = FakeScreen {},
+  Keyboard = keyboard.Inbox.new()
 
 const down = "\x1b[B"
 const right = "\x1b[C"
@@ -7,6 +29,7 @@ type Player { app: App, session: ui.Session }
 
 // Starts at the first job's briefing.
 fn Player.new(columns: Int = 80, rows: Int = 24) -> Player {
+  sim.set_max_delay(0s)
   var player = Player { app: App.new(), session: ui.Session.new((columns, rows)) }
   player.type_keys("\r")
   player
@@ -19,11 +42,12 @@ fn Player.frame(edit self) -> Frame {
 
 fn Player.screen(edit self) -> Text { @frame().text() }
 
-// Types the keys this many times, and waits after each.
+// Types the keys this many times, and waits after each. No frame is drawn during a wait.
 fn Player.type_keys(edit self, keys: Str, times: Int = 1, wait: Duration = 500ms) {
   for _ in 0..times {
+    Stdin.input.extend(keys)
+    tasks.cancel_when(() => { _ = tasks.sleep(wait) }, keyboard.listen)
     @session.send_keys(keys)
-    _ = @frame()
     @session.advance(wait)
     _ = @frame()
   }
@@ -120,4 +144,15 @@ test "Esc goes back to the list of jobs, which shows the best scores" {
   player.type_keys("\x1b")
   expect player.screen().contains("  First Light      ★★☆  749")
   expect player.screen().contains("▸ Over the Top     ☆☆☆    -")
+}
+
+test "a frame that takes seconds doesn't pause the game, but a suspension does" {
+  var player = Player.new()
+  player.type_keys(right, wait: 5s)
+  expect player.app.phase is :running and player.app.lift.ticks == 500
+
+  // Nothing runs while the program is suspended, not even the keyboard's core.
+  _ = tasks.sleep(5s)
+  player.type_keys(right)
+  expect player.app.phase is :paused and player.app.lift.ticks == 500
 }

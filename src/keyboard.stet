@@ -1,0 +1,94 @@
+// Reads the keyboard on a core of its own, and notes when each key arrives. If keys were timed as
+// the view got to them, a window that's slow to draw would bunch them up, and change the outcome.
+import screen_io { ScreenIo }
+import tasks
+import extra/tui { Event }
+
+const max_read_bytes = 4096
+
+// A quiet keyboard still reports this often, so that a slow frame isn't taken for a suspension.
+const report_period = 500ms
+
+// What was typed at `time`, which counts from the start of the game. It may be nothing.
+pub data Arrival { events: List<Event>, time: Duration }
+
+// `unread` has the same input as bytes, for term_ui, which sees to keys such as Ctrl-C and Ctrl-Z.
+pub type Inbox {
+  started: MonotonicTime,
+  changed: tasks.Notify,
+  arrivals: List<Arrival> = [],
+  unread: List<u8> = [],
+  is_closed: Bool = false,
+}
+
+pub locked port Keyboard = Inbox { add, take_arrivals, has_input, take_input, close, changes }
+
+pub fn Inbox.new() -> Inbox {
+  Inbox { started: Clock.monotonic(), changed: tasks.Notify.new() }
+}
+
+// The clock is read under the lock, here and below, so no key is older than a frame that missed it.
+pub fn Inbox.add(edit self, take events: List<Event>, bytes: [u8]) {
+  @arrivals.push(Arrival { events, time: Clock.monotonic() - @started })
+  @unread.extend(bytes)
+  @changed.wake_all()
+}
+
+// Returns all that has arrived since the last call, and the time now.
+pub fn Inbox.take_arrivals(edit self) -> (List<Arrival>, Duration) {
+  (replace(edit @arrivals, []), Clock.monotonic() - @started)
+}
+
+pub fn Inbox.has_input(self) -> Bool { not @unread.is_empty() or @is_closed }
+
+// Returns none if there's nothing to read yet, and no bytes if there never will be.
+pub fn Inbox.take_input(edit self, max_bytes: Size) -> List<u8>? {
+  if not @has_input() { return none }
+  rest = @unread.split_off(min(max_bytes, @unread.size))
+  replace(edit @unread, rest)
+}
+
+pub fn Inbox.close(edit self) {
+  @is_closed = true
+  @changed.wake_all()
+}
+
+pub fn Inbox.changes(self) -> tasks.Notify { @changed }
+
+// Passes on what's typed, until the input ends or this is canceled.
+pub fn listen() {
+  var parser = tui.InputParser.new(max_read_bytes)
+  loop {
+    // A lone Esc is known to be a key only when nothing follows it.
+    timeout = parser.next_timeout() else report_period
+    input = tasks.limit_waits(timeout, () => ScreenIo.read(max_read_bytes))
+    bytes: List<u8> = match input {
+      :bytes(read) => read
+      :timed_out => []
+      :closed | :canceled | :malformed => return Keyboard.close()
+    }
+
+    if input is :timed_out { parser.flush() } else { parser.push(bytes) }
+    var events = List<Event>()
+    while parser.next_without_alt() is some(event) { events.push(event) }
+    Keyboard.add(events, bytes)
+  }
+}
+
+// The screen as term_ui gets it, with its input taken from the keyboard's inbox.
+pub data Relay {}
+
+pub Relay is ScreenIo {
+  forward size, palette, is_full_screen, hold, release, draw, write, wait_for_resize, suspend
+
+  fn read(self, max_bytes: Size) -> ScreenIo.read {
+    loop {
+      // This looks before it waits, since a view that's behind with its frames has no time to wait.
+      if Keyboard.take_input(max_bytes) is some(bytes) {
+        return if bytes.is_empty() { :closed } else { :bytes(bytes) }
+      }
+
+      if not Keyboard.changes().wait_until(test: () => Keyboard.has_input()) { return :canceled }
+    }
+  }
+}
