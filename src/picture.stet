@@ -93,11 +93,27 @@ pub fn Picture.snap(self, point: Point) -> Point {
   }
 }
 
-// The pixels from `start` to `end` that are in view. Even a thin box gets one.
-fn span(start: F64, end: F64, count: Int) -> (Int, Int) {
+// The nearest line between two columns of cells. An edge there is shown exactly, whatever its inks.
+pub fn Picture.snap_to_cell(self, x: F64) -> F64 {
+  @view.left + (@across(x) / 2.0).round() * 2.0 * @pixel_width
+}
+
+// Rounds both ends to whole pixels. Even a thin box gets one.
+fn rounded(start: F64, end: F64) -> (F64, F64) {
   // The bias keeps an edge that's halfway through a pixel from flickering as its box moves.
   first = (start + 0.001).round()
-  last = max((end + 0.001).round(), first + 1.0)
+  (first, max((end + 0.001).round(), first + 1.0))
+}
+
+// The left and right edges of a box, as it's painted.
+pub fn Picture.sides(self, box: Box) -> (F64, F64) {
+  (left, right) = rounded(@across(box.left), @across(box.right))
+  (@view.left + left * @pixel_width, @view.left + right * @pixel_width)
+}
+
+// The pixels from `start` to `end` that are in view.
+fn span(start: F64, end: F64, count: Int) -> (Int, Int) {
+  (first, last) = rounded(start, end)
   (first.to_int_clamped(0, count), last.to_int_clamped(0, count))
 }
 

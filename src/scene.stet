@@ -98,19 +98,38 @@ fn paint_barge(edit picture: Picture, lift: Lift) {
   picture.fill(house, cabin_paint)
   picture.fill(Box.around(Point { x: house.left + 0.9, y: house.top - 0.8 }, 1.0, 0.7), lit_window)
 
-  // The crate is on the mark when all of it is within the painted strip.
-  half_width = crate_width / 2.0 + F64(harbor.leeway) / 100.0
   ink = if lift.reading.is_on_mark(harbor.leeway) { mark_found } else { mark_waiting }
-  strip = Box {
-    left: mark.x - half_width,
-    right: mark.x + half_width,
-    bottom: mark.y - 0.4,
-    top: mark.y,
-  }
-
+  strip = mark_strip(picture, lift)
   picture.fill(strip, ink)
-  for x in [strip.left, strip.right] {
+  for x in [strip.left + picture.pixel_width, strip.right - picture.pixel_width] {
     picture.write(Point { x, y: mark.y + 2.5 * picture.pixel_height }, "▾", ink)
+  }
+}
+
+// The crate is on the mark when all of it is within this painted strip.
+fn mark_strip(picture: Picture, lift: Lift) -> Box {
+  half_width = crate_width / 2.0 + F64(lift.job.harbor.leeway) / 100.0
+  top = picture.snap(lift.mark()).y
+  Box {
+    left: picture.snap_to_cell(lift.mark().x - half_width),
+    right: picture.snap_to_cell(lift.mark().x + half_width),
+    bottom: top - 0.4,
+    top,
+  }
+}
+
+// Rounding could put the crate on the other side of the paint's edge from where the judge has it.
+// This is how far to move it so that they agree, which is at most a pixel or two.
+fn shift_to_agree(picture: Picture, lift: Lift, crate: Box) -> F64 {
+  strip = mark_strip(picture, lift)
+  (left, right) = picture.sides(crate)
+  (room_left, room_right) = (left - strip.left, strip.right - right)
+  if lift.reading.is_on_mark(lift.job.harbor.leeway) {
+    min(room_right, 0.0) - min(room_left, 0.0)
+  } else if lift.reading.offset < 0 {
+    -max(room_left + picture.pixel_width, 0.0)
+  } else {
+    max(room_right + picture.pixel_width, 0.0)
   }
 }
 
@@ -134,7 +153,9 @@ fn paint_load(edit picture: Picture, lift: Lift) {
   pivot = lift.crane.pivot()
   load = lift.crane.load()
   base = picture.snap(Point { x: load.x, y: load.y - crate_height / 2.0 })
-  crate = crate_at(Point { x: base.x, y: base.y + crate_height / 2.0 })
+  middle = Point { x: base.x, y: base.y + crate_height / 2.0 }
+  shift = shift_to_agree(picture, lift, crate_at(middle))
+  crate = crate_at(Point { ..middle, x: middle.x + shift })
 
   // A dotted line shows what's directly below the crate.
   var y = 0.5
