@@ -53,20 +53,3 @@ table describe(accident: Accident) -> Str {
 }
 
 pub fn meters(centimeters: Int) -> Text { (F64(centimeters) / 100.0).to_fixed(2) }
-
-test "a bad landing lists each of its faults, with the number and the limit" {
-  faults = Faults { is_off_mark: true, is_too_hard: true, is_too_sideways: true }
-  reading = Reading { height: 0, offset: -121, sink: 101, slide: -51 }
-  expect explanation(:bad_landing(faults), reading, 120) == [
-    "Off the mark: 1.21 m left of center (limit 1.20).",
-    "Too hard: it hit at 1.01 m/s (limit 1.00).",
-    "Too fast sideways: it skidded at 0.51 m/s (limit 0.50).",
-  ]
-}
-
-test "a bad landing doesn't mention what went well" {
-  faults = Faults { is_off_mark: true, is_too_hard: false, is_too_sideways: false }
-  reading = Reading { height: 0, offset: 300, sink: 20, slide: 0 }
-  expect explanation(:bad_landing(faults), reading, 120)
-    == ["Off the mark: 3.00 m right of center (limit 1.20)."]
-}

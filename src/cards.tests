@@ -1,0 +1,85 @@
+import ./crane { Control }
+import ./landing { Accident }
+
+// A key, how many times it's pressed, and how long the player waits after each.
+type Step = (Control, Int, Duration)
+
+// Plays the steps, and then lets the lift end.
+fn played(job: Int, steps: [Step]) -> App {
+  var app = App.new()
+  for _ in 0..job { app.handle(:move(:lower), 0s) }
+  app.handle(:confirm, 0s)
+
+  var now = 0s
+  for (control, times, wait) in steps {
+    for _ in 0..times {
+      app.handle(:move(control), now)
+      now += wait
+    }
+  }
+
+  while app.phase is :running {
+    app.catch_up(now)
+    now += 1s
+  }
+
+  app
+}
+
+fn words(lines: [Line]) -> List<Text> { lines.map(line => line.map(run => run.text).join("")) }
+
+// In the first job, inches the crate this far out, and taps it down.
+fn lowered_after(inches: Int) -> List<Text> {
+  words(card(played(0, [(:inch_right, inches, 330ms), (:lower, 20, 500ms)])))
+}
+
+test "the card names what the crate was lowered onto" {
+  (inches, reason) = each(
+    (0, "It hit the quay. Keep it up until it's over the barge."),
+    (19, "It missed the barge and went into the water."),
+    (23, "It struck the barge's hull, and missed the open deck."),
+    (64, "It hit the barge's cabin, which is past the mark."),
+  )
+  expect lowered_after(inches) == ["Crate lost", reason, "Press Enter to try again."]
+}
+
+test "the card says when a stack was in the way" {
+  expect words(card(played(1, [(:right, 5, 500ms)])))[1]
+    == "It hit a stack of containers. Raise it clear, and allow for the swing."
+}
+
+test "the card says when the time ran out" {
+  expect words(card(played(0, [(:raise, 1, 1s)]))) == [
+    "Out of time",
+    "The clock ran out with the crate still in the air.",
+    "Press Enter to try again.",
+  ]
+}
+
+test "the card for a bad landing has the judge's numbers, and this job's limit" {
+  app = played(0, [(:inch_right, 32, 330ms), (:lower, 20, 500ms)])
+  expect -320 < app.lift.reading.offset < -280
+  distance = "{-app.lift.reading.offset / 100}.{(-app.lift.reading.offset % 100).zero_pad(2)}"
+  expect words(card(app)) == [
+    "Bad landing",
+    "Off the mark: {distance} m left of center (limit 1.20).",
+    "Press Enter to try again.",
+  ]
+}
+
+// A new kind of accident doesn't compile until it has a row here.
+table telling_words(accident: Accident) -> Str {
+  :hit_quay  => "hit the quay"
+  :hit_hull  => "hull"
+  :hit_cabin => "cabin"
+  :hit_stack => "hit a stack"
+  :hit_water => "water"
+  :snagged   => "cable dragged"
+  :thrown    => "swung too high"
+}
+
+test "each accident's card names that accident, and no other" {
+  (accident, other) = (each(Accident.all), each(Accident.all))
+  text = words(result_card(App.new(), :accident(accident))).join(" ")
+  expect text.contains(telling_words(other)) == (other == accident)
+}
