@@ -90,9 +90,42 @@ pub fn Harbor.mark(self, seconds: F64) -> Point {
   }
 }
 
+// Whether a crate whose middle is at `load` reaches into the box. It's 2 m wide and 1.6 m tall.
+spec fn reaches_into(load: Point, box: Box) -> Bool {
+  load.x + 1.0 > box.left
+    and load.x - 1.0 < box.right
+    and load.y + 0.8 > box.bottom
+    and load.y - 0.8 < box.top
+}
+
+// Whether it would be true to tell the player this. The harbor has no part in throwing a crate.
+pub spec fn has_happened(
+  accident: Accident,
+  harbor: Harbor,
+  pivot: Point,
+  load: Point,
+  seconds: F64,
+) -> Bool {
+  mark = harbor.mark(seconds)
+  match accident {
+    :hit_quay => reaches_into(load, quay)
+    :hit_hull => reaches_into(load, hull(mark))
+    :hit_cabin => reaches_into(load, cabin(mark))
+    :hit_stack => any stack in harbor.stacks { reaches_into(load, stack.box(mark)) }
+    :snagged => any stack in harbor.stacks { is_snagged_on(stack.box(mark), pivot, load) }
+    :hit_water => load.y - 0.8 <= 0.0
+    :thrown => false
+  }
+}
+
 // What a crate that hangs from `pivot` to `load` has run into, if anything. The open deck counts as
 // hull here, since it's for the judge to tell a touchdown from a crash.
 pub fn Harbor.collision(self, pivot: Point, load: Point, seconds: F64) -> Accident? {
+  claim if result is some(cause) { has_happened(cause, self, pivot, load, seconds) }
+  claim every cause: Accident {
+    if result is none { not has_happened(cause, self, pivot, load, seconds) }
+  }
+
   crate = crate_at(load)
   mark = @mark(seconds)
   if @stacks.any(stack => crate.overlaps(stack.box(mark))) { return :hit_stack }

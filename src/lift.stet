@@ -1,7 +1,7 @@
 // One attempt at a job. Nothing here knows about the screen or the real clock, so the same keys on
 // the same ticks always end the same way.
 import ./crane { Control, Crane, Point }
-import ./harbor { crate_height }
+import ./harbor { crate_height, has_happened }
 import ./jobs { Job }
 import ./landing { Accident, Outcome, Reading, is_fair_blame, is_soft_touchdown_on_mark, judge }
 import ./swing { energy, tick_seconds, ticks_per_second }
@@ -22,16 +22,41 @@ pub type Lift {
     is_fair_blame(faults, @reading, @job.harbor.leeway)
   }
 
+  // The reading is of where the crate is now.
+  claim is_place_of(@reading, @crane, @job.harbor.mark(seconds_at(@ticks)))
+
+  // An accident that's blamed really happened, and none goes unnoticed.
+  claim if @outcome is some(:accident(cause)) { is_true_of(cause, @job, @crane, @ticks) }
+  claim every cause: Accident {
+    if @outcome is none | some(:out_of_time) { not is_true_of(cause, @job, @crane, @ticks) }
+  }
+
   // No lift goes on past the bell, and the clock is never blamed before it.
   claim @ticks <= @job.seconds * ticks_per_second
   claim if @outcome is none { @ticks < @job.seconds * ticks_per_second }
   claim if @outcome is some(:out_of_time) { @ticks == @job.seconds * ticks_per_second }
 
+// The crate is down exactly when its base has reached the deck, and its offset is the nearest
+// centimeter.
+spec fn is_place_of(reading: Reading, crane: Crane, mark: Point) -> Bool {
+  (reading.height <= 0) == (crane.load().y - 0.8 - mark.y <= 0.0)
+    and is_nearest_centimeter(reading.offset, crane.load().x - mark.x)
+}
+
+spec fn is_nearest_centimeter(centimeters: Int, meters: F64) -> Bool {
+  (meters * 100.0).round().to_int() is some(nearest) and centimeters == nearest
+}
+
+spec fn is_true_of(cause: Accident, job: Job, crane: Crane, ticks: Size) -> Bool {
+  if cause is :thrown { return crane.swing.cosine() < 0.5 }
+  has_happened(cause, job.harbor, crane.pivot(), crane.load(), seconds_at(ticks))
+}
+
 pub fn Lift.new(take job: Job) -> Lift {
   crane = Crane.new(job.trolley_x, job.cable)
-  base = base_from(job.harbor.mark(0.0), crane)
+  base = base_from(job.harbor.mark(seconds_at(0)), crane)
   reading = measure(base, base)
-  outcome = judge(reading, job.harbor.leeway, accident(job, crane, 0.0), false)
+  outcome = judge(reading, job.harbor.leeway, accident(job, crane, seconds_at(0)), false)
   Lift { job, crane, ticks: 0, reading, outcome }
 }
 
@@ -62,6 +87,14 @@ pub fn Lift.tick(edit self) {
   claim if old @outcome is none { @ticks == old @ticks + 1 }
   claim if old @outcome is not none { identical(self, old self) }
 
+  // The speeds are how far the crate went in this tick, as seen from the barge.
+  claim if old @outcome is none {
+    before = base_from((old self).mark(), old @crane)
+    after = base_from(@mark(), @crane)
+    is_nearest_centimeter(@reading.sink, (before.y - after.y) / 0.01)
+      and is_nearest_centimeter(@reading.slide, (after.x - before.x) / 0.01)
+  }
+
   if @outcome is not none { return }
   before = base_from(@mark(), @crane)
   is_time_up = @ticks_left() == 1
@@ -81,6 +114,12 @@ fn base_from(mark: Point, crane: Crane) -> Point {
 // Speeds come from how far the crate really moved in the tick, so they include the swing, both
 // motors and the barge. The height is rounded up, so that it's 0 only when the crate is down.
 fn measure(before: Point, now: Point) -> Reading {
+  claim (result.height <= 0) == (now.y <= 0.0)
+
+  prove if now.y > 1000.0 { now.y * 100.0 >= 1.0 }
+  prove if 0.0 < now.y <= 1000.0 { now.y * 100.0 > 0.0 }
+  prove if now.y * 100.0 > 0.0 { (now.y * 100.0).ceil().round() >= 1.0 }
+
   Reading {
     height: whole((now.y * 100.0).ceil()),
     offset: whole(now.x * 100.0),

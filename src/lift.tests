@@ -1,3 +1,4 @@
+import math { tau }
 import ./harbor { Harbor }
 import ./jobs { jobs }
 import ./landing { Faults }
@@ -107,7 +108,9 @@ test "pumping the swing throws the crate" {
   var lift = hanging_at(15.0, 3.0)
   while lift.outcome is none {
     lift.press(if lift.crane.swing.sine() > 0.0 { :left } else { :right })
-    lift.wait(holding)
+    for _ in 0..holding {
+      if lift.outcome is none { lift.tick_with_referee() }
+    }
   }
 
   expect lift.outcome == :accident(:thrown)
@@ -132,4 +135,107 @@ test "any play of any job comes to an end" (presses: List<(Control, u8)>) {
 
   lift.wait(lift.ticks_left())
   expect lift.outcome is not none
+}
+
+// A second referee, who has the harbor's sizes written out, and uses none of its code. It returns
+// what the crate is touching, with a margin that's added to every solid thing.
+fn contacts(lift: Lift, margin: F64) -> List<Accident> {
+  (pivot, load, mark) = (lift.crane.pivot(), lift.crane.load(), mark_of(lift))
+  var found = List<Accident>()
+  var solids: List<(Accident, F64, F64, F64)> = [
+    (:hit_quay, -99.0, 12.0, 2.0),
+    (:hit_hull, mark.x - 4.5, mark.x + 6.9, mark.y),
+    (:hit_cabin, mark.x + 4.5, mark.x + 6.5, mark.y + 2.2),
+  ]
+  for stack in lift.job.harbor.stacks {
+    (x, floor) = if stack.is_on_barge { (mark.x + stack.x, mark.y) } else { (stack.x, 2.0) }
+    top = floor + 2.0 * F64(stack.containers)
+    solids.push((:hit_stack, x - 1.2, x + 1.2, top))
+    cable_x = load.x + (pivot.x - load.x) * (top - load.y) / (pivot.y - load.y)
+    if load.y < top + margin and (cable_x - x).abs() < 1.2 + margin { found.push(:snagged) }
+  }
+
+  for (cause, left, right, top) in solids {
+    if left - 1.0 - margin < load.x < right + 1.0 + margin and load.y - 0.8 < top + margin {
+      found.push(cause)
+    }
+  }
+
+  if load.y - 0.8 < margin { found.push(:hit_water) }
+  if (load.x - pivot.x).abs().atan2(pivot.y - load.y) > 60.0.to_radians() - margin {
+    found.push(:thrown)
+  }
+
+  found
+}
+
+fn mark_of(lift: Lift) -> Point {
+  (harbor, turns) = (lift.job.harbor, tau * F64(lift.ticks) / 100.0)
+  Point {
+    x: harbor.berth + harbor.drift * (turns / 26.0).sin(),
+    y: 1.2 + harbor.swell * (turns / 5.0).sin(),
+  }
+}
+
+// The middle of the crate's base from the mark, in centimeters.
+fn place_of(lift: Lift) -> (F64, F64) {
+  (load, mark) = (lift.crane.load(), mark_of(lift))
+  (100.0 * (load.x - mark.x), 100.0 * (load.y - 0.8 - mark.y))
+}
+
+fn Lift.tick_with_referee(edit self) {
+  (x_before, y_before) = place_of(self)
+  @tick()
+  (x, y) = place_of(self)
+  expect F64(@reading.offset).is_near(x, 0.501) and F64(@reading.height).is_near(y + 0.5, 0.501)
+  expect F64(@reading.sink).is_near(100.0 * (y_before - y), 0.501)
+  expect F64(@reading.slide).is_near(100.0 * (x - x_before), 0.501)
+  match @outcome {
+    none | some(:out_of_time) => expect contacts(self, -1e-6).is_empty()
+    some(:accident(cause)) => expect contacts(self, 1e-6).has(cause)
+    // A touchdown comes from above, and not through the side of the hull.
+    some(:landed | :bad_landing(_)) => expect y <= 1e-6 and y_before > -1e-6 and x.abs() < 451.0
+  }
+}
+
+// Presses the keys a quarter of a second apart, and then taps the crate down.
+fn refereed(job: Job, trolley_x: F64, controls: [Control]) -> Outcome? {
+  var lift = Lift.new(Job { ..job, trolley_x, cable: 4.0 })
+  for press in 0..controls.size + 60 {
+    lift.press(controls.get(press) else :lower)
+    for _ in 0..if press < controls.size { 25 } else { 40 } {
+      if lift.outcome is none { lift.tick_with_referee() }
+    }
+  }
+
+  lift.outcome
+}
+
+type RailPlace = Int where 30 <= it <= 280
+
+test "any lift ends at its first touch, as a second referee sees it" (
+  job: u8,
+  decimeters: RailPlace,
+  controls: List<Control>,
+) {
+  expect refereed(jobs[Int(job) % jobs.size], F64(decimeters) / 10.0, controls) is not none
+}
+
+test "the referee agrees wherever along the rail the crate is lowered" {
+  outcomes =
+    jobs.flat_map(job => List.filled_by(100, step => refereed(job, 3.01 + 0.25 * F64(step), [])))
+  expect outcomes.has(:landed)
+  for cause in [Accident.hit_quay, :hit_stack, :hit_water, :hit_hull, :hit_cabin] {
+    expect outcomes.has(:accident(cause))
+  }
+}
+
+test "backing the trolley over a stack snags the cable" {
+  var lift = Lift.new(Job { ..jobs[1], trolley_x: 13.5, cable: 10.6 })
+  while lift.outcome is none {
+    lift.press(:left)
+    lift.tick_with_referee()
+  }
+
+  expect lift.outcome == :accident(:snagged)
 }
