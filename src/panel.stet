@@ -1,6 +1,6 @@
 // The instruments above and below the harbor, and the cards that are laid over it.
 import extra/tui { Frame, Run, Style }
-import ./landing { max_sink, max_slide }
+import ./landing { Reading, is_soft_touchdown_on_mark, max_sink, max_slide }
 import ./lift { Lift }
 import ./report { meters }
 import ./swing { ticks_per_second }
@@ -43,8 +43,27 @@ fn wind_warning(lift: Lift) -> Run {
   }
 }
 
+spec fn shows(gauge: Line, name: Str, is_good: Bool) -> Bool {
+  gauge.size >= 2
+    and gauge[0].text == name
+    and gauge[1].text.starts_with(if is_good { "✓" } else { "✗" })
+    and gauge[1].style == if is_good { good } else { bad }
+}
+
 // What the judge would see if the crate touched down now. Each gauge keeps its width as it changes.
 pub fn gauges(lift: Lift) -> List<Line> {
+  // Each gauge answers for its own limit.
+  claim result.size == 4
+  claim shows(result[0], "AIM ", lift.reading.offset.abs() <= lift.job.harbor.leeway)
+  claim shows(result[2], "DROP ", lift.reading.sink <= 100)
+  claim shows(result[3], "SIDE ", lift.reading.slide.abs() <= 50)
+
+  // Three check marks never lead to a bad landing, and a cross never to a good one.
+  claim (shows(result[0], "AIM ", true)
+      and shows(result[2], "DROP ", true)
+      and shows(result[3], "SIDE ", true))
+    == is_soft_touchdown_on_mark(Reading { ..lift.reading, height: 0 }, lift.job.harbor.leeway)
+
   reading = lift.reading
   way = if reading.offset < 0 { "→" } else if reading.offset > 0 { "←" } else { " " }
   aim = "{meters(reading.offset.abs()).pad_start(5)} m {way}"

@@ -1,4 +1,5 @@
-import ./jobs { jobs }
+import ./crane { Control }
+import ./jobs { Job, jobs }
 
 fn wind_after(ticks: Int) -> Text {
   var lift = Lift.new(jobs[3])
@@ -11,4 +12,50 @@ test "the player is warned of a gust, and of its direction" {
   expect wind_after(300) == "→→→ gust coming"
   expect wind_after(500) == "→→→ GUST"
   expect wind_after(1400) == "←←← gust coming"
+}
+
+// This leaves out the padding, and the marks, which are proved.
+fn words(line: Line) -> Text {
+  text = line.map(run => run.text).join("").replace("✓", "").replace("✗", "")
+  text.words().list().join(" ")
+}
+
+fn hundredths(number: Int) -> Text {
+  "{if number < 0 { "-" } else { "" }}{number.abs() / 100}.{(number.abs() % 100).zero_pad(2)}"
+}
+
+test "each gauge has its own number, and AIM points to the mark" (
+  controls: List<Control>,
+  start: u8,
+) {
+  var lift = Lift.new(Job { ..jobs[4], trolley_x: 15.0 + F64(start) / 20.0, cable: 5.0 })
+  for control in controls {
+    lift.press(control)
+    for _ in 0..37 { lift.tick() }
+    Reading { height, offset, sink, slide } = lift.reading
+    way = if offset == 0 { "" } else if lift.crane.load().x < lift.mark().x { " →" } else { " ←" }
+    expect gauges(lift).map(line => words(line)) == [
+      "AIM {hundredths(offset.abs())} m{way}",
+      "HEIGHT {hundredths(height)} m",
+      "DROP {hundredths(sink)}/1.00 m/s",
+      "SIDE {hundredths(slide.abs())}/0.50 m/s",
+    ]
+  }
+}
+
+test "in every job, the wind blows only as shown, and after two seconds' warning" {
+  var lift = Lift.new(jobs[each(0..jobs.size)]), shown = List<Text>()
+  while lift.outcome is none {
+    shown.push(words(status(lift)[3]))
+    if lift.wind() != 0.0 {
+      arrows = if lift.wind() > 0.0 { "→→→" } else { "←←←" }
+      expect shown[lift.ticks] == "WIND {arrows} GUST"
+      expect shown[lift.ticks - 200].contains(arrows)
+    }
+
+    lift.tick()
+  }
+
+  expect lift.outcome == :out_of_time
+  expect shown.count(line => line.contains("GUST")) <= 300 * lift.job.gusts.size
 }

@@ -91,6 +91,13 @@ test "the instruments show what the judge would see" {
   expect player.screen().contains("TIME 74.0") and player.screen().contains("DROP ✗")
 }
 
+test "a swing fails SIDE and not DROP, and a fast descent fails DROP and not SIDE" {
+  (keys, times, wait, drop, side) = each((right, 1, 1500ms, "✓", "✗"), (down, 20, 50ms, "✗", "✓"))
+  var player = Player.new()
+  player.type_keys(keys, times, wait)
+  expect player.screen().contains("DROP {drop}") and player.screen().contains("SIDE {side}")
+}
+
 test "a narrow window still has every instrument, and the reason for a failure" {
   var player = Player.new(40, 14)
   player.type_keys("\r")  // This puts away the briefing, which fills so small a window.
