@@ -201,6 +201,11 @@ table cue(control: Control) -> Str {
 fn paint_cue(edit picture: Picture, lift: Lift) {
   control = advice(lift.crane, lift.mark().x) else return
   load = lift.crane.load()
-  x = load.x + control.travel.sign() * (crate_width / 2.0 + 10.0 * picture.pixel_width)
-  picture.label(Point { ..load, x }, " {cue(control)} ", cue_ink, cue_plate)
+  beside = load.x + control.travel.sign() * (crate_width / 2.0 + 10.0 * picture.pixel_width)
+
+  // A wide swing mustn't push the key's name out of the window.
+  text = " {cue(control)} "
+  half_width = F64(text.char_count()) * picture.pixel_width
+  x = min(max(beside, picture.view.left + half_width), picture.view.right - half_width)
+  picture.label(Point { ..load, x }, text, cue_ink, cue_plate)
 }

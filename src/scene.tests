@@ -123,3 +123,28 @@ test "the paint agrees with the judge at any size, wherever the barge has drifte
 ) {
   check_mark(hovering(jobs[Int(job) % jobs.size], offset, 10 * Int(tenths)), columns, rows)
 }
+
+test "a cue is shown whole, even in a wide swing in a small window, and only in a coached job" {
+  (columns, rows) = each((40, 10), (80, 21))
+  job = Job { ..jobs[1], trolley_x: 21.5, cable: 8.0, is_coached: each(true, false) }
+
+  // Nudging to and fro in time with the crate builds a swing of about six meters.
+  var lift = Lift.new(job), cues = 0
+  for nudge in 0..8 {
+    lift.press(if nudge % 2 == 0 { :left } else { :right })
+    for _ in 0..290 { lift.tick() }
+  }
+
+  for _ in 0..80 {
+    for _ in 0..10 { lift.tick() }
+    expect lift.outcome is none
+    control = advice(lift.crane, lift.mark().x) else continue
+    var picture = Picture.new(columns, rows), frame = Frame.new((columns, rows))
+    paint(edit picture, lift, 0.0)
+    picture.show(edit frame, true)
+    expect frame.text().contains(cue(control)) == job.is_coached
+    cues += 1
+  }
+
+  expect cues > 10
+}

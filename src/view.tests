@@ -23,6 +23,7 @@ with Stdin = FakeStdin { input: [], stays_open: true },
   Keyboard = keyboard.Inbox.new()
 
 const down = "\x1b[B"
+const left = "\x1b[D"
 const right = "\x1b[C"
 
 type Player { app: App, session: ui.Session }
@@ -56,7 +57,7 @@ fn Player.type_keys(edit self, keys: Str, times: Int = 1, wait: Duration = 500ms
 test "each key moves the crane its own way" {
   (keys, x, cable) = each(
     (right, 10.0, 7.0),
-    ("\x1b[D", 8.0, 7.0),
+    (left, 8.0, 7.0),
     ("\x1b[A", 9.0, 6.65),
     (down, 9.0, 7.35),
     ("lj", 10.0, 7.35),
@@ -135,6 +136,32 @@ test "the cue shows when a second nudge will calm the swing" {
 fn Player.land_first_crate(edit self) {
   @type_keys(right, times: 11, wait: 480ms)
   @type_keys(down, times: 14)
+}
+
+// The key that the screen is asking for, as a player would read it.
+fn Player.cued_key(edit self) -> Text? {
+  line = try @screen().lines().first_where(line => line.contains(" now "))
+  keys: List<(Text, Text)> = [("←", left), ("→", right), ("z", "z"), ("x", "x")]
+  (keys.first_where(((sign, _)) => line.contains(sign)) else panic("the cue names no key")).1
+}
+
+test "pressing the key that a cue names calms the swing, for each of the four cues" {
+  // Over the mark, a nudge is answered by the opposite one, which leads back to it.
+  (nudge, answer) = each((right, left), (left, right), ("xx", "z"), ("zz", "x"))
+  var player = Player.new()
+  player.type_keys(right, times: 11, wait: 480ms)
+  player.type_keys(nudge, wait: 2s)
+  while player.cued_key() is none {
+    expect player.app.lift.ticks < 1500
+    player.type_keys("", wait: 50ms)
+  }
+
+  key = player.cued_key() else panic("there was a cue")
+  before = player.app.lift.crane.swing.reach(7.0)
+  player.type_keys("", wait: 250ms)
+  player.type_keys(key, wait: 2s)
+  expect player.app.lift.crane.swing.reach(7.0) < 0.6 * before
+  expect key == answer
 }
 
 test "a good landing shows its score" {
