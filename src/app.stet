@@ -30,10 +30,30 @@ pub type App {
 
 pub fn App.new() -> App { App { lift: Lift.new(jobs[0]) } }
 
+// A Duration stops growing at the end of its range, so the claims stay well short of that.
+const century = 24h * 36_525
+
+spec fn keeps_time(before: App, after: App) -> Bool {
+  after.clock.micros() - before.clock.micros() == 10_000 * (after.lift.ticks - before.lift.ticks)
+}
+
 // Plays every tick that's due, so a slow or skipped frame changes nothing.
 pub fn App.catch_up(edit self, now: Duration) {
+  // A frame only lets time pass, and only for a lift that's running.
+  claim Lift.press never called
+  claim if old @phase is not :running { identical(@lift, old @lift) and @phase == old @phase }
+
+  // The lift keeps to the real clock, at a tick for each 10 ms, however long the frame was.
+  claim if @phase is :running and old @clock <= now < century {
+    @clock <= now < @clock + 10ms and keeps_time(old self, self)
+  }
+
+  claim if old @phase is :running { (@phase is :paused) == (now - old @clock > 2s) }
+
   if @phase is :running and now - @clock > longest_gap { @phase = :paused }
   while @phase is :running and @clock + tick <= now {
+    invariant if @phase is :running and now < century { keeps_time(old self, self) }
+
     @lift.tick()
     @clock += tick
     if @lift.outcome is not none { @finish() }
