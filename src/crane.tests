@@ -77,3 +77,42 @@ test "once the controls are left alone, each swing is lower than the last" (
     last_peak = peak
   }
 }
+
+type Decimeters = Int where 25 <= it <= 135
+
+// The model is a weight on a rod, in plain x and y. It falls for a short step, and is then pulled
+// back along the rod to the cable's length. It knows nothing of angles, or of how a swing is
+// stored.
+test "the crate goes where a weight on a cable would, whatever the motors and the wind do" (
+  length: Decimeters,
+  controls: [Control; 12],
+  gust: i8,
+) {
+  wind = F64(gust) / 180.0
+  var crane = Crane.new(15.0, F64(length) / 10.0)
+  var x = crane.load().x, y = crane.load().y, x_speed = 0.0, y_speed = 0.0
+  for tick in 0..600 {
+    if tick % 25 == 0 and controls.get(tick / 25) is some(control) { crane.press(control) }
+    (trolley_before, cable_before) = (crane.pivot().x, crane.cable())
+    crane.tick(wind)
+    for step in 1..=100 {
+      (share, seconds) = (F64(step) / 100.0, 0.0001)
+      trolley = trolley_before + (crane.pivot().x - trolley_before) * share
+      cable = cable_before + (crane.cable() - cable_before) * share
+
+      // The air slows the crate's motion relative to the trolley.
+      x_speed += (wind - 0.04 * (x_speed - crane.trolley.speed)) * seconds
+      y_speed -= (9.81 + 0.04 * y_speed) * seconds
+      (out, down) = (x + x_speed * seconds - trolley, y + y_speed * seconds - 13.5)
+      scale = cable / out.hypot(down)
+      (next_x, next_y) = (trolley + out * scale, 13.5 + down * scale)
+      (x_speed, y_speed) = ((next_x - x) / seconds, (next_y - y) / seconds)
+      (x, y) = (next_x, next_y)
+    }
+
+    expect (crane.load().x - x).hypot(crane.load().y - y) < 0.03
+
+    // A lift ends here, at 60 degrees.
+    if crane.swing.cosine() < 0.5 { return }
+  }
+}
