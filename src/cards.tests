@@ -56,7 +56,7 @@ test "the card says when the time ran out" {
   ]
 }
 
-test "the card for a bad landing has the judge's numbers, and this job's limit" {
+test "the card for a bad landing has the judge's numbers" {
   app = played(0, [(:inch_right, 32, 330ms), (:lower, 20, 500ms)])
   expect -320 < app.lift.reading.offset < -280
   distance = "{-app.lift.reading.offset / 100}.{(-app.lift.reading.offset % 100).zero_pad(2)}"
@@ -65,6 +65,12 @@ test "the card for a bad landing has the judge's numbers, and this job's limit" 
     "Off the mark: {distance} m left of center (limit 1.20).",
     "Press Enter to try again.",
   ]
+}
+
+test "the card for a later job has that job's narrower limit" {
+  reason =
+    words(card(played(1, [(:raise, 18, 250ms), (:right, 14, 510ms), (:lower, 30, 500ms)])))[1]
+  expect reason.starts_with("Off the mark") and reason.ends_with("left of center (limit 1.00).")
 }
 
 // A new kind of accident doesn't compile until it has a row here.

@@ -1,4 +1,5 @@
 import extra/tui { Frame }
+import ./harbor { Harbor }
 import ./jobs { Job, jobs }
 import ./landing { Reading, judge }
 
@@ -34,8 +35,8 @@ test "the crate is drawn where it is, at the window's scale" {
     == [(16, 8), (17, 8), (18, 8), (19, 8), (16, 9), (17, 9), (18, 9), (19, 9)]
 }
 
-// What a player sees of the crate and the mark, as their left and right edges in meters.
-data Sighting { crate: (F64, F64), paint: (F64, F64), is_green: Bool, pixel_width: F64 }
+// What a player sees of the crate and the mark, in meters.
+data Sighting { crate: Box, paint: Box, is_green: Bool, pixel_width: F64 }
 
 // Whether the left half and the right half of a cell show any of these inks.
 fn halves_with(inks: [Ink], glyph: Char, style: tui.Style) -> (Bool, Bool) {
@@ -48,29 +49,40 @@ fn halves_with(inks: [Ink], glyph: Char, style: tui.Style) -> (Bool, Bool) {
   )
 }
 
-// Reads the finished cells, since a cell with three inks in it shows only two.
-fn extent(picture: Picture, frame: Frame, inks: [Ink]) -> (F64, F64)? {
-  var pixels = List<Int>()
-  for runs in frame.runs() {
+// Where these inks show, to half a cell across and a whole one down. This reads the finished cells,
+// since a cell with three inks in it shows only two.
+fn extent(picture: Picture, frame: Frame, inks: [Ink]) -> Box? {
+  var columns = List<Int>(), rows = List<Int>()
+  for row, runs in frame.runs() {
     var column = 0
     for run in runs {
       for glyph in run.text.chars {
         (has_left, has_right) = halves_with(inks, glyph, run.style)
-        if has_left { pixels.push(2 * column) }
-        if has_right { pixels.push(2 * column + 1) }
+        if has_left { columns.push(2 * column) }
+        if has_right { columns.push(2 * column + 1) }
+        if has_left or has_right { rows.push(2 * row) }
         column += 1
       }
     }
   }
 
-  (first, end) = (F64(try pixels.min()), F64(try pixels.max()) + 1.0)
-  (picture.view.left + first * picture.pixel_width, picture.view.left + end * picture.pixel_width)
+  Box {
+    left: picture.view.left + F64(try columns.min()) * picture.pixel_width,
+    right: picture.view.left + (F64(try columns.max()) + 1.0) * picture.pixel_width,
+    bottom: picture.view.top - (F64(try rows.max()) + 2.0) * picture.pixel_height,
+    top: picture.view.top - F64(try rows.min()) * picture.pixel_height,
+  }
 }
 
-fn look_at(lift: Lift, columns: Size, rows: Size) -> Sighting {
+fn painted(lift: Lift, columns: Size, rows: Size) -> (Picture, Frame) {
   var picture = Picture.new(columns, rows), frame = Frame.new((columns, rows))
   paint(edit picture, lift, 0.0)
   picture.show(edit frame, true)
+  (picture, frame)
+}
+
+fn look_at(lift: Lift, columns: Size, rows: Size) -> Sighting {
+  (picture, frame) = painted(lift, columns, rows)
   Sighting {
     crate: extent(picture, frame, [timber, batten]) else panic("no crate is shown"),
     paint: extent(picture, frame, [mark_waiting, mark_found]) else panic("no mark is shown"),
@@ -93,15 +105,19 @@ fn check_mark(lift: Lift, columns: Size, rows: Size) {
   would_count = judge(soft_touchdown, leeway, none, false) == :landed
 
   seen = look_at(lift, columns, rows)
-  expect (seen.paint.0 <= seen.crate.0 and seen.crate.1 <= seen.paint.1) == would_count
+  expect (seen.paint.left <= seen.crate.left and seen.crate.right <= seen.paint.right)
+    == would_count
   expect seen.is_green == would_count
 
   // They don't agree by being drawn in the wrong place.
   (half_cell, cell) = (seen.pixel_width + 1e-6, 2.0 * seen.pixel_width + 0.01)
   half_width = 1.0 + F64(leeway) / 100.0
-  expect seen.paint.0.is_near(lift.mark().x - half_width, half_cell)
-  expect seen.paint.1.is_near(lift.mark().x + half_width, half_cell)
-  expect ((seen.crate.0 + seen.crate.1) / 2.0).is_near(lift.crane.load().x, cell + half_cell / 2.0)
+  expect seen.paint.left.is_near(lift.mark().x - half_width, half_cell)
+  expect seen.paint.right.is_near(lift.mark().x + half_width, half_cell)
+  expect ((seen.crate.left + seen.crate.right) / 2.0).is_near(
+    lift.crane.load().x,
+    cell + half_cell / 2.0,
+  )
 }
 
 test "the crate is shown wholly on the paint up to the judge's limit, and not a centimeter past" {
@@ -139,12 +155,65 @@ test "a cue is shown whole, even in a wide swing in a small window, and only in 
     for _ in 0..10 { lift.tick() }
     expect lift.outcome is none
     control = advice(lift.crane, lift.mark().x) else continue
-    var picture = Picture.new(columns, rows), frame = Frame.new((columns, rows))
-    paint(edit picture, lift, 0.0)
-    picture.show(edit frame, true)
+    (picture, frame) = painted(lift, columns, rows)
     expect frame.text().contains(cue(control)) == job.is_coached
+    if extent(picture, frame, [cue_plate]) is some(plate) {
+      expect (plate.left + plate.right > 2.0 * lift.crane.load().x) == (control.travel > 0.0)
+    }
+
     cues += 1
   }
 
   expect cues > 10
+}
+
+// At 320 by 83 cells, a cell is 0.1 m wide and 0.2 m tall.
+fn shown_at(lift: Lift, inks: [Ink]) -> Box {
+  (picture, frame) = painted(lift, 320, 83)
+  extent(picture, frame, inks) else panic("it isn't shown")
+}
+
+// This leaves out the bottom, which may be under water.
+fn is_drawn_on(drawn: Box, solid: Box) -> Bool {
+  drawn.left.is_near(solid.left, 0.11)
+    and drawn.right.is_near(solid.right, 0.11)
+    and drawn.top.is_near(solid.top, 0.21)
+}
+
+test "the quay and the drifting barge are drawn where the crate would hit them" {
+  lift = hovering(jobs[4], 0, each(0, 620, 1900))
+  expect is_drawn_on(shown_at(lift, [concrete]), Box { ..quay, left: 0.0 })
+  expect is_drawn_on(shown_at(lift, [deck_paint]), hull(lift.mark()))
+  expect is_drawn_on(shown_at(lift, [cabin_paint]), cabin(lift.mark()))
+}
+
+test "each stack is drawn where the crate would hit it" {
+  job = jobs[each(2, 5)]
+  stack = job.harbor.stacks[each(0..3)]
+  lift = hovering(Job { ..job, harbor: Harbor { ..job.harbor, stacks: [stack] } }, 0, 620)
+  ribs = container_paints.map(ink => Ink { rgb: mix(ink.rgb, 0x000000, 0.18) })
+  expect is_drawn_on(
+    shown_at(lift, ribs + container_paints.map(ink => ink)),
+    stack.box(lift.mark()),
+  )
+}
+
+test "in a swing, the trolley is drawn on its spot, and the dotted line under the crate" {
+  var lift = Lift.new(Job { ..jobs[0], trolley_x: 14.0, is_coached: false })
+  for _ in 0..2 { lift.press(:right) }
+  for _ in 0..100 { lift.tick() }
+  (pivot, load) = (lift.crane.pivot(), lift.crane.load())
+  expect pivot.x - load.x > 1.0
+
+  trolley = shown_at(lift, [machinery])
+  expect ((trolley.left + trolley.right) / 2.0).is_near(pivot.x, 0.11)
+  expect is_drawn_on(shown_at(lift, [timber, batten]), crate_at(load))
+
+  (_, frame) = painted(lift, 320, 83)
+  dots = frame.runs().filter_map(runs => {
+    place = try runs.find_where(run => run.style.color == plumb_line.color())
+    tui.row_width(runs[..place])
+  })
+
+  expect not dots.is_empty() and dots.all(column => (F64(column) / 10.0).is_near(load.x, 0.11))
 }
