@@ -22,8 +22,9 @@ pub type Lift {
     is_fair_blame(faults, @reading, @job.harbor.leeway)
   }
 
-  // The reading is of where the crate is now.
-  claim is_place_of(@reading, @crane, @job.harbor.mark(seconds_at(@ticks)))
+  // The crate is down exactly when its base has reached the deck, and is measured where it is.
+  claim (@reading.height <= 0) == (place(@job, @crane, @ticks).y <= 0.0)
+  claim is_nearest_centimeter(@reading.offset, place(@job, @crane, @ticks).x)
 
   // An accident that's blamed really happened, and none goes unnoticed.
   claim if @outcome is some(:accident(cause)) { is_true_of(cause, @job, @crane, @ticks) }
@@ -36,11 +37,11 @@ pub type Lift {
   claim if @outcome is none { @ticks < @job.seconds * ticks_per_second }
   claim if @outcome is some(:out_of_time) { @ticks == @job.seconds * ticks_per_second }
 
-// The crate is down exactly when its base has reached the deck, and its offset is the nearest
-// centimeter.
-spec fn is_place_of(reading: Reading, crane: Crane, mark: Point) -> Bool {
-  (reading.height <= 0) == (crane.load().y - 0.8 - mark.y <= 0.0)
-    and is_nearest_centimeter(reading.offset, crane.load().x - mark.x)
+// Where the middle of the crate's base is from the mark, in meters. The claims don't use
+// `base_from`, so that a slip there can't go unnoticed.
+spec fn place(job: Job, crane: Crane, ticks: Size) -> Point {
+  mark = job.harbor.mark(seconds_at(ticks))
+  Point { x: crane.load().x - mark.x, y: crane.load().y - 0.8 - mark.y }
 }
 
 spec fn is_nearest_centimeter(centimeters: Int, meters: F64) -> Bool {
@@ -89,8 +90,8 @@ pub fn Lift.tick(edit self) {
 
   // The speeds are how far the crate went in this tick, as seen from the barge.
   claim if old @outcome is none {
-    before = base_from((old self).mark(), old @crane)
-    after = base_from(@mark(), @crane)
+    before = place(@job, old @crane, old @ticks)
+    after = place(@job, @crane, @ticks)
     is_nearest_centimeter(@reading.sink, (before.y - after.y) / 0.01)
       and is_nearest_centimeter(@reading.slide, (after.x - before.x) / 0.01)
   }
