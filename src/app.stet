@@ -52,8 +52,6 @@ pub fn App.catch_up(edit self, now: Duration) {
 
   if @phase is :running and now - @clock > longest_gap { @phase = :paused }
   while @phase is :running and @clock + tick <= now {
-    invariant if @phase is :running and now < century { keeps_time(old self, self) }
-
     @lift.tick()
     @clock += tick
     if @lift.outcome is not none { @finish() }

@@ -117,6 +117,7 @@ fn base_from(mark: Point, crane: Crane) -> Point {
 fn measure(before: Point, now: Point) -> Reading {
   claim (result.height <= 0) == (now.y <= 0.0)
 
+  // Even the least height is still above zero in centimeters, and so rounds up to one.
   prove if now.y > 1000.0 { now.y * 100.0 >= 1.0 }
   prove if 0.0 < now.y <= 1000.0 { now.y * 100.0 > 0.0 }
   prove if now.y * 100.0 > 0.0 { (now.y * 100.0).ceil().round() >= 1.0 }
