@@ -18,7 +18,10 @@
 ## Other rules
 - The clock starts at the first move, or at Enter. It stops during a pause.
 - If the program is suspended for more than two seconds, it comes back paused.
-- A window that's too small doesn't pause the game.
+- A window that's too small, or slow to draw, doesn't pause the game. A key counts from when it
+  arrives, and not from when the screen catches up.
+- The crate may be drawn up to about a character's width from where it is, so that it looks wholly
+  on the paint exactly when it's on the mark.
 - The first touch ends a lift. Touching the quay, a stack, the hull, the cabin or the water loses
   the crate, and so does dragging the cable across a stack or swinging past 60 degrees.
 - Positions and speeds are judged to the nearest centimeter, relative to the barge. A landing that's

@@ -29,19 +29,38 @@ so. A landing earns 100 points, and up to 300 each for aim, touch and time left.
 - While both motors are at rest and no gust is blowing, the swing's energy never grows, not even by
   rounding. Turning the swing into a place on the screen is only tested.
 - A touchdown that's measured as soft and on the mark always counts, even on the bell, and nothing
-  else does. A bad landing is blamed on exactly the limits that it broke. Taking the measurements,
-  finding collisions and wording the message are only tested.
+  else does. A bad landing is blamed on exactly the limits that it broke.
+- The measurements are of where the crate is and how far it just moved, relative to the barge, to
+  the nearest centimeter. It's down exactly when its base has reached the deck's level. Working out
+  where the crate and the barge are, and the number on the HEIGHT gauge, are only tested.
+- A lost crate is blamed only on something that it's touching, a snagged cable or a swing past 60
+  degrees, and no lift goes on after any of those. The sizes and places of the quay, the barge and
+  the stacks, the test for a snag, and wording the message are only tested.
+- AIM, DROP and SIDE each have a ✓ exactly when their own limit is met, so all three do exactly when
+  a touchdown would count. Their numbers, and putting them on the screen, are only tested.
 - No lift goes on past its time, the clock is never blamed early, and a lift's outcome is final.
+- A running lift takes one step for each 10 ms that has passed, however long a frame was, unless a
+  gap of over two seconds pauses it. Passing time presses no key, and moves no lift that's paused.
+  Reading the clock and timing the keys are only tested.
 - A landing scores from 100 to 1,000, and a failure scores nothing.
 
 These are about calls that return. Overflow and indexes are checked at run time.
 
 ## What's only tested
-- The swing has the textbook period, is slower on a long cable, and follows a plain model of a
-  pendulum while it's pushed and reeled.
-- A nudge starts a swing, a second one half a swing later quiets it, and following the cue helps.
+- The swing has the textbook period, and is slower on a long cable. The crate stays within 3 cm of a
+  plain model of a weight on a cable, through six seconds of keys and wind.
+- A nudge starts a swing, and a second one half a swing later quiets it. Each of the four cues is
+  on the side to nudge toward, and the key that it names calms the swing.
 - The motors come to rest within three seconds of the last key.
-- Neither resizing the window nor the frame rate changes how a lift ends.
+- A second referee, with the harbor's sizes written out, agrees with each step of whole lifts.
+- Each failure's card names its own cause, and a bad landing's has the judge's numbers.
+- In true color, from 40 columns up, the crate is shown wholly on the paint exactly when it's on the
+  mark, and the paint is then green. The quay, the barge and the stacks are drawn where they're hit.
+  With few colors or none, the paint's edges aren't tested.
+- The wind blows only as the warning shows, and two seconds after that first appears.
+- Resizing the window, the frame rate and a terminal that's slow to take each frame don't change how
+  a lift ends, in simulated time. On the built program, a held key loses none of its travel in a
+  window of 1,000 by 300. A slow window still shows the player the crate late.
 - A scripted pilot, with four keys a second and a quarter of a second's delay, finishes every job
   with ten seconds to spare. It uses the cue's advice on all six.
 
