@@ -54,9 +54,9 @@ These are about calls that return. Overflow and indexes are checked at run time.
 - The motors come to rest within three seconds of the last key.
 - A second referee, with the harbor's sizes written out, agrees with each step of whole lifts.
 - Each failure's card names its own cause, and a bad landing's has the judge's numbers.
-- In true color, from 40 columns up, the crate is shown wholly on the paint exactly when it's on the
-  mark, and the paint is then green. The quay, the barge and the stacks are drawn where they're hit.
-  With few colors or none, the paint's edges aren't tested.
+- In true color, at 40 to 200 columns, the crate is shown wholly on the paint exactly when it's on
+  the mark, and the paint is then green. The quay, the barge and the stacks are drawn where they're
+  hit. With few colors or none, the paint's edges aren't tested.
 - The wind blows only as the warning shows, and two seconds after that first appears.
 - Resizing the window, the frame rate and a terminal that's slow to take each frame don't change how
   a lift ends, in simulated time. On the built program, a held key loses none of its travel in a

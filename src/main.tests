@@ -115,9 +115,11 @@ test "the game ends when its input does" {
 }
 
 test "no key is lost or repeated, however the keyboard's core and the view's take turns" {
+  // This leaves room for only the instruments, which makes each run cheap.
+  Terminal.rows = 3
   Stdin.after(100ms, "\r")
   for press in 0..3 { Stdin.after(200ms + 33ms * press, "k") }
   Stdin.after(3500ms, "q")
   simulate(only: [], () => { expect main() == 0 })
-  expect last_screen().contains("HEIGHT  5.55 m")
+  expect last_screen(80, 3).contains("HEIGHT  5.55 m")
 }
