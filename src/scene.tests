@@ -126,6 +126,14 @@ test "the crate is shown wholly on the paint up to the judge's limit, and not a 
   check_mark(hovering(job, each(-1, 1) * (job.harbor.leeway + each(0, 1)), 0), columns, rows)
 }
 
+test "a crate that has landed on the mark is shown wholly on the paint" {
+  var lift = Lift.new(Job { ..jobs[0], trolley_x: 20.8, cable: 11.3 })
+  lift.press(:lower)
+  while lift.outcome is none { lift.tick() }
+  expect lift.outcome == :landed
+  check_mark(lift, 80, 21)
+}
+
 type Columns = Int where 40 <= it <= 200
 type Rows = Int where 9 <= it <= 60
 type Offset = Int where -200 <= it <= 200
