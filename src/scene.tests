@@ -148,6 +148,41 @@ test "the paint agrees with the judge at any size, wherever the barge has drifte
   check_mark(hovering(jobs[Int(job) % jobs.size], offset, 10 * Int(tenths)), columns, rows)
 }
 
+// The crate hangs this many centimeters right of the mark, and above the deck. The barge stays
+// where it has drifted to, since one that moved could run into so low a crate.
+fn hanging_low(job: Job, tenths: Int, offset: Int, height: Int) -> Lift {
+  berth = job.harbor.mark(F64(tenths) / 10.0).x
+  Lift.new(Job {
+    ..job,
+    harbor: Harbor { ..job.harbor, berth },
+    trolley_x: berth + F64(offset) / 100.0,
+    cable: 11.5 - F64(height) / 100.0,
+  })
+}
+
+// Offsets on both sides of both ends of the mark.
+fn near_the_limits(job: Job) -> List<Int> {
+  [-45, -30, -15, 0, 1, 20].flat_map(
+    excess => [-1, 1].map(side => side * (job.harbor.leeway + excess))
+  )
+}
+
+type Height = Int where 0 <= it <= 200
+
+test "the paint agrees with the judge all the way down to the deck" (
+  index: u8,
+  tenths: u8,
+  height: Height,
+  columns: Columns,
+  rows: Rows,
+) {
+  job = jobs[Int(index) % jobs.size]
+  for offset in near_the_limits(job) {
+    check_mark(hanging_low(job, Int(tenths), offset, 0), columns, rows)
+    check_mark(hanging_low(job, Int(tenths), offset, height), columns, rows)
+  }
+}
+
 test "a cue is shown whole, even in a wide swing in a small window, and only in a coached job" {
   (columns, rows) = each((40, 10), (80, 21))
   job = Job { ..jobs[1], trolley_x: 21.5, cable: 8.0, is_coached: each(true, false) }
