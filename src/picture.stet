@@ -8,7 +8,8 @@ import ./harbor { Box }
 const stage = Box { left: 0.0, right: 32.0, bottom: -1.5, top: 15.0 }
 
 // A terminal with few colors shows only what has a `plain` color, and leaves the backdrop blank.
-pub data Ink { rgb: Int, plain: Color? = none }
+// Where a cell has more inks than it can show, one that `is_foreground` is the last to be dropped.
+pub data Ink { rgb: Int, plain: Color? = none, is_foreground: Bool = false }
 
 pub fn Ink.is_backdrop(self) -> Bool { @plain is none }
 
@@ -27,13 +28,16 @@ pub fn mix(from: Int, to: Int, share: F64) -> Int {
 }
 
 fn difference(a: Ink, b: Ink) -> Int {
-  // An object's outline matters more than any shading inside or behind it.
+  // An outline matters more than any shading inside or behind it, and the foreground's most of all.
   outline = if a.is_backdrop() == b.is_backdrop() { 0 } else { 1000 }
-  outline + [16, 8, 0].sum(shift => (channel(a.rgb, shift) - channel(b.rgb, shift)).abs())
+  foreground = if a.is_foreground == b.is_foreground { 0 } else { 2000 }
+  shading = [16, 8, 0].sum(shift => (channel(a.rgb, shift) - channel(b.rgb, shift)).abs())
+  foreground + outline + shading
 }
 
 // Bits 0 to 3 of the index are the top left, top right, bottom left and bottom right pixels.
 const blocks = [" ", "▘", "▝", "▀", "▖", "▌", "▞", "▛", "▗", "▚", "▐", "▜", "▄", "▙", "▟", "█"]
+const lower_half = 0b1100
 
 // A Braille character has two by four dots. These are their bits, by row and then by column.
 const blank_braille = 0x2800
@@ -212,14 +216,23 @@ pub fn Picture.show(self, edit frame: Frame, has_rich_color: Bool) {
   }
 }
 
-// The first pixel gives the background. If the others have several inks, the foreground is the one
-// that keeps an outline, or else the commonest.
+// Returns the index of a cell's block, and its two colors.
 fn in_two_colors(pixels: [Ink]) -> (Int, Style) {
   back = pixels[0]
   if pixels.all(pixel => pixel.rgb == back.rgb) { return (0, Style { background: back.color() }) }
 
+  // If one part of the foreground stands on another, both are kept, and the gap beside it is
+  // filled.
+  (floor, above) = (pixels[2], pixels[..2])
+  if floor.is_foreground and pixels[3] == floor and not above.has(floor) {
+    standing = above.first_where(pixel => pixel.is_foreground) else back
+    return (lower_half, Style { color: floor.color(), background: standing.color() })
+  }
+
+  // The second color is the one that keeps an outline, or else the commonest.
   front = pixels.max_by(
     pixel => (
+      pixel.is_foreground != back.is_foreground,
       pixel.is_backdrop() != back.is_backdrop(),
       pixel != back,
       pixels.count(other => other == pixel),

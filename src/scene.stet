@@ -14,14 +14,14 @@ const tower = Ink { rgb: 0x8a3a30 }
 const lattice = Ink { rgb: 0x8a3a30, plain: :red }
 const machinery = Ink { rgb: 0xf5c431, plain: :yellow }
 const steel = Ink { rgb: 0xf4f4f0, plain: :usual }
-const timber = Ink { rgb: 0xe3a857, plain: :yellow }
-const batten = Ink { rgb: 0x96602a, plain: :yellow }
+const timber = Ink { rgb: 0xe3a857, plain: :yellow, is_foreground: true }
+const batten = Ink { rgb: 0x96602a, plain: :yellow, is_foreground: true }
 const hull_paint = Ink { rgb: 0x8f2f2a, plain: :red }
 const deck_paint = Ink { rgb: 0xc8503c, plain: :red }
 const cabin_paint = Ink { rgb: 0xe8e4d8, plain: :white }
 const lit_window = Ink { rgb: 0x3f7fa8 }
-const mark_waiting = Ink { rgb: 0xffdf3a, plain: :yellow }
-const mark_found = Ink { rgb: 0x4cf06e, plain: :green }
+const mark_waiting = Ink { rgb: 0xffdf3a, plain: :yellow, is_foreground: true }
+const mark_found = Ink { rgb: 0x4cf06e, plain: :green, is_foreground: true }
 
 const container_paints = [
   Ink { rgb: 0x1f9c8c, plain: :cyan },

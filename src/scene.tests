@@ -183,6 +183,11 @@ test "the paint agrees with the judge all the way down to the deck" (
   }
 }
 
+test "a crate that's just off the mark keeps its outline against the stack beside it" {
+  (columns, rows, height) = each((40, 11, 0), (53, 13, 0), (59, 9, 0), (67, 18, 191))
+  check_mark(hanging_low(jobs[2], 0, each(-71, 71), height), columns, rows)
+}
+
 test "a cue is shown whole, even in a wide swing in a small window, and only in a coached job" {
   (columns, rows) = each((40, 10), (80, 21))
   job = Job { ..jobs[1], trolley_x: 21.5, cable: 8.0, is_coached: each(true, false) }
