@@ -74,10 +74,10 @@ fn extent(picture: Picture, frame: Frame, inks: [Ink]) -> Box? {
   }
 }
 
-fn painted(lift: Lift, columns: Size, rows: Size) -> (Picture, Frame) {
+fn painted(lift: Lift, columns: Size, rows: Size, has_rich_color: Bool = true) -> (Picture, Frame) {
   var picture = Picture.new(columns, rows), frame = Frame.new((columns, rows))
   paint(edit picture, lift, 0.0)
-  picture.show(edit frame, true)
+  picture.show(edit frame, has_rich_color)
   (picture, frame)
 }
 
@@ -186,6 +186,11 @@ test "the paint agrees with the judge all the way down to the deck" (
 test "a crate that's just off the mark keeps its outline against the stack beside it" {
   (columns, rows, height) = each((40, 11, 0), (53, 13, 0), (59, 9, 0), (67, 18, 191))
   check_mark(hanging_low(jobs[2], 0, each(-71, 71), height), columns, rows)
+}
+
+test "the dotted line doesn't hide the end of the mark that it falls on" {
+  (_, frame) = painted(hovering(jobs[0], -190, 0), 80, 21, has_rich_color: false)
+  expect frame.text().count("▾") == 2
 }
 
 test "a cue is shown whole, even in a wide swing in a small window, and only in a coached job" {
