@@ -193,6 +193,47 @@ test "the dotted line doesn't hide the end of the mark that it falls on" {
   expect frame.text().count("▾") == 2
 }
 
+// The middle of each cell that has a pointer, in meters across, and the pointer's color.
+fn pointers(picture: Picture, frame: Frame) -> List<(F64, tui.Color)> {
+  var found = List<(F64, tui.Color)>()
+  for runs in frame.runs() {
+    var column = 0
+    for run in runs {
+      for glyph in run.text.chars {
+        x = picture.view.left + F64(2 * column + 1) * picture.pixel_width
+        if glyph == '▾' { found.push((x, run.style.color)) }
+        column += 1
+      }
+    }
+  }
+
+  found
+}
+
+test "with few colors or none, each end of the paint has a pointer, unless the crate is in its place" (
+  index: u8,
+  tenths: u8,
+  height: Height,
+  columns: Columns,
+  rows: Rows,
+) {
+  job = jobs[Int(index) % jobs.size]
+  for offset in [-100, -85, -70, 0, 70, 85, 100].map(
+    beyond => beyond + beyond.sign() * job.harbor.leeway
+  ) {
+    lift = hanging_low(job, Int(tenths), offset, 3 * height)
+    seen = look_at(lift, columns, rows)
+    (picture, frame) = painted(lift, columns, rows, has_rich_color: false)
+    shown = pointers(picture, frame)
+    color: tui.Color = if seen.is_green { :green } else { :yellow }
+    is_low = seen.crate.bottom < seen.paint.top + 3.0 * picture.pixel_height
+    for end in [seen.paint.left + seen.pixel_width, seen.paint.right - seen.pixel_width] {
+      is_covered = is_low and seen.crate.left - 1e-6 < end < seen.crate.right + 1e-6
+      expect is_covered or shown.any(((x, ink)) => x.is_near(end, 1e-6) and ink == color)
+    }
+  }
+}
+
 test "a cue is shown whole, even in a wide swing in a small window, and only in a coached job" {
   (columns, rows) = each((40, 10), (80, 21))
   job = Job { ..jobs[1], trolley_x: 21.5, cable: 8.0, is_coached: each(true, false) }
