@@ -42,6 +42,8 @@ pub fn paint(edit picture: Picture, lift: Lift, seconds: F64) {
   paint_sea(edit picture, lift.job.sky, seconds)
   paint_quay(edit picture)
   paint_stacks(edit picture, lift)
+  paint_plumb_line(edit picture, lift)
+  paint_mark(edit picture, lift)
   paint_load(edit picture, lift)
   if lift.job.is_coached and lift.outcome is none { paint_cue(edit picture, lift) }
 }
@@ -84,7 +86,6 @@ fn paint_crane(edit picture: Picture) {
 }
 
 fn paint_barge(edit picture: Picture, lift: Lift) {
-  harbor = lift.job.harbor
   mark = picture.snap(lift.mark())
   body = hull(mark)
   picture.shade(body, point => {
@@ -97,12 +98,15 @@ fn paint_barge(edit picture: Picture, lift: Lift) {
   house = cabin(mark)
   picture.fill(house, cabin_paint)
   picture.fill(Box.around(Point { x: house.left + 0.9, y: house.top - 0.8 }, 1.0, 0.7), lit_window)
+}
 
-  ink = if lift.reading.is_on_mark(harbor.leeway) { mark_found } else { mark_waiting }
+// Without color, the pointers are all that show of the mark, so they go over the scenery.
+fn paint_mark(edit picture: Picture, lift: Lift) {
+  ink = if lift.reading.is_on_mark(lift.job.harbor.leeway) { mark_found } else { mark_waiting }
   strip = mark_strip(picture, lift)
   picture.fill(strip, ink)
   for x in [strip.left + picture.pixel_width, strip.right - picture.pixel_width] {
-    picture.write(Point { x, y: mark.y + 2.5 * picture.pixel_height }, "▾", ink)
+    picture.write(Point { x, y: strip.top + 2.5 * picture.pixel_height }, "▾", ink)
   }
 }
 
@@ -149,6 +153,16 @@ fn paint_stacks(edit picture: Picture, lift: Lift) {
   }
 }
 
+// A dotted line shows what's directly below the crate.
+fn paint_plumb_line(edit picture: Picture, lift: Lift) {
+  load = lift.crane.load()
+  var y = 0.5
+  while y < crate_at(load).bottom {
+    picture.dot(Point { x: load.x, y }, plumb_line)
+    y += 4.0 * picture.pixel_height
+  }
+}
+
 fn paint_load(edit picture: Picture, lift: Lift) {
   pivot = lift.crane.pivot()
   load = lift.crane.load()
@@ -156,13 +170,6 @@ fn paint_load(edit picture: Picture, lift: Lift) {
   middle = Point { x: base.x, y: base.y + crate_height / 2.0 }
   shift = shift_to_agree(picture, lift, crate_at(middle))
   crate = crate_at(Point { ..middle, x: middle.x + shift })
-
-  // A dotted line shows what's directly below the crate.
-  var y = 0.5
-  while y < crate.bottom {
-    picture.dot(Point { x: load.x, y }, plumb_line)
-    y += 4.0 * picture.pixel_height
-  }
 
   // The sling's ring is on the line from the trolley to the middle of the crate.
   share = 1.0 - 1.7 / lift.crane.cable()
