@@ -164,6 +164,20 @@ test "pressing the key that a cue names calms the swing, for each of the four cu
   expect key == answer
 }
 
+test "doing as the cue says doesn't drive the crate into the second job's stack" {
+  var player = Player.new()
+  player.type_keys("\x1b")
+  player.type_keys("j\r")
+  player.type_keys(left, wait: 1200ms)
+  player.type_keys(right)
+  while player.app.phase is :running and player.app.lift.ticks < 1200 {
+    if player.cued_key() is some(key) { player.type_keys(key) }
+    player.type_keys("", wait: 100ms)
+  }
+
+  expect player.app.lift.job.name == "Over the Top" and player.app.lift.outcome is none
+}
+
 test "a good landing shows its score" {
   var player = Player.new()
   player.land_first_crate()
