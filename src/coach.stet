@@ -1,5 +1,7 @@
 // Says when a nudge would calm the swing, so that a new player can learn the timing.
-import ./crane { Control, Crane }
+import ./crane { Control, Crane, Point }
+import ./harbor { crate_width }
+import ./lift { Lift }
 
 // The trolley takes about 0.4 s to answer a key, and the player takes a moment to answer the cue.
 const lead_seconds = 0.55
@@ -25,4 +27,26 @@ pub fn advice(crane: Crane, mark_x: F64) -> Control? {
 
   is_leaving_mark = (crane.pivot().x - mark_x) * lean.sign() > control.travel.abs() / 2.0
   if is_leaving_mark or not crane.trolley.has_room(control.travel) { none } else { control }
+}
+
+// The advice for a lift, unless taking it could run the crate into something.
+pub fn safe_advice(lift: Lift) -> Control? {
+  control = try advice(lift.crane, lift.mark().x)
+  if is_way_clear(lift, control.travel) { control } else { none }
+}
+
+// After a nudge that calms it, the crate swings no further past the trolley than it does now. This
+// tries it all along that way, as low as the winch is going to let it down.
+fn is_way_clear(lift: Lift, travel: F64) -> Bool {
+  (crane, pivot) = (lift.crane, lift.crane.pivot())
+  distance = travel + crane.swing.reach(crane.cable()).copysign(travel)
+  steps = (distance.abs() / crate_width).ceil().to_int_clamped(1)
+  y = pivot.y - crane.winch.max_position()
+  for step in 0..=steps {
+    x = pivot.x + distance * F64(step) / F64(steps)
+    obstacle = lift.job.harbor.collision(Point { ..pivot, x }, Point { x, y }, lift.seconds())
+    if obstacle is not none { return false }
+  }
+
+  true
 }

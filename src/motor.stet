@@ -36,6 +36,9 @@ pub fn Motor.is_idle(self) -> Bool { @position == @goal and @guide == @goal and 
 // Whether it has all but finished its last nudge.
 pub fn Motor.is_settled(self) -> Bool { (@goal - @position).abs() < 0.05 and @speed.abs() < 0.2 }
 
+// It won't go beyond this without another nudge.
+pub fn Motor.max_position(self) -> F64 { max(@position, max(@guide, @goal)) }
+
 pub fn Motor.has_room(self, distance: F64) -> Bool { @drive.low <= @goal + distance <= @drive.high }
 
 pub fn Motor.nudge(edit self, distance: F64) {

@@ -1,6 +1,6 @@
 // Paints the working part of the harbor: the quay, the crane, the barge and the crate.
 import ./backdrop { paint_sea, paint_sky, paint_wind }
-import ./coach { advice }
+import ./coach { safe_advice }
 import ./crane { Control, Point, rail_height }
 import ./harbor { Box, cabin, container_height, crate_at, crate_height, crate_width, hull, quay }
 import ./lift { Lift }
@@ -206,7 +206,7 @@ table cue(control: Control) -> Str {
 
 // The cue goes beside the crate, where the player is looking, on the side to nudge toward.
 fn paint_cue(edit picture: Picture, lift: Lift) {
-  control = advice(lift.crane, lift.mark().x) else return
+  control = safe_advice(lift) else return
   load = lift.crane.load()
   beside = load.x + control.travel.sign() * (crate_width / 2.0 + 10.0 * picture.pixel_width)
 

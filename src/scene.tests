@@ -1,4 +1,5 @@
 import extra/tui { Frame }
+import ./coach { advice }
 import ./harbor { Harbor }
 import ./jobs { Job, jobs }
 import ./landing { Reading, judge }
