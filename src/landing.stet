@@ -39,6 +39,10 @@ pub spec fn is_soft_touchdown_on_mark(reading: Reading, leeway: Int) -> Bool {
     and -50 <= reading.slide <= 50
 }
 
+pub spec fn is_on_open_deck(reading: Reading) -> Bool {
+  reading.height <= 0 and -450 <= reading.offset <= 450
+}
+
 pub spec fn is_fair_blame(faults: Faults, reading: Reading, leeway: Int) -> Bool {
   reading.height <= 0
     and faults.is_off_mark == (reading.offset < -leeway or reading.offset > leeway)
@@ -51,6 +55,9 @@ pub spec fn is_fair_blame(faults: Faults, reading: Reading, leeway: Int) -> Bool
 pub fn judge(reading: Reading, leeway: Leeway, accident: Accident?, is_time_up: Bool) -> Outcome? {
   // A soft touchdown on the mark counts, whatever else happens in that instant. Nothing else does.
   claim (result == some(:landed)) == is_soft_touchdown_on_mark(reading, leeway)
+
+  // Meeting the open deck is always judged as a landing, good or bad, and nothing else is.
+  claim (result is some(:landed | :bad_landing(_))) == is_on_open_deck(reading)
 
   // A failure is blamed on what really happened, and a bad landing on each of its faults.
   claim if result is some(:bad_landing(faults)) { is_fair_blame(faults, reading, leeway) }

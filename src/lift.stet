@@ -3,7 +3,9 @@
 import ./crane { Control, Crane, Point }
 import ./harbor { crate_height, has_happened }
 import ./jobs { Job }
-import ./landing { Accident, Outcome, Reading, is_fair_blame, is_soft_touchdown_on_mark, judge }
+import ./landing {
+  Accident, Outcome, Reading, is_fair_blame, is_on_open_deck, is_soft_touchdown_on_mark, judge,
+}
 import ./swing { energy, tick_seconds, ticks_per_second }
 import ./wind
 
@@ -18,6 +20,7 @@ pub type Lift {
   pub readonly outcome: Outcome?,
 }
   claim (@outcome == some(:landed)) == is_soft_touchdown_on_mark(@reading, @job.harbor.leeway)
+  claim (@outcome is some(:landed | :bad_landing(_))) == is_on_open_deck(@reading)
   claim if @outcome is some(:bad_landing(faults)) {
     is_fair_blame(faults, @reading, @job.harbor.leeway)
   }
