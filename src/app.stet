@@ -48,7 +48,12 @@ pub fn App.catch_up(edit self, now: Duration) {
     @clock <= now < @clock + 10ms and keeps_time(old self, self)
   }
 
+  // A suspension pauses the lift just where it was. Otherwise, only its outcome stops it.
   claim if old @phase is :running { (@phase is :paused) == (now - old @clock > 2s) }
+  claim if @phase is :paused { identical(@lift, old @lift) }
+  claim if old @phase is :running and (old @lift).outcome is none {
+    if @lift.outcome is none { @phase is :running | :paused } else { @phase is :over }
+  }
 
   if @phase is :running and now - @clock > longest_gap { @phase = :paused }
   while @phase is :running and @clock + tick <= now {
