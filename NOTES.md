@@ -5,6 +5,13 @@
   wind and the winch, since hauling in a swinging crate widens its angle, as on a real crane.
 - SPEC.md doesn't ask for saved scores, so they last until the player quits, and every job is open
   from the start.
+- Should a terminal that stops taking frames, as on a stalled connection, pause the game? Today the
+  clock runs on unseen. Pausing would be kinder, but then a slow window could change a lift.
+- Should keys that were typed while the program was frozen count? Today they do, once it runs again,
+  so a p that was meant to pause it ends the pause that it came back in. Ctrl-Z isn't affected.
+- Should there be a smallest window? Today a card that doesn't fit is cut off at the bottom, so at 30
+  by 10 or 80 by 6 the last jobs in the list can't be seen. The alternative is to ask for more room.
+- Should Esc ask before it drops a lift? Today it doesn't, and Alt with a letter counts as Esc.
 
 ## Rules that must always hold
 1. If I leave the controls alone and there's no wind, the swing never grows.
@@ -28,6 +35,8 @@
   exactly at a limit counts.
 - A nudge does nothing past the end of the rail or the cable. Presses can put the trolley at most
   about two meters behind, so it stops soon after a held key is released.
+- The cue is held back if its nudge could bring the crate against something, or would take the
+  trolley away from the mark.
 - The air halves a swing in about 35 seconds.
 - Gusts and drift are the same on every try. A gust lasts three seconds, and is announced two
   seconds ahead.
