@@ -42,9 +42,12 @@ pub fn paint(edit picture: Picture, lift: Lift, seconds: F64) {
   paint_sea(edit picture, lift.job.sky, seconds)
   paint_quay(edit picture)
   paint_stacks(edit picture, lift)
+
+  crate = crate_as_drawn(picture, lift)
   paint_plumb_line(edit picture, lift)
+  paint_rigging(edit picture, lift, crate)
   paint_mark(edit picture, lift)
-  paint_load(edit picture, lift)
+  paint_crate(edit picture, crate)
   if lift.job.is_coached and lift.outcome is none { paint_cue(edit picture, lift) }
 }
 
@@ -100,7 +103,7 @@ fn paint_barge(edit picture: Picture, lift: Lift) {
   picture.fill(Box.around(Point { x: house.left + 0.9, y: house.top - 0.8 }, 1.0, 0.7), lit_window)
 }
 
-// Without color, the pointers are all that show of the mark, so they go over the scenery.
+// Without color, the pointers are all that show of the mark, so they go over any dots.
 fn paint_mark(edit picture: Picture, lift: Lift) {
   ink = if lift.reading.is_on_mark(lift.job.harbor.leeway) { mark_found } else { mark_waiting }
   strip = mark_strip(picture, lift)
@@ -163,13 +166,17 @@ fn paint_plumb_line(edit picture: Picture, lift: Lift) {
   }
 }
 
-fn paint_load(edit picture: Picture, lift: Lift) {
-  pivot = lift.crane.pivot()
+fn crate_as_drawn(picture: Picture, lift: Lift) -> Box {
   load = lift.crane.load()
   base = picture.snap(Point { x: load.x, y: load.y - crate_height / 2.0 })
   middle = Point { x: base.x, y: base.y + crate_height / 2.0 }
   shift = shift_to_agree(picture, lift, crate_at(middle))
-  crate = crate_at(Point { ..middle, x: middle.x + shift })
+  crate_at(Point { ..middle, x: middle.x + shift })
+}
+
+// The trolley, the cable and the sling.
+fn paint_rigging(edit picture: Picture, lift: Lift, crate: Box) {
+  (pivot, load) = (lift.crane.pivot(), lift.crane.load())
 
   // The sling's ring is on the line from the trolley to the middle of the crate.
   share = 1.0 - 1.7 / lift.crane.cable()
@@ -183,7 +190,6 @@ fn paint_load(edit picture: Picture, lift: Lift) {
   trolley = Box.around(picture.snap(Point { ..pivot, y: pivot.y + 0.3 }), 1.8, 0.6)
   bottom = pivot.y - pivot.y.floor_mod(2.0 * picture.pixel_height)
   picture.fill(Box { ..trolley, bottom }, machinery)
-  paint_crate(edit picture, crate)
 }
 
 fn paint_crate(edit picture: Picture, crate: Box) {

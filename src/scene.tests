@@ -4,10 +4,10 @@ import ./harbor { Harbor }
 import ./jobs { Job, jobs }
 import ./landing { Reading, judge }
 
-// The column and row of each cell that has the crate's color, below the trolley.
+// The column and row of each cell that has the crate's color.
 fn crate_cells(lift: Lift, columns: Size, rows: Size) -> List<(Int, Int)> {
   var picture = Picture.new(columns, rows), frame = Frame.new((columns, rows))
-  paint_load(edit picture, lift)
+  paint_crate(edit picture, crate_as_drawn(picture, lift))
   picture.show(edit frame, false)
 
   var cells = List<(Int, Int)>()
@@ -15,9 +15,7 @@ fn crate_cells(lift: Lift, columns: Size, rows: Size) -> List<(Int, Int)> {
     var column = 0
     for run in runs {
       for char in run.text.chars {
-        if run.style.color is :yellow and char != ' ' and row > rows / 5 {
-          cells.push((column, row))
-        }
+        if run.style.color is :yellow and char != ' ' { cells.push((column, row)) }
 
         column += 1
       }
@@ -192,6 +190,13 @@ test "a crate that's just off the mark keeps its outline against the stack besid
 test "the dotted line doesn't hide the end of the mark that it falls on" {
   (_, frame) = painted(hovering(jobs[0], -190, 0), 80, 21, has_rich_color: false)
   expect frame.text().count("▾") == 2
+}
+
+test "the sling doesn't hide the end of the mark beside the crate" {
+  (_, frame) = painted(hanging_low(jobs[4], 160, 0, 0), 40, 11, has_rich_color: false)
+
+  // In so small a window, the crate itself is over the other end.
+  expect frame.text().count("▾") == 1
 }
 
 // The middle of each cell that has a pointer, in meters across, and the pointer's color.
