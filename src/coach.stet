@@ -31,7 +31,7 @@ pub fn advice(crane: Crane, mark_x: F64) -> Control? {
 
 // The advice for a lift, unless taking it could run the crate into something.
 pub fn safe_advice(lift: Lift) -> Control? {
-  control = try advice(lift.crane, lift.mark().x)
+  control = try advice(lift.crane, lift.deck().x)
   if is_way_clear(lift, control.travel) { control } else { none }
 }
 

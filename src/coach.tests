@@ -70,7 +70,7 @@ fn Pilot.choose(edit self, lift: Lift) -> Control? {
     }
   }
 
-  miss = (lift.mark().x - crane.pivot().x).abs()
+  miss = (lift.deck().x - crane.pivot().x).abs()
   is_lined_up = reach < 0.35 and miss + reach < F64(lift.job.harbor.leeway) / 100.0
   if not is_lined_up and clearance < 0.3 and miss + reach > 1.0 { return :raise }
   if not is_lined_up and clearance < 1.5 { return none }
@@ -79,7 +79,7 @@ fn Pilot.choose(edit self, lift: Lift) -> Control? {
 }
 
 fn highest_obstacle_ahead(lift: Lift) -> F64 {
-  boxes = lift.job.harbor.stacks.map(stack => stack.box(lift.mark())) + [cabin(lift.mark())]
+  boxes = lift.job.harbor.stacks.map(stack => stack.box(lift.deck())) + [cabin(lift.deck())]
   ahead = boxes.filter(box => box.right > lift.crane.pivot().x - 4.0)
   ahead.max_by(box => box.top)?.top else 0.0
 }

@@ -39,26 +39,26 @@ pub const quay = Box { left: -1000.0, right: 12.0, bottom: -1000.0, top: 2.0 }
 
 pub fn crate_at(middle: Point) -> Box { Box.around(middle, crate_width, crate_height) }
 
-// The barge's parts are placed from its mark, which is the middle of the open deck.
-pub fn hull(mark: Point) -> Box {
+// The barge's parts are placed from `deck`, which is the middle of the open deck.
+pub fn hull(deck: Point) -> Box {
   Box {
-    left: mark.x - deck_half_width,
-    right: cabin(mark).right + 0.4,
-    bottom: mark.y - 1.8,
-    top: mark.y,
+    left: deck.x - deck_half_width,
+    right: cabin(deck).right + 0.4,
+    bottom: deck.y - 1.8,
+    top: deck.y,
   }
 }
 
-pub fn cabin(mark: Point) -> Box {
-  left = mark.x + deck_half_width
-  Box { left, right: left + 2.0, bottom: mark.y, top: mark.y + 2.2 }
+pub fn cabin(deck: Point) -> Box {
+  left = deck.x + deck_half_width
+  Box { left, right: left + 2.0, bottom: deck.y, top: deck.y + 2.2 }
 }
 
-// A stack on the barge moves with it, and its x is measured from the mark.
+// A stack on the barge moves with it, and its x is measured from the middle of the deck.
 pub data Stack { x: F64, containers: Int, is_on_barge: Bool = false }
 
-pub fn Stack.box(self, mark: Point) -> Box {
-  (x, bottom) = if @is_on_barge { (mark.x + @x, mark.y) } else { (@x, quay.top) }
+pub fn Stack.box(self, deck: Point) -> Box {
+  (x, bottom) = if @is_on_barge { (deck.x + @x, deck.y) } else { (@x, quay.top) }
   Box {
     left: x - container_width / 2.0,
     right: x + container_width / 2.0,
@@ -74,7 +74,7 @@ fn is_snagged_on(box: Box, pivot: Point, load: Point) -> Bool {
   box.left < x < box.right
 }
 
-// The barge's mark drifts up to `drift` to each side of `berth`, and rises and falls by `swell`.
+// The barge drifts up to `drift` to each side of `berth`, and rises and falls by `swell`.
 pub data Harbor {
   berth: F64,
   leeway: Leeway,
@@ -83,7 +83,7 @@ pub data Harbor {
   swell: F64 = 0.0,
 }
 
-pub fn Harbor.mark(self, seconds: F64) -> Point {
+pub fn Harbor.deck(self, seconds: F64) -> Point {
   Point {
     x: @berth + @drift * (tau * seconds / drift_period).sin(),
     y: deck_height + @swell * (tau * seconds / swell_period).sin(),
@@ -106,13 +106,13 @@ pub spec fn has_happened(
   load: Point,
   seconds: F64,
 ) -> Bool {
-  mark = harbor.mark(seconds)
+  deck = harbor.deck(seconds)
   match accident {
     :hit_quay => reaches_into(load, quay)
-    :hit_hull => reaches_into(load, hull(mark))
-    :hit_cabin => reaches_into(load, cabin(mark))
-    :hit_stack => any stack in harbor.stacks { reaches_into(load, stack.box(mark)) }
-    :snagged => any stack in harbor.stacks { is_snagged_on(stack.box(mark), pivot, load) }
+    :hit_hull => reaches_into(load, hull(deck))
+    :hit_cabin => reaches_into(load, cabin(deck))
+    :hit_stack => any stack in harbor.stacks { reaches_into(load, stack.box(deck)) }
+    :snagged => any stack in harbor.stacks { is_snagged_on(stack.box(deck), pivot, load) }
     :hit_water => load.y - 0.8 <= 0.0
     :thrown => false
   }
@@ -127,12 +127,12 @@ pub fn Harbor.collision(self, pivot: Point, load: Point, seconds: F64) -> Accide
   }
 
   crate = crate_at(load)
-  mark = @mark(seconds)
-  if @stacks.any(stack => crate.overlaps(stack.box(mark))) { return :hit_stack }
-  if @stacks.any(stack => is_snagged_on(stack.box(mark), pivot, load)) { return :snagged }
+  deck = @deck(seconds)
+  if @stacks.any(stack => crate.overlaps(stack.box(deck))) { return :hit_stack }
+  if @stacks.any(stack => is_snagged_on(stack.box(deck), pivot, load)) { return :snagged }
   if crate.overlaps(quay) { return :hit_quay }
-  if crate.overlaps(cabin(mark)) { return :hit_cabin }
-  if crate.overlaps(hull(mark)) { return :hit_hull }
+  if crate.overlaps(cabin(deck)) { return :hit_cabin }
+  if crate.overlaps(hull(deck)) { return :hit_hull }
   if crate.bottom <= 0.0 { :hit_water } else { none }
 }
 

@@ -40,11 +40,11 @@ pub type Lift {
   claim if @outcome is none { @ticks < @job.seconds * ticks_per_second }
   claim if @outcome is some(:out_of_time) { @ticks == @job.seconds * ticks_per_second }
 
-// Where the middle of the crate's base is from the mark, in meters. The claims don't use
-// `base_from`, so that a slip there can't go unnoticed.
+// Where the middle of the crate's base is from the middle of the deck, in meters. The claims don't
+// use `base_from`, so that a slip there can't go unnoticed.
 spec fn place(job: Job, crane: Crane, ticks: Size) -> Point {
-  mark = job.harbor.mark(seconds_at(ticks))
-  Point { x: crane.load().x - mark.x, y: crane.load().y - 0.8 - mark.y }
+  deck = job.harbor.deck(seconds_at(ticks))
+  Point { x: crane.load().x - deck.x, y: crane.load().y - 0.8 - deck.y }
 }
 
 spec fn is_nearest_centimeter(centimeters: Int, meters: F64) -> Bool {
@@ -58,7 +58,7 @@ spec fn is_true_of(cause: Accident, job: Job, crane: Crane, ticks: Size) -> Bool
 
 pub fn Lift.new(take job: Job) -> Lift {
   crane = Crane.new(job.trolley_x, job.cable)
-  base = base_from(job.harbor.mark(seconds_at(0)), crane)
+  base = base_from(job.harbor.deck(seconds_at(0)), crane)
   reading = measure(base, base)
   outcome = judge(reading, job.harbor.leeway, accident(job, crane, seconds_at(0)), false)
   Lift { job, crane, ticks: 0, reading, outcome }
@@ -68,7 +68,7 @@ fn seconds_at(ticks: Size) -> F64 { F64(ticks) * tick_seconds }
 
 pub fn Lift.seconds(self) -> F64 { seconds_at(@ticks) }
 
-pub fn Lift.mark(self) -> Point { @job.harbor.mark(@seconds()) }
+pub fn Lift.deck(self) -> Point { @job.harbor.deck(@seconds()) }
 
 pub fn Lift.wind(self) -> F64 { wind.force(@job.gusts, @seconds()) }
 
@@ -100,19 +100,19 @@ pub fn Lift.tick(edit self) {
   }
 
   if @outcome is not none { return }
-  before = base_from(@mark(), @crane)
+  before = base_from(@deck(), @crane)
   is_time_up = @ticks_left() == 1
   @crane.tick(@wind())
   @ticks += 1
   now = seconds_at(@ticks)
-  @reading = measure(before, base_from(@job.harbor.mark(now), @crane))
+  @reading = measure(before, base_from(@job.harbor.deck(now), @crane))
   @outcome = judge(@reading, @job.harbor.leeway, accident(@job, @crane, now), is_time_up)
 }
 
-// Where the middle of the crate's base is, as seen from the mark.
-fn base_from(mark: Point, crane: Crane) -> Point {
+// Where the middle of the crate's base is, as seen from the middle of the deck.
+fn base_from(deck: Point, crane: Crane) -> Point {
   load = crane.load()
-  Point { x: load.x - mark.x, y: load.y - crate_height / 2.0 - mark.y }
+  Point { x: load.x - deck.x, y: load.y - crate_height / 2.0 - deck.y }
 }
 
 // Speeds come from how far the crate really moved in the tick, so they include the swing, both

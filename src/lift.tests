@@ -79,7 +79,7 @@ test "a stack has to be cleared" {
 test "nothing stands in the way of any part of a job's mark" {
   job = jobs[each(0..jobs.size)]
   seconds = each(0.0, 6.5, 19.5)
-  mark = job.harbor.mark(seconds)
+  mark = job.harbor.deck(seconds)
   x = mark.x + F64(each(-1, 0, 1) * job.harbor.leeway) / 100.0
   expect job.harbor.collision(Point { x, y: 13.5 }, Point { x, y: mark.y + 0.81 }, seconds) is none
   expect Lift.new(job).outcome is none
@@ -140,15 +140,15 @@ test "any play of any job comes to an end" (presses: List<(Control, u8)>) {
 // A second referee, who has the harbor's sizes written out, and uses none of its code. It returns
 // what the crate is touching, with a margin that's added to every solid thing.
 fn contacts(lift: Lift, margin: F64) -> List<Accident> {
-  (pivot, load, mark) = (lift.crane.pivot(), lift.crane.load(), mark_of(lift))
+  (pivot, load, deck) = (lift.crane.pivot(), lift.crane.load(), deck_of(lift))
   var found = List<Accident>()
   var solids: List<(Accident, F64, F64, F64)> = [
     (:hit_quay, -99.0, 12.0, 2.0),
-    (:hit_hull, mark.x - 4.5, mark.x + 6.9, mark.y),
-    (:hit_cabin, mark.x + 4.5, mark.x + 6.5, mark.y + 2.2),
+    (:hit_hull, deck.x - 4.5, deck.x + 6.9, deck.y),
+    (:hit_cabin, deck.x + 4.5, deck.x + 6.5, deck.y + 2.2),
   ]
   for stack in lift.job.harbor.stacks {
-    (x, floor) = if stack.is_on_barge { (mark.x + stack.x, mark.y) } else { (stack.x, 2.0) }
+    (x, floor) = if stack.is_on_barge { (deck.x + stack.x, deck.y) } else { (stack.x, 2.0) }
     top = floor + 2.0 * F64(stack.containers)
     solids.push((:hit_stack, x - 1.2, x + 1.2, top))
     cable_x = load.x + (pivot.x - load.x) * (top - load.y) / (pivot.y - load.y)
@@ -169,7 +169,7 @@ fn contacts(lift: Lift, margin: F64) -> List<Accident> {
   found
 }
 
-fn mark_of(lift: Lift) -> Point {
+fn deck_of(lift: Lift) -> Point {
   (harbor, turns) = (lift.job.harbor, tau * F64(lift.ticks) / 100.0)
   Point {
     x: harbor.berth + harbor.drift * (turns / 26.0).sin(),
@@ -177,10 +177,10 @@ fn mark_of(lift: Lift) -> Point {
   }
 }
 
-// The middle of the crate's base from the mark, in centimeters.
+// The middle of the crate's base from the middle of the deck, in centimeters.
 fn place_of(lift: Lift) -> (F64, F64) {
-  (load, mark) = (lift.crane.load(), mark_of(lift))
-  (100.0 * (load.x - mark.x), 100.0 * (load.y - 0.8 - mark.y))
+  (load, deck) = (lift.crane.load(), deck_of(lift))
+  (100.0 * (load.x - deck.x), 100.0 * (load.y - 0.8 - deck.y))
 }
 
 fn Lift.tick_with_referee(edit self) {

@@ -33,7 +33,7 @@ test "each gauge has its own number, and AIM points to the mark" (
     lift.press(control)
     for _ in 0..37 { lift.tick() }
     Reading { height, offset, sink, slide } = lift.reading
-    way = if offset == 0 { "" } else if lift.crane.load().x < lift.mark().x { " →" } else { " ←" }
+    way = if offset == 0 { "" } else if lift.crane.load().x < lift.deck().x { " →" } else { " ←" }
     expect gauges(lift).map(line => words(line)) == [
       "AIM {hundredths(offset.abs())} m{way}",
       "HEIGHT {hundredths(height)} m",

@@ -89,8 +89,8 @@ fn paint_crane(edit picture: Picture) {
 }
 
 fn paint_barge(edit picture: Picture, lift: Lift) {
-  mark = picture.snap(lift.mark())
-  body = hull(mark)
+  deck = picture.snap(lift.deck())
+  body = hull(deck)
   picture.shade(body, point => {
     rake = (body.top - point.y - 0.4) * 0.7
     if body.left + rake < point.x < body.right - rake / 2.0 { hull_paint } else { none }
@@ -98,7 +98,7 @@ fn paint_barge(edit picture: Picture, lift: Lift) {
 
   picture.fill(Box { ..body, bottom: body.top - 0.4 }, deck_paint)
 
-  house = cabin(mark)
+  house = cabin(deck)
   picture.fill(house, cabin_paint)
   picture.fill(Box.around(Point { x: house.left + 0.9, y: house.top - 0.8 }, 1.0, 0.7), lit_window)
 }
@@ -116,10 +116,10 @@ fn paint_mark(edit picture: Picture, lift: Lift) {
 // The crate is on the mark when all of it is within this painted strip.
 fn mark_strip(picture: Picture, lift: Lift) -> Box {
   half_width = crate_width / 2.0 + F64(lift.job.harbor.leeway) / 100.0
-  top = picture.snap(lift.mark()).y
+  top = picture.snap(lift.deck()).y
   Box {
-    left: picture.snap_to_cell(lift.mark().x - half_width),
-    right: picture.snap_to_cell(lift.mark().x + half_width),
+    left: picture.snap_to_cell(lift.deck().x - half_width),
+    right: picture.snap_to_cell(lift.deck().x + half_width),
     bottom: top - 0.4,
     top,
   }
@@ -141,10 +141,10 @@ fn shift_to_agree(picture: Picture, lift: Lift, crate: Box) -> F64 {
 }
 
 fn paint_stacks(edit picture: Picture, lift: Lift) {
-  mark = picture.snap(lift.mark())
+  deck = picture.snap(lift.deck())
   rib_width = max(0.3, picture.pixel_width)
   for place, stack in lift.job.harbor.stacks {
-    box = stack.box(mark)
+    box = stack.box(deck)
     for level in 0..stack.containers {
       ink = container_paints[(place + level) % container_paints.size]
       rib = Ink { ..ink, rgb: mix(ink.rgb, 0x000000, 0.18) }

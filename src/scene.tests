@@ -92,7 +92,7 @@ fn look_at(lift: Lift, columns: Size, rows: Size) -> Sighting {
 
 // The crate hangs still and high, this many centimeters to the right of the mark.
 fn hovering(job: Job, offset: Int, ticks: Int) -> Lift {
-  trolley_x = job.harbor.mark(F64(ticks) / 100.0).x + F64(offset) / 100.0
+  trolley_x = job.harbor.deck(F64(ticks) / 100.0).x + F64(offset) / 100.0
   var lift = Lift.new(Job { ..job, trolley_x, cable: 5.0, gusts: [] })
   for _ in 0..ticks { lift.tick() }
   lift
@@ -111,8 +111,8 @@ fn check_mark(lift: Lift, columns: Size, rows: Size) {
   // They don't agree by being drawn in the wrong place.
   (half_cell, cell) = (seen.pixel_width + 1e-6, 2.0 * seen.pixel_width + 0.01)
   half_width = 1.0 + F64(leeway) / 100.0
-  expect seen.paint.left.is_near(lift.mark().x - half_width, half_cell)
-  expect seen.paint.right.is_near(lift.mark().x + half_width, half_cell)
+  expect seen.paint.left.is_near(lift.deck().x - half_width, half_cell)
+  expect seen.paint.right.is_near(lift.deck().x + half_width, half_cell)
   expect ((seen.crate.left + seen.crate.right) / 2.0).is_near(
     lift.crane.load().x,
     cell + half_cell / 2.0,
@@ -150,7 +150,7 @@ test "the paint agrees with the judge at any size, wherever the barge has drifte
 // The crate hangs this many centimeters right of the mark, and above the deck. The barge stays
 // where it has drifted to, since one that moved could run into so low a crate.
 fn hanging_low(job: Job, tenths: Int, offset: Int, height: Int) -> Lift {
-  berth = job.harbor.mark(F64(tenths) / 10.0).x
+  berth = job.harbor.deck(F64(tenths) / 10.0).x
   Lift.new(Job {
     ..job,
     harbor: Harbor { ..job.harbor, berth },
@@ -254,7 +254,7 @@ test "a cue is shown whole, even in a wide swing in a small window, and only in 
   for _ in 0..80 {
     for _ in 0..10 { lift.tick() }
     expect lift.outcome is none
-    control = advice(lift.crane, lift.mark().x) else continue
+    control = advice(lift.crane, lift.deck().x) else continue
     (picture, frame) = painted(lift, columns, rows)
     expect frame.text().contains(cue(control)) == job.is_coached
     if extent(picture, frame, [cue_plate]) is some(plate) {
@@ -335,8 +335,8 @@ fn is_drawn_on(drawn: Box, solid: Box) -> Bool {
 test "the quay and the drifting barge are drawn where the crate would hit them" {
   lift = hovering(jobs[4], 0, each(0, 620, 1900))
   expect is_drawn_on(shown_at(lift, [concrete]), Box { ..quay, left: 0.0 })
-  expect is_drawn_on(shown_at(lift, [deck_paint]), hull(lift.mark()))
-  expect is_drawn_on(shown_at(lift, [cabin_paint]), cabin(lift.mark()))
+  expect is_drawn_on(shown_at(lift, [deck_paint]), hull(lift.deck()))
+  expect is_drawn_on(shown_at(lift, [cabin_paint]), cabin(lift.deck()))
 }
 
 test "each stack is drawn where the crate would hit it" {
@@ -346,7 +346,7 @@ test "each stack is drawn where the crate would hit it" {
   ribs = container_paints.map(ink => Ink { rgb: mix(ink.rgb, 0x000000, 0.18) })
   expect is_drawn_on(
     shown_at(lift, ribs + container_paints.map(ink => ink)),
-    stack.box(lift.mark()),
+    stack.box(lift.deck()),
   )
 }
 
