@@ -44,7 +44,7 @@ fn result_card(app: App, outcome: Outcome) -> List<Line> {
   var lines: List<Line> = [
     [run(report.headline(outcome), if outcome is :landed { good } else { bad })],
   ]
-  for line in report.explanation(outcome, app.lift.reading, app.lift.job.harbor.leeway) {
+  for line in report.explanation(outcome, app.lift.reading, app.lift.mark.leeway) {
     lines.push([run(line)])
   }
 

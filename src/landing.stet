@@ -4,18 +4,36 @@
 pub const max_sink = 100
 pub const max_slide = 50
 
-// The open deck reaches this far on each side of the mark.
+// The open deck reaches this far on each side of its middle.
 pub const deck_reach = 450
+
+pub const crate_width_cm = 200
+pub const crate_height_cm = 160
 
 // How far the middle of the crate may be from the middle of the mark.
 pub type Leeway = Int where 0 < it <= deck_reach
 
-// Where the crate is and how it's moving, relative to the barge, in centimeters and seconds.
+// Where a crate belongs: `x` to the right of the middle of the deck, on top of `tier` other crates.
+// Wherever a crate is on it, there's something below to stand on.
+pub data Mark { x: Int = 0, tier: Size = 0, leeway: Leeway }
+  where if tier == 0 {
+    leeway - deck_reach <= x <= deck_reach - leeway
+  } else {
+    leeway < crate_width_cm
+  }
+
+pub fn Mark.is_on_crate(self) -> Bool { @tier > 0 }
+
+// How far it is above the deck.
+pub fn Mark.level(self) -> Int { @tier * crate_height_cm }
+
+// Where the crate is and how it's moving, relative to its mark, in centimeters and seconds.
 pub data Reading {
-  height: Int,  // of its base above the deck
-  offset: Int,  // from the mark, to the right
-  sink: Int,    // its speed toward the deck
-  slide: Int,   // its speed along the deck, to the right
+  height: Int,             // of its base above the mark
+  offset: Int,             // from the mark, to the right
+  sink: Int,               // its speed toward the deck
+  slide: Int,              // its speed along the deck, to the right
+  was_above: Bool = true,  // whether it had any height a tick ago
 }
 
 pub fn Reading.is_on_mark(self, leeway: Leeway) -> Bool { -leeway <= @offset <= leeway }
@@ -24,65 +42,96 @@ pub fn Reading.is_gentle(self) -> Bool { @sink <= max_sink }
 
 pub fn Reading.is_steady(self) -> Bool { -max_slide <= @slide <= max_slide }
 
-// The ways to lose the crate before it reaches the deck.
+// The ways to lose the crate before it's set down.
 pub type Accident = hit_quay | hit_hull | hit_cabin | hit_stack | hit_water | snagged | thrown
 
 // A bad landing may have several faults at once.
-pub data Faults { is_off_mark: Bool, is_too_hard: Bool, is_too_sideways: Bool }
+pub data Faults {
+  is_off_mark: Bool,
+  is_too_hard: Bool,
+  is_too_sideways: Bool,
+  belonged_on_crate: Bool = false,
+}
 
 pub type Outcome = landed | bad_landing(Faults) | accident(Accident) | out_of_time
 
-pub spec fn is_soft_touchdown_on_mark(reading: Reading, leeway: Int) -> Bool {
-  reading.height <= 0
-    and -leeway <= reading.offset <= leeway
-    and reading.sink <= 100
-    and -50 <= reading.slide <= 50
+// Whether all three gauges would allow a landing.
+pub spec fn is_within_limits(reading: Reading, leeway: Int) -> Bool {
+  -leeway <= reading.offset <= leeway and reading.sink <= 100 and -50 <= reading.slide <= 50
 }
 
-pub spec fn is_on_open_deck(reading: Reading) -> Bool {
-  reading.height <= 0 and -450 <= reading.offset <= 450
+pub spec fn is_soft_touchdown_on_mark(reading: Reading, mark: Mark) -> Bool {
+  reading.height <= 0
+    and (mark.tier == 0 or reading.was_above)
+    and is_within_limits(reading, mark.leeway)
 }
 
-pub spec fn is_fair_blame(faults: Faults, reading: Reading, leeway: Int) -> Bool {
+spec fn is_on_open_deck(reading: Reading, mark: Mark) -> Bool {
+  reading.height + 160 * mark.tier <= 0 and -450 <= mark.x + reading.offset <= 450
+}
+
+// Whether it has come down on any part of the crate that has the mark.
+spec fn is_on_marked_crate(reading: Reading, mark: Mark) -> Bool {
+  mark.tier > 0 and reading.was_above and reading.height <= 0 and -200 < reading.offset < 200
+}
+
+pub spec fn is_touchdown(reading: Reading, mark: Mark) -> Bool {
+  is_on_open_deck(reading, mark) or is_on_marked_crate(reading, mark)
+}
+
+pub spec fn is_fair_blame(faults: Faults, reading: Reading, mark: Mark) -> Bool {
   reading.height <= 0
-    and faults.is_off_mark == (reading.offset < -leeway or reading.offset > leeway)
+    and faults.is_off_mark == (reading.offset < -mark.leeway or reading.offset > mark.leeway)
     and faults.is_too_hard == (reading.sink > 100)
     and faults.is_too_sideways == (reading.slide < -50 or reading.slide > 50)
-    and (faults.is_off_mark or faults.is_too_hard or faults.is_too_sideways)
+    and faults.belonged_on_crate == (mark.tier > 0 and not is_on_marked_crate(reading, mark))
+    and (faults.is_off_mark
+      or faults.is_too_hard
+      or faults.is_too_sideways
+      or faults.belonged_on_crate)
 }
 
 // Returns none while the lift goes on.
-pub fn judge(reading: Reading, leeway: Leeway, accident: Accident?, is_time_up: Bool) -> Outcome? {
+pub fn judge(reading: Reading, mark: Mark, accident: Accident?, is_time_up: Bool) -> Outcome? {
   // A soft touchdown on the mark counts, whatever else happens in that instant. Nothing else does.
-  claim (result == some(:landed)) == is_soft_touchdown_on_mark(reading, leeway)
+  claim (result == some(:landed)) == is_soft_touchdown_on_mark(reading, mark)
 
-  // Meeting the open deck is always judged as a landing, good or bad, and nothing else is.
-  claim (result is some(:landed | :bad_landing(_))) == is_on_open_deck(reading)
+  // Meeting the open deck, or the top of the marked crate, is always judged as a landing, good or
+  // bad, and nothing else is.
+  claim (result is some(:landed | :bad_landing(_))) == is_touchdown(reading, mark)
 
   // A failure is blamed on what really happened, and a bad landing on each of its faults.
-  claim if result is some(:bad_landing(faults)) { is_fair_blame(faults, reading, leeway) }
+  claim if result is some(:bad_landing(faults)) { is_fair_blame(faults, reading, mark) }
 
   claim if result is some(:accident(blamed)) { accident == some(blamed) }
   claim if result is some(:out_of_time) { is_time_up }
 
   // Nobody plays on after an accident or the bell, or with the crate sunk into the deck.
   claim if result is none {
-    accident is none and not is_time_up and (reading.height > 0 or reading.offset.abs() > 450)
+    accident is none and not is_time_up and not is_on_open_deck(reading, mark)
   }
 
-  if reading.height <= 0 and -deck_reach <= reading.offset <= deck_reach {
-    return judge_touchdown(reading, leeway)
+  is_on_top =
+    reading.was_above and reading.height <= 0 and -crate_width_cm < reading.offset < crate_width_cm
+  if mark.is_on_crate() and is_on_top {
+    return judge_touchdown(reading, mark.leeway, belonged_on_crate: false)
+  }
+
+  if mark.level() + reading.height <= 0 and -deck_reach <= mark.x + reading.offset <= deck_reach {
+    return judge_touchdown(reading, mark.leeway, belonged_on_crate: mark.is_on_crate())
   }
 
   if accident is some(cause) { return :accident(cause) }
   if is_time_up { :out_of_time } else { none }
 }
 
-fn judge_touchdown(reading: Reading, leeway: Leeway) -> Outcome {
-  if reading.is_on_mark(leeway) and reading.is_gentle() and reading.is_steady() { return :landed }
+fn judge_touchdown(reading: Reading, leeway: Leeway, belonged_on_crate: Bool) -> Outcome {
+  is_good = reading.is_on_mark(leeway) and reading.is_gentle() and reading.is_steady()
+  if is_good and not belonged_on_crate { return :landed }
   :bad_landing(Faults {
     is_off_mark: not reading.is_on_mark(leeway),
     is_too_hard: not reading.is_gentle(),
     is_too_sideways: not reading.is_steady(),
+    belonged_on_crate,
   })
 }

@@ -4,7 +4,7 @@ import ./crane { Control, Crane, Point }
 import ./harbor { crate_height, has_happened }
 import ./jobs { Job }
 import ./landing {
-  Accident, Outcome, Reading, is_fair_blame, is_on_open_deck, is_soft_touchdown_on_mark, judge,
+  Accident, Mark, Outcome, Reading, is_fair_blame, is_soft_touchdown_on_mark, is_touchdown, judge,
 }
 import ./swing { energy, tick_seconds, ticks_per_second }
 import ./wind
@@ -14,20 +14,19 @@ const min_cosine = 0.5
 
 pub type Lift {
   pub readonly job: Job,
+  pub readonly mark: Mark,
   pub readonly crane: Crane,
   pub readonly ticks: Size,
   pub readonly reading: Reading,
   pub readonly outcome: Outcome?,
 }
-  claim (@outcome == some(:landed)) == is_soft_touchdown_on_mark(@reading, @job.harbor.leeway)
-  claim (@outcome is some(:landed | :bad_landing(_))) == is_on_open_deck(@reading)
-  claim if @outcome is some(:bad_landing(faults)) {
-    is_fair_blame(faults, @reading, @job.harbor.leeway)
-  }
+  claim (@outcome == some(:landed)) == is_soft_touchdown_on_mark(@reading, @mark)
+  claim (@outcome is some(:landed | :bad_landing(_))) == is_touchdown(@reading, @mark)
+  claim if @outcome is some(:bad_landing(faults)) { is_fair_blame(faults, @reading, @mark) }
 
   // The crate is down exactly when its base has reached the deck, and is measured where it is.
-  claim (@reading.height <= 0) == (place(@job, @crane, @ticks).y <= 0.0)
-  claim is_nearest_centimeter(@reading.offset, place(@job, @crane, @ticks).x)
+  claim (@reading.height + 160 * @mark.tier <= 0) == (place(@job, @crane, @ticks).y <= 0.0)
+  claim is_nearest_centimeter(@mark.x + @reading.offset, place(@job, @crane, @ticks).x)
 
   // An accident that's blamed really happened, and none goes unnoticed.
   claim if @outcome is some(:accident(cause)) { is_true_of(cause, @job, @crane, @ticks) }
@@ -57,11 +56,12 @@ spec fn is_true_of(cause: Accident, job: Job, crane: Crane, ticks: Size) -> Bool
 }
 
 pub fn Lift.new(take job: Job) -> Lift {
+  mark = Mark { leeway: job.harbor.leeway }
   crane = Crane.new(job.trolley_x, job.cable)
   base = base_from(job.harbor.deck(seconds_at(0)), crane)
-  reading = measure(base, base)
-  outcome = judge(reading, job.harbor.leeway, accident(job, crane, seconds_at(0)), false)
-  Lift { job, crane, ticks: 0, reading, outcome }
+  reading = measure(base, base, mark)
+  outcome = judge(reading, mark, accident(job, crane, seconds_at(0)), false)
+  Lift { job, mark, crane, ticks: 0, reading, outcome }
 }
 
 fn seconds_at(ticks: Size) -> F64 { F64(ticks) * tick_seconds }
@@ -105,8 +105,8 @@ pub fn Lift.tick(edit self) {
   @crane.tick(@wind())
   @ticks += 1
   now = seconds_at(@ticks)
-  @reading = measure(before, base_from(@job.harbor.deck(now), @crane))
-  @outcome = judge(@reading, @job.harbor.leeway, accident(@job, @crane, now), is_time_up)
+  @reading = measure(before, base_from(@job.harbor.deck(now), @crane), @mark)
+  @outcome = judge(@reading, @mark, accident(@job, @crane, now), is_time_up)
 }
 
 // Where the middle of the crate's base is, as seen from the middle of the deck.
@@ -116,21 +116,27 @@ fn base_from(deck: Point, crane: Crane) -> Point {
 }
 
 // Speeds come from how far the crate really moved in the tick, so they include the swing, both
-// motors and the barge. The height is rounded up, so that it's 0 only when the crate is down.
-fn measure(before: Point, now: Point) -> Reading {
-  claim (result.height <= 0) == (now.y <= 0.0)
-
-  // Even the least height is still above zero in centimeters, and so rounds up to one.
-  prove if now.y > 1000.0 { now.y * 100.0 >= 1.0 }
-  prove if 0.0 < now.y <= 1000.0 { now.y * 100.0 > 0.0 }
-  prove if now.y * 100.0 > 0.0 { (now.y * 100.0).ceil().round() >= 1.0 }
-
+// motors and the barge.
+fn measure(before: Point, now: Point, mark: Mark) -> Reading {
   Reading {
-    height: whole((now.y * 100.0).ceil()),
-    offset: whole(now.x * 100.0),
+    height: rounded_up(now.y) - mark.level(),
+    offset: whole(now.x * 100.0) - mark.x,
     sink: whole((before.y - now.y) / tick_seconds * 100.0),
     slide: whole((now.x - before.x) / tick_seconds * 100.0),
+    was_above: rounded_up(before.y) > mark.level(),
   }
+}
+
+// A height is rounded up to whole centimeters, so that it's 0 only when the crate is down.
+fn rounded_up(meters: F64) -> Int {
+  claim (result <= 0) == (meters <= 0.0)
+
+  // Even the least height is still above zero in centimeters, and so rounds up to one.
+  prove if meters > 1000.0 { meters * 100.0 >= 1.0 }
+  prove if 0.0 < meters <= 1000.0 { meters * 100.0 > 0.0 }
+  prove if meters * 100.0 > 0.0 { (meters * 100.0).ceil().round() >= 1.0 }
+
+  whole((meters * 100.0).ceil())
 }
 
 fn whole(centimeters: F64) -> Int {

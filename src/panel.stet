@@ -1,6 +1,6 @@
 // The instruments above and below the harbor, and the cards that are laid over it.
 import extra/tui { Frame, Run, Style }
-import ./landing { Reading, is_soft_touchdown_on_mark, max_sink, max_slide }
+import ./landing { is_within_limits, max_sink, max_slide }
 import ./lift { Lift }
 import ./report { meters }
 import ./swing { ticks_per_second }
@@ -54,7 +54,7 @@ spec fn shows(gauge: Line, name: Str, is_good: Bool) -> Bool {
 pub fn gauges(lift: Lift) -> List<Line> {
   // Each gauge answers for its own limit.
   claim result.size == 4
-  claim shows(result[0], "AIM ", lift.reading.offset.abs() <= lift.job.harbor.leeway)
+  claim shows(result[0], "AIM ", lift.reading.offset.abs() <= lift.mark.leeway)
   claim shows(result[2], "DROP ", lift.reading.sink <= 100)
   claim shows(result[3], "SIDE ", lift.reading.slide.abs() <= 50)
 
@@ -62,7 +62,7 @@ pub fn gauges(lift: Lift) -> List<Line> {
   claim (shows(result[0], "AIM ", true)
       and shows(result[2], "DROP ", true)
       and shows(result[3], "SIDE ", true))
-    == is_soft_touchdown_on_mark(Reading { ..lift.reading, height: 0 }, lift.job.harbor.leeway)
+    == is_within_limits(lift.reading, lift.mark.leeway)
 
   reading = lift.reading
   way = if reading.offset < 0 { "→" } else if reading.offset > 0 { "←" } else { " " }
@@ -70,7 +70,7 @@ pub fn gauges(lift: Lift) -> List<Line> {
   drop = "{meters(reading.sink).pad_start(5)}"
   side = "{meters(reading.slide.abs()).pad_start(5)}"
   [
-    gauge("AIM", reading.is_on_mark(lift.job.harbor.leeway), aim, ""),
+    gauge("AIM", reading.is_on_mark(lift.mark.leeway), aim, ""),
     [run("HEIGHT ", faint), run("{meters(reading.height).pad_start(5)} m")],
     gauge("DROP", reading.is_gentle(), drop, "/{meters(max_sink)} m/s"),
     gauge("SIDE", reading.is_steady(), side, "/{meters(max_slide)} m/s"),

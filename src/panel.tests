@@ -32,7 +32,7 @@ test "each gauge has its own number, and AIM points to the mark" (
   for control in controls {
     lift.press(control)
     for _ in 0..37 { lift.tick() }
-    Reading { height, offset, sink, slide } = lift.reading
+    landing.Reading { height, offset, sink, slide, was_above: _ } = lift.reading
     way = if offset == 0 { "" } else if lift.crane.load().x < lift.deck().x { " →" } else { " ←" }
     expect gauges(lift).map(line => words(line)) == [
       "AIM {hundredths(offset.abs())} m{way}",

@@ -24,7 +24,9 @@ pub fn explanation(outcome: Outcome, reading: Reading, leeway: Leeway) -> List<T
 
 fn fault_lines(faults: Faults, reading: Reading, leeway: Leeway) -> List<Text> {
   var lines = List<Text>()
-  if faults.is_off_mark {
+  if faults.belonged_on_crate {
+    lines.push("It belonged on the crate, not on the deck.")
+  } else if faults.is_off_mark {
     side = if reading.offset < 0 { "left" } else { "right" }
     distance = meters(reading.offset.abs())
     lines.push("Off the mark: {distance} m {side} of center (limit {meters(leeway)}).")

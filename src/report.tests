@@ -19,6 +19,19 @@ test "a bad landing doesn't mention what went well" {
     == ["Off the mark: 3.00 m right of center (limit 1.20)."]
 }
 
+test "a crate that's set on the deck beside its pile belonged on the crate" {
+  faults = Faults {
+    is_off_mark: true,
+    is_too_hard: true,
+    is_too_sideways: false,
+    belonged_on_crate: true,
+  }
+
+  reading = Reading { height: -160, offset: 300, sink: 120, slide: 0, was_above: false }
+  expect explanation(:bad_landing(faults), reading, 50)
+    == ["It belonged on the crate, not on the deck.", "Too hard: it hit at 1.20 m/s (limit 1.00)."]
+}
+
 // The numbers are read back from the words, as a player would read them.
 test "a bad landing's words give each broken limit and the number that broke it" (
   offset: Offset,
@@ -27,7 +40,8 @@ test "a bad landing's words give each broken limit and the number that broke it"
   leeway: Leeway,
 ) {
   reading = Reading { height: 0, offset, sink, slide }
-  some(:bad_landing(faults)) = landing.judge(reading, leeway, none, false) else return
+  some(:bad_landing(faults)) =
+    landing.judge(reading, landing.Mark { leeway }, none, false) else return
   var expected = List<(Text, Int, Int)>()
   if offset.abs() > leeway { expected.push(("Off the mark", offset.abs(), leeway)) }
   if sink > 100 { expected.push(("Too hard", sink, 100)) }

@@ -105,7 +105,7 @@ fn paint_barge(edit picture: Picture, lift: Lift) {
 
 // Without color, the pointers are all that show of the mark, so they go over any dots.
 fn paint_mark(edit picture: Picture, lift: Lift) {
-  ink = if lift.reading.is_on_mark(lift.job.harbor.leeway) { mark_found } else { mark_waiting }
+  ink = if lift.reading.is_on_mark(lift.mark.leeway) { mark_found } else { mark_waiting }
   strip = mark_strip(picture, lift)
   picture.fill(strip, ink)
   for x in [strip.left + picture.pixel_width, strip.right - picture.pixel_width] {
@@ -115,7 +115,7 @@ fn paint_mark(edit picture: Picture, lift: Lift) {
 
 // The crate is on the mark when all of it is within this painted strip.
 fn mark_strip(picture: Picture, lift: Lift) -> Box {
-  half_width = crate_width / 2.0 + F64(lift.job.harbor.leeway) / 100.0
+  half_width = crate_width / 2.0 + F64(lift.mark.leeway) / 100.0
   top = picture.snap(lift.deck()).y
   Box {
     left: picture.snap_to_cell(lift.deck().x - half_width),
@@ -131,7 +131,7 @@ fn shift_to_agree(picture: Picture, lift: Lift, crate: Box) -> F64 {
   strip = mark_strip(picture, lift)
   (left, right) = picture.sides(crate)
   (room_left, room_right) = (left - strip.left, strip.right - right)
-  if lift.reading.is_on_mark(lift.job.harbor.leeway) {
+  if lift.reading.is_on_mark(lift.mark.leeway) {
     min(room_right, 0.0) - min(room_left, 0.0)
   } else if lift.reading.offset < 0 {
     -max(room_left + picture.pixel_width, 0.0)

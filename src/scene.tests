@@ -99,9 +99,9 @@ fn hovering(job: Job, offset: Int, ticks: Int) -> Lift {
 }
 
 fn check_mark(lift: Lift, columns: Size, rows: Size) {
-  leeway = lift.job.harbor.leeway
+  leeway = lift.mark.leeway
   soft_touchdown = Reading { ..lift.reading, height: 0, sink: 0, slide: 0 }
-  would_count = judge(soft_touchdown, leeway, none, false) == :landed
+  would_count = judge(soft_touchdown, lift.mark, none, false) == :landed
 
   seen = look_at(lift, columns, rows)
   expect (seen.paint.left <= seen.crate.left and seen.crate.right <= seen.paint.right)

@@ -19,7 +19,7 @@ pub fn score(lift: Lift) -> Score? {
 
   if lift.outcome is not some(:landed) { return none }
   reading = lift.reading
-  leeway = lift.job.harbor.leeway
+  leeway = lift.mark.leeway
   Score {
     aim: share(300, leeway - reading.offset.abs(), leeway),
     touch: share(150, max_sink - max(reading.sink, 0), max_sink)
