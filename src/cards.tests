@@ -75,13 +75,15 @@ test "the card for a later job has that job's narrower limit" {
 
 // A new kind of accident doesn't compile until it has a row here.
 table telling_words(accident: Accident) -> Str {
-  :hit_quay  => "hit the quay"
-  :hit_hull  => "hull"
-  :hit_cabin => "cabin"
-  :hit_stack => "hit a stack"
-  :hit_water => "water"
-  :snagged   => "cable dragged"
-  :thrown    => "swung too high"
+  :hit_quay      => "hit the quay"
+  :hit_hull      => "hull"
+  :hit_cabin     => "cabin"
+  :hit_stack     => "hit a stack"
+  :hit_water     => "water"
+  :snagged       => "cable dragged"
+  :hit_cargo     => "hit a crate already aboard"
+  :snagged_cargo => "cable caught on a crate already aboard"
+  :thrown        => "swung too high"
 }
 
 test "each accident's card names that accident, and no other" {

@@ -1,10 +1,11 @@
 // Where everything that's solid is, in meters. The judge and the picture both go by these boxes.
 import math { tau }
+import ./cargo { Slot, Stowed }
 import ./crane { Point }
-import ./landing { Accident, Leeway, deck_reach }
+import ./landing { Accident, Leeway, crate_height_cm, crate_width_cm, deck_reach }
 
-pub const crate_width = 2.0
-pub const crate_height = 1.6
+pub const crate_width = F64(crate_width_cm) / 100.0
+pub const crate_height = F64(crate_height_cm) / 100.0
 
 const container_width = 2.4
 pub const container_height = 2.0
@@ -67,17 +68,29 @@ pub fn Stack.box(self, deck: Point) -> Box {
   }
 }
 
+// The point that's this many centimeters to the right of the middle of the deck, and above it.
+pub fn on_barge(deck: Point, x: Int, height: Int) -> Point {
+  Point { x: deck.x + F64(x) / 100.0, y: deck.y + F64(height) / 100.0 }
+}
+
+pub fn stowed_box(crate: Stowed, deck: Point) -> Box {
+  crate_at(on_barge(deck, crate.x(), crate.mark.level() + crate_height_cm / 2))
+}
+
 // Whether a cable from `pivot` down to `load` passes through the top of the box.
-fn is_snagged_on(box: Box, pivot: Point, load: Point) -> Bool {
+pub fn is_snagged_on(box: Box, pivot: Point, load: Point) -> Bool {
   if load.y >= box.top { return false }
   x = pivot.x + (load.x - pivot.x) * (pivot.y - box.top) / (pivot.y - load.y)
   box.left < x < box.right
 }
 
-// The barge drifts up to `drift` to each side of `berth`, and rises and falls by `swell`.
+// The barge drifts up to `drift` to each side of `berth`, and rises and falls by `swell`. It has
+// a slot for each crate, in the order that they're loaded, and `leeway` is for the marks on its
+// deck.
 pub data Harbor {
   berth: F64,
   leeway: Leeway,
+  slots: List<Slot> = [Slot {}],
   stacks: List<Stack> = [],
   drift: F64 = 0.0,
   swell: F64 = 0.0,
@@ -98,7 +111,8 @@ spec fn reaches_into(load: Point, box: Box) -> Bool {
     and load.y - 0.8 < box.top
 }
 
-// Whether it would be true to tell the player this. The harbor has no part in throwing a crate.
+// Whether it would be true to tell the player this. The harbor has no part in throwing a crate,
+// and doesn't know what's aboard.
 pub spec fn has_happened(
   accident: Accident,
   harbor: Harbor,
@@ -114,7 +128,7 @@ pub spec fn has_happened(
     :hit_stack => any stack in harbor.stacks { reaches_into(load, stack.box(deck)) }
     :snagged => any stack in harbor.stacks { is_snagged_on(stack.box(deck), pivot, load) }
     :hit_water => load.y - 0.8 <= 0.0
-    :thrown => false
+    :thrown | :hit_cargo | :snagged_cargo => false
   }
 }
 

@@ -5,7 +5,7 @@ import ./wind { Gust }
 
 pub type Seconds = Int where 1 <= it <= 999
 
-// The crate starts at rest, on `cable` meters of cable, below a trolley at `trolley_x`.
+// Each crate starts at rest, on `cable` meters of cable, below a trolley at `trolley_x`.
 pub data Job {
   name: Text,
   brief: Text,
@@ -17,6 +17,8 @@ pub data Job {
   sky: Sky,
   is_coached: Bool = false,
 }
+
+pub fn Job.crate_count(self) -> Size { @harbor.slots.size }
 
 pub const jobs: List<Job> = [
   Job {

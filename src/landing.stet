@@ -43,7 +43,16 @@ pub fn Reading.is_gentle(self) -> Bool { @sink <= max_sink }
 pub fn Reading.is_steady(self) -> Bool { -max_slide <= @slide <= max_slide }
 
 // The ways to lose the crate before it's set down.
-pub type Accident = hit_quay | hit_hull | hit_cabin | hit_stack | hit_water | snagged | thrown
+pub type Accident =
+  | hit_quay
+  | hit_hull
+  | hit_cabin
+  | hit_stack
+  | hit_water
+  | hit_cargo
+  | snagged
+  | snagged_cargo
+  | thrown
 
 // A bad landing may have several faults at once.
 pub data Faults {

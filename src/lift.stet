@@ -1,7 +1,8 @@
-// One attempt at a job. Nothing here knows about the screen or the real clock, so the same keys on
-// the same ticks always end the same way.
+// One attempt at one of a job's crates. Nothing here knows about the screen or the real clock, so
+// the same keys on the same ticks always end the same way.
+import ./cargo { Stowed, next_mark }
 import ./crane { Control, Crane, Point }
-import ./harbor { crate_height, has_happened }
+import ./harbor { crate_height, has_happened, is_snagged_on, stowed_box }
 import ./jobs { Job }
 import ./landing {
   Accident, Mark, Outcome, Reading, is_fair_blame, is_soft_touchdown_on_mark, is_touchdown, judge,
@@ -12,8 +13,10 @@ import ./wind
 // The crate slips its sling at 60 degrees, well before a real cable would go slack.
 const min_cosine = 0.5
 
+// `earlier` has the crates that were aboard when it began, and `ticks` is the whole job's clock.
 pub type Lift {
   pub readonly job: Job,
+  pub readonly earlier: List<Stowed>,
   pub readonly mark: Mark,
   pub readonly crane: Crane,
   pub readonly ticks: Size,
@@ -29,9 +32,11 @@ pub type Lift {
   claim is_nearest_centimeter(@mark.x + @reading.offset, place(@job, @crane, @ticks).x)
 
   // An accident that's blamed really happened, and none goes unnoticed.
-  claim if @outcome is some(:accident(cause)) { is_true_of(cause, @job, @crane, @ticks) }
+  claim if @outcome is some(:accident(cause)) { is_true_of(cause, @job, @earlier, @crane, @ticks) }
   claim every cause: Accident {
-    if @outcome is none | some(:out_of_time) { not is_true_of(cause, @job, @crane, @ticks) }
+    if @outcome is none | some(:out_of_time) {
+      not is_true_of(cause, @job, @earlier, @crane, @ticks)
+    }
   }
 
   // No lift goes on past the bell, and the clock is never blamed before it.
@@ -50,18 +55,42 @@ spec fn is_nearest_centimeter(centimeters: Int, meters: F64) -> Bool {
   (meters * 100.0).round().to_int() is some(nearest) and centimeters == nearest
 }
 
-spec fn is_true_of(cause: Accident, job: Job, crane: Crane, ticks: Size) -> Bool {
-  if cause is :thrown { return crane.swing.cosine() < 0.5 }
-  has_happened(cause, job.harbor, crane.pivot(), crane.load(), seconds_at(ticks))
+// Whether a crate with its base at `base` is on or in one that's aboard, to the centimeter.
+spec fn touches(base: Point, crate: Stowed) -> Bool {
+  (base.x * 100.0).round().to_int() is some(x)
+    and (base.y * 100.0).ceil().round().to_int() is some(y)
+    and -200 < x - crate.mark.x - crate.reading.offset < 200
+    and -160 < y - 160 * crate.mark.tier <= 160
 }
 
-pub fn Lift.new(take job: Job) -> Lift {
-  mark = Mark { leeway: job.harbor.leeway }
+spec fn is_true_of(
+  cause: Accident,
+  job: Job,
+  earlier: [Stowed],
+  crane: Crane,
+  ticks: Size,
+) -> Bool {
+  deck = job.harbor.deck(seconds_at(ticks))
+  match cause {
+    :thrown => crane.swing.cosine() < 0.5
+    :hit_cargo => any crate in earlier { touches(place(job, crane, ticks), crate) }
+    :snagged_cargo => any crate in earlier {
+      is_snagged_on(stowed_box(crate, deck), crane.pivot(), crane.load())
+    }
+    else => has_happened(cause, job.harbor, crane.pivot(), crane.load(), seconds_at(ticks))
+  }
+}
+
+// Hangs a crate at the job's starting place, with `earlier` already aboard and `ticks` spent.
+pub fn Lift.new(take job: Job, take earlier: List<Stowed> = [], ticks: Size = 0) -> Lift {
+  require earlier.size < job.crate_count(), ticks < job.seconds * ticks_per_second
+
+  mark = next_mark(job.harbor.slots, job.harbor.leeway, earlier)
   crane = Crane.new(job.trolley_x, job.cable)
-  base = base_from(job.harbor.deck(seconds_at(0)), crane)
+  base = base_from(job.harbor.deck(seconds_at(ticks)), crane)
   reading = measure(base, base, mark)
-  outcome = judge(reading, mark, accident(job, crane, seconds_at(0)), false)
-  Lift { job, mark, crane, ticks: 0, reading, outcome }
+  outcome = judge(reading, mark, accident(job, earlier, crane, seconds_at(ticks)), false)
+  Lift { job, earlier, mark, crane, ticks, reading, outcome }
 }
 
 fn seconds_at(ticks: Size) -> F64 { F64(ticks) * tick_seconds }
@@ -73,6 +102,23 @@ pub fn Lift.deck(self) -> Point { @job.harbor.deck(@seconds()) }
 pub fn Lift.wind(self) -> F64 { wind.force(@job.gusts, @seconds()) }
 
 pub fn Lift.ticks_left(self) -> Size { @job.seconds * ticks_per_second - @ticks }
+
+// The crates that are on the barge, including this one if it has landed.
+pub fn Lift.aboard(self) -> List<Stowed> {
+  if @outcome is not some(:landed) { return @earlier }
+  @earlier + [Stowed { mark: @mark, reading: @reading, ticks: @ticks }]
+}
+
+pub fn Lift.is_job_done(self) -> Bool { @aboard().size == @job.crate_count() }
+
+pub fn Lift.is_job_over(self) -> Bool { @is_job_done() or @ticks_left() == 0 }
+
+// The lift of the job's next crate, or of a replacement if this one failed.
+pub fn Lift.next(self) -> Lift {
+  require @outcome is not none, not @is_job_over()
+
+  Lift.new(@job, @aboard(), @ticks)
+}
 
 pub fn Lift.press(edit self, control: Control) {
   claim if old @outcome is not none { identical(self, old self) }
@@ -106,7 +152,7 @@ pub fn Lift.tick(edit self) {
   @ticks += 1
   now = seconds_at(@ticks)
   @reading = measure(before, base_from(@job.harbor.deck(now), @crane), @mark)
-  @outcome = judge(@reading, @mark, accident(@job, @crane, now), is_time_up)
+  @outcome = judge(@reading, @mark, accident(@job, @earlier, @crane, now), is_time_up)
 }
 
 // Where the middle of the crate's base is, as seen from the middle of the deck.
@@ -143,7 +189,19 @@ fn whole(centimeters: F64) -> Int {
   centimeters.round().to_int() else panic("the crate has left the harbor")
 }
 
-fn accident(job: Job, crane: Crane, seconds: F64) -> Accident? {
+fn accident(job: Job, earlier: [Stowed], crane: Crane, seconds: F64) -> Accident? {
   if crane.swing.cosine() < min_cosine { return :thrown }
+  if cargo_collision(earlier, job.harbor.deck(seconds), crane) is some(cause) { return cause }
   job.harbor.collision(crane.pivot(), crane.load(), seconds)
+}
+
+// The top of the marked crate counts here too, since it's for the judge to tell a touchdown from a
+// hit.
+fn cargo_collision(earlier: [Stowed], deck: Point, crane: Crane) -> Accident? {
+  base = base_from(deck, crane)
+  (x, height) = (whole(base.x * 100.0), rounded_up(base.y))
+  if earlier.any(crate => crate.is_hit_at(x, height)) { return :hit_cargo }
+  (pivot, load) = (crane.pivot(), crane.load())
+  is_snagged = earlier.any(crate => is_snagged_on(stowed_box(crate, deck), pivot, load))
+  if is_snagged { :snagged_cargo } else { none }
 }

@@ -2,6 +2,7 @@ import math { tau }
 import ./harbor { Harbor }
 import ./jobs { jobs }
 import ./landing { Faults }
+import ./loading { hanging_over, sample_job, stowed_at, tapped_down }
 
 // A calm harbor with its mark at 20 m, where the deck is met with 11.5 m of cable out.
 fn hanging_at(trolley_x: F64, cable: F64) -> Lift {
@@ -161,6 +162,19 @@ fn contacts(lift: Lift, margin: F64) -> List<Accident> {
     }
   }
 
+  for crate in lift.earlier {
+    x = deck.x + F64(crate.mark.x + crate.reading.offset) / 100.0
+    top = deck.y + 1.6 * F64(crate.mark.tier + 1)
+
+    // Crates are apart if their centers are 2.00 m apart, to the nearest centimeter.
+    if (load.x - x).abs() < 1.995 + margin and (load.y + 0.8 - top).abs() < 1.6 + margin {
+      found.push(:hit_cargo)
+    }
+
+    cable_x = load.x + (pivot.x - load.x) * (top - load.y) / (pivot.y - load.y)
+    if load.y < top + margin and (cable_x - x).abs() < 1.0 + margin { found.push(:snagged_cargo) }
+  }
+
   if load.y - 0.8 < margin { found.push(:hit_water) }
   if (load.x - pivot.x).abs().atan2(pivot.y - load.y) > 60.0.to_radians() - margin {
     found.push(:thrown)
@@ -183,24 +197,36 @@ fn place_of(lift: Lift) -> (F64, F64) {
   (100.0 * (load.x - deck.x), 100.0 * (load.y - 0.8 - deck.y))
 }
 
+// The middle of the current mark, measured in the same way.
+fn mark_of(lift: Lift) -> (F64, F64) {
+  slot = lift.job.harbor.slots[lift.earlier.size]
+  misses = lift.earlier.last_items(slot.tier).sum(crate => crate.reading.offset)
+  (F64(slot.x + misses), 160.0 * F64(slot.tier))
+}
+
 fn Lift.tick_with_referee(edit self) {
   (x_before, y_before) = place_of(self)
   @tick()
   (x, y) = place_of(self)
-  expect F64(@reading.offset).is_near(x, 0.501) and F64(@reading.height).is_near(y + 0.5, 0.501)
+  (mark_x, mark_y) = mark_of(self)
+  expect F64(@reading.offset).is_near(x - mark_x, 0.501)
+  expect F64(@reading.height).is_near(y - mark_y + 0.5, 0.501)
   expect F64(@reading.sink).is_near(100.0 * (y_before - y), 0.501)
   expect F64(@reading.slide).is_near(100.0 * (x - x_before), 0.501)
   match @outcome {
     none | some(:out_of_time) => expect contacts(self, -1e-6).is_empty()
     some(:accident(cause)) => expect contacts(self, 1e-6).has(cause)
-    // A touchdown comes from above, and not through the side of the hull.
+    // A touchdown comes from above, and not through the side of the hull or of a crate.
+    some(:landed | :bad_landing(Faults { belonged_on_crate: false, .. })) if mark_y > 0.0 => {
+      expect y <= mark_y + 1e-6 and y_before > mark_y - 1e-6 and (x - mark_x).abs() < 200.0
+    }
     some(:landed | :bad_landing(_)) => expect y <= 1e-6 and y_before > -1e-6 and x.abs() < 451.0
   }
 }
 
 // Presses the keys a quarter of a second apart, and then taps the crate down.
-fn refereed(job: Job, trolley_x: F64, controls: [Control]) -> Outcome? {
-  var lift = Lift.new(Job { ..job, trolley_x, cable: 4.0 })
+fn refereed(job: Job, trolley_x: F64, controls: [Control], offsets: [Int] = []) -> Outcome? {
+  var lift = Lift.new(Job { ..job, trolley_x, cable: 4.0 }, stowed_at(job, offsets))
   for press in 0..controls.size + 60 {
     lift.press(controls.get(press) else :lower)
     for _ in 0..if press < controls.size { 25 } else { 40 } {
@@ -238,4 +264,41 @@ test "backing the trolley over a stack snags the cable" {
   }
 
   expect lift.outcome == :accident(:snagged)
+}
+
+test "the referee agrees wherever a crate is lowered among others" {
+  plans: List<List<Int>> = [[30], [-60, 50], [0, -50, -50]]
+  outcomes = plans.flat_map(
+    offsets => List.filled_by(
+      40,
+      step => refereed(sample_job, 15.01 + 0.25 * F64(step), [], offsets),
+    )
+  )
+  expect outcomes.has(:landed) and outcomes.has(:accident(:hit_cargo))
+}
+
+test "the next crate hangs at the start, with the same clock, and only a landed one stays aboard" {
+  (offset, count, mark_x) = each((50, 2, 280), (51, 1, 230))
+  earlier = stowed_at(sample_job, [30])
+  lift = tapped_down(hanging_over(sample_job, earlier, offset, 300))
+  next = lift.next()
+  expect next.outcome is none and next.ticks == lift.ticks
+  expect next.crane == Crane.new(lift.job.trolley_x, lift.job.cable)
+  expect next.aboard().map(crate => crate.x()) == [230, 280][..count]
+  expect next.mark == Mark { x: mark_x, tier: count, leeway: 50 }
+}
+
+test "the ledge of a lower crate in the pile is a hit, and not a landing" {
+  lift = tapped_down(hanging_over(sample_job, stowed_at(sample_job, [0, 50]), -220, 50))
+  expect lift.outcome == :accident(:hit_cargo) and lift.reading.height == -160
+}
+
+test "running the trolley over a leaning pile drags the cable across it" {
+  var lift = hanging_over(sample_job, stowed_at(sample_job, [0, -50, -50]), 200, 30)
+  while lift.outcome is none {
+    lift.press(:right)
+    lift.tick_with_referee()
+  }
+
+  expect lift.outcome == :accident(:snagged_cargo)
 }

@@ -45,13 +45,15 @@ fn fault_lines(faults: Faults, reading: Reading, leeway: Leeway) -> List<Text> {
 }
 
 table describe(accident: Accident) -> Str {
-  :hit_quay  => "It hit the quay. Keep it up until it's over the barge."
-  :hit_hull  => "It struck the barge's hull, and missed the open deck."
-  :hit_cabin => "It hit the barge's cabin, which is past the mark."
-  :hit_stack => "It hit a stack of containers. Raise it clear, and allow for the swing."
-  :snagged   => "The cable dragged across a stack of containers."
-  :hit_water => "It missed the barge and went into the water."
-  :thrown    => "It swung too high and slipped out of its sling."
+  :hit_quay      => "It hit the quay. Keep it up until it's over the barge."
+  :hit_hull      => "It struck the barge's hull, and missed the open deck."
+  :hit_cabin     => "It hit the barge's cabin, which is past the mark."
+  :hit_stack     => "It hit a stack of containers. Raise it clear, and allow for the swing."
+  :snagged       => "The cable dragged across a stack of containers."
+  :hit_cargo     => "It hit a crate already aboard."
+  :snagged_cargo => "The cable caught on a crate already aboard."
+  :hit_water     => "It missed the barge and went into the water."
+  :thrown        => "It swung too high and slipped out of its sling."
 }
 
 pub fn meters(centimeters: Int) -> Text { (F64(centimeters) / 100.0).to_fixed(2) }

@@ -1,0 +1,53 @@
+// Helpers for tests that begin partway through a job of several crates.
+import ./cargo { Slot, Stowed, next_mark }
+import ./harbor { Harbor }
+import ./jobs { Job, jobs }
+import ./landing { Reading }
+import ./lift { Lift }
+
+// A pile of three at 22 m, and then one crate at 17 m.
+pub const sample_job = Job {
+  ..jobs[0],
+  harbor: Harbor {
+    berth: 20.0,
+    leeway: 60,
+    slots: [Slot { x: 200 }, Slot { x: 200, tier: 1 }, Slot { x: 200, tier: 2 }, Slot { x: -300 }],
+  },
+  is_coached: false,
+}
+
+// The job's first crates, each landed this many centimeters to the right of its mark.
+pub fn stowed_at(job: Job, offsets: [Int]) -> List<Stowed> {
+  var aboard = List<Stowed>()
+  for offset in offsets {
+    mark = next_mark(job.harbor.slots, job.harbor.leeway, aboard)
+    aboard.push(Stowed {
+      mark,
+      reading: Reading { height: 0, offset, sink: 50, slide: 0 },
+      ticks: 0,
+    })
+  }
+
+  aboard
+}
+
+// The next crate hangs still, this many centimeters to the right of its mark and above it.
+pub fn hanging_over(job: Job, aboard: [Stowed], offset: Int, height: Int, ticks: Size = 0) -> Lift {
+  mark = next_mark(job.harbor.slots, job.harbor.leeway, aboard)
+  deck = job.harbor.deck(F64(ticks) / 100.0)
+  trolley_x = deck.x + F64(mark.x + offset) / 100.0
+
+  // The half centimeter keeps the height from being rounded up.
+  cable = 12.7 - deck.y - (F64(160 * mark.tier + height) - 0.5) / 100.0
+  Lift.new(Job { ..job, trolley_x, cable }, aboard, ticks)
+}
+
+// Taps the crate down until the lift is over.
+pub fn tapped_down(take lift: Lift) -> Lift {
+  while lift.outcome is none {
+    lift.press(:lower)
+    for _ in 0..50 { lift.tick() }
+  }
+
+  lift
+}
