@@ -1,4 +1,5 @@
 import ./jobs { Job, jobs }
+import ./loading { hanging_over, sample_job, stowed_at, tapped_down }
 
 // Lowers the crate from a meter above the first job's deck, whose mark is at 20 m.
 fn lowered(trolley_x: F64, ticks_between: Int) -> Lift {
@@ -23,4 +24,16 @@ test "a failure scores nothing" { expect score(lowered(18.0, 50)) is none }
 
 test "stars are earned at 550 and 750" {
   expect [100, 549, 550, 749, 750].map(total => stars(total).count("★")) == [1, 1, 2, 2, 3]
+}
+
+test "a job scores nothing until its last crate is aboard" {
+  earlier = stowed_at(sample_job, List.filled(each(0..3), 0))
+  lift = tapped_down(hanging_over(sample_job, earlier, 0, 50))
+  expect lift.outcome == :landed and score(lift) is none
+}
+
+test "each crate's aim is measured against its own mark, and the average is rounded down" {
+  lift = hanging_over(sample_job, stowed_at(sample_job, [30, -25, 50]), 1, 0, ticks: 5000)
+  expect score(lift)
+    == Score { aim: (150 + 150 + 0 + 295) / 4, touch: (3 * 225 + 300) / 4, time: 100 }
 }
