@@ -80,7 +80,11 @@ pub fn App.handle(edit self, command: Command, now: Duration) {
     }
     (:running, :pause) => @phase = :paused
     (:ready, :confirm) | (:paused, :pause | :confirm) => @phase = :running
-    (:over, :confirm) if @lift.outcome is some(:landed) => @move_on()
+    (:over, :confirm) if @lift.is_job_done() => @move_on()
+    (:over, :confirm) if @lift.can_hang_another() => {
+      @lift = @lift.next()
+      @phase = :ready
+    }
     (_, :retry) | (:over, :confirm) => @set_up(@selected, :ready)
     (_, :back) => @set_up(@selected, :choosing)
     else => {}

@@ -1,4 +1,7 @@
+import ./cards { card }
 import ./jobs { Job }
+import ./loading { hanging_over, sample_job, stowed_at }
+import ./panel
 
 fn briefed() -> App {
   var app = App.new()
@@ -106,4 +109,71 @@ test "a landing leads to the next job, and the last one back to the list" {
   }
 
   expect app.phase is :choosing and app.best_scores.size == jobs.size
+}
+
+fn words(lines: [panel.Line]) -> List<Text> {
+  lines.map(line => line.map(run => run.text).join(""))
+}
+
+fn App.card_words(self) -> List<Text> { words(card(self)) }
+
+fn App.top_bar(self) -> Text { words(panel.status(@lift)).join("  ") }
+
+// The game, with this lift waiting for its first move.
+fn waiting_on(lift: Lift) -> App {
+  selected = jobs.find_where(job => job.name == lift.job.name) else panic("it isn't on the list")
+  App { selected, lift, phase: :ready }
+}
+
+fn App.press(edit self, command: Command, wait: Duration = 0s) {
+  @handle(command, @clock)
+  @watch(@clock, @clock + wait)
+}
+
+fn App.tap_down(edit self) {
+  while @phase is not :over { @press(:move(:lower), 500ms) }
+}
+
+// Sets the next crate down, this far from its mark, just as the clock reaches `ticks`.
+fn touching_down_at(ticks: Size, job: Job, offsets: [Int], offset: Int) -> App {
+  earlier = stowed_at(job, offsets)
+  descent = loading.tapped_down(hanging_over(job, earlier, offset, 200)).ticks
+  var app = waiting_on(hanging_over(job, earlier, offset, 200, ticks - descent))
+  app.tap_down()
+  expect app.lift.ticks == ticks
+  app
+}
+
+test "between crates the clock stands still, until the first move or a second Enter" {
+  (offset, count, prompt, crate) = each(
+    (0, "2 of 4 aboard.", "Press Enter for the next crate.", "CRATE 3/4"),
+    (51, "1 of 4 aboard.", "Press Enter for a replacement.", "CRATE 2/4"),
+  )
+  var app = touching_down_at(2500, sample_job, [0], offset)
+  app.press(:move(:lower), 10s)
+  expect app.card_words()[2..] == [count, prompt] and app.best_scores.is_empty()
+  app.press(:confirm, 10s)
+  expect app.top_bar().contains("{crate}  TIME 50.0  SWING  0.0 m")
+  expect app.card_words()[0] == "This one goes on top of the last."
+  app.press(each(:confirm, :move(:raise)), 1s)
+  expect app.phase is :running and app.lift.ticks == 2600
+}
+
+test "time stays spent when the first of several crates fails, but not when the only one does" {
+  (job, ticks) = each((sample_job, 2500), (jobs[0], 0))
+  var app = touching_down_at(2500, job, [], -150)
+  app.press(:confirm)
+  expect app.phase is :ready and app.lift.ticks == ticks
+}
+
+test "a crate that fails on the bell is told both things, and Enter starts afresh" {
+  var app = touching_down_at(7500, sample_job, [0], 51)
+  expect app.card_words() == [
+    "Bad landing",
+    "Off the mark: 0.51 m right of center (limit 0.50).",
+    "Time ran out with 1 of 4 aboard.",
+    "Press Enter to try again.",
+  ]
+  app.press(:confirm)
+  expect app.phase is :ready and app.lift == Lift.new(jobs[0])
 }

@@ -2,6 +2,7 @@
 import ./app { App }
 import ./jobs { jobs }
 import ./landing { Outcome }
+import ./lift { Lift }
 import ./panel { Line, bad, faint, good, normal, run, strong }
 import ./report
 import ./score { score, stars }
@@ -11,6 +12,18 @@ pub fn card(app: App) -> List<Line> {
   if app.lift.outcome is some(outcome) { return result_card(app, outcome) }
   match app.phase {
     :choosing => job_list(app)
+    :ready if app.lift.ticks > 0 => [
+      [
+        run(
+          if app.lift.mark.is_on_crate() {
+            "This one goes on top of the last."
+          } else {
+            "This one goes on the deck."
+          }
+        ),
+      ],
+      [run("The clock goes on at your next move.", faint)],
+    ]
     :ready => [
       [run(app.lift.job.name, strong)],
       [run(app.lift.job.brief)],
@@ -41,11 +54,19 @@ fn job_list(app: App) -> List<Line> {
 }
 
 fn result_card(app: App, outcome: Outcome) -> List<Line> {
+  // A landing on the bell counts, but it's too late for the crates that remain.
+  is_too_late = app.lift.ticks_left() == 0 and not app.lift.is_job_done()
+  ending: Outcome = if outcome is :landed and is_too_late { :out_of_time } else { outcome }
   var lines: List<Line> = [
-    [run(report.headline(outcome), if outcome is :landed { good } else { bad })],
+    [run(report.headline(ending), if ending is :landed { good } else { bad })],
   ]
   for line in report.explanation(outcome, app.lift.reading, app.lift.mark.leeway) {
     lines.push([run(line)])
+  }
+
+  if app.lift.job.has_several_crates() {
+    count = count_aboard(app.lift)
+    lines.push([run(if is_too_late { "Time ran out with {count}." } else { "{count}." })])
   }
 
   if score(app.lift) is some(earned) {
@@ -55,13 +76,21 @@ fn result_card(app: App, outcome: Outcome) -> List<Line> {
     ])
   }
 
-  if outcome is not :landed {
-    lines.push([run("Press Enter to try again.", faint)])
-  } else if app.next_job() is some(next) {
-    lines.push([run("Press Enter for {jobs[next].name}, or r to do better.", faint)])
-  } else {
-    lines.push([run("That was the last job. Press Enter for your scores.", faint)])
-  }
-
+  lines.push([run(next_step(app), faint)])
   lines
+}
+
+fn count_aboard(lift: Lift) -> Text { "{lift.aboard().size} of {lift.job.crate_count()} aboard" }
+
+fn next_step(app: App) -> Text {
+  if app.lift.can_hang_another() {
+    crate = if app.lift.outcome is some(:landed) { "the next crate" } else { "a replacement" }
+    "Press Enter for {crate}."
+  } else if not app.lift.is_job_done() {
+    "Press Enter to try again."
+  } else if app.next_job() is some(next) {
+    "Press Enter for {jobs[next].name}, or r to do better."
+  } else {
+    "That was the last job. Press Enter for your scores."
+  }
 }

@@ -20,6 +20,8 @@ pub data Job {
 
 pub fn Job.crate_count(self) -> Size { @harbor.slots.size }
 
+pub fn Job.has_several_crates(self) -> Bool { @crate_count() > 1 }
+
 pub const jobs: List<Job> = [
   Job {
     name: "First Light",

@@ -111,11 +111,14 @@ pub fn Lift.aboard(self) -> List<Stowed> {
 
 pub fn Lift.is_job_done(self) -> Bool { @aboard().size == @job.crate_count() }
 
-pub fn Lift.is_job_over(self) -> Bool { @is_job_done() or @ticks_left() == 0 }
+// Whether the job goes on after this lift. One with a single crate starts afresh instead.
+pub fn Lift.can_hang_another(self) -> Bool {
+  @job.has_several_crates() and not @is_job_done() and @ticks_left() > 0
+}
 
 // The lift of the job's next crate, or of a replacement if this one failed.
 pub fn Lift.next(self) -> Lift {
-  require @outcome is not none, not @is_job_over()
+  require @outcome is not none, @can_hang_another()
 
   Lift.new(@job, @aboard(), @ticks)
 }

@@ -20,13 +20,17 @@ pub type Line = List<Run>
 
 pub fn run(text: Str, style: Style = normal) -> Run { Run { text, style } }
 
-// The job, its clock, the size of the swing and the wind.
+// The job, its crate, its clock, the size of the swing and the wind.
 pub fn status(lift: Lift) -> List<Line> {
   tenths = (lift.ticks_left() * 10).ceil_div(ticks_per_second)
-  time = "{tenths / 10}.{tenths % 10}".pad_start(4)
+  time = "{tenths / 10}.{tenths % 10}".pad_start("{lift.job.seconds}.0".size)
   reach = lift.crane.swing.reach(lift.crane.cable()).to_fixed(1).pad_start(4)
-  [
-    [run(lift.job.name, strong)],
+  var title: List<Line> = [[run(lift.job.name, strong)]]
+  if lift.job.has_several_crates() {
+    title.push([run("CRATE ", faint), run("{lift.earlier.size + 1}/{lift.job.crate_count()}")])
+  }
+
+  title + [
     [run("TIME ", faint), run(time, if tenths <= hurry_seconds * 10 { bad } else { normal })],
     [run("SWING ", faint), run("{reach} m")],
     [run("WIND ", faint), wind_warning(lift)],
