@@ -93,7 +93,7 @@ pub fn Lift.new(take job: Job, take earlier: List<Stowed> = [], ticks: Size = 0)
   Lift { job, earlier, mark, crane, ticks, reading, outcome }
 }
 
-fn seconds_at(ticks: Size) -> F64 { F64(ticks) * tick_seconds }
+pub fn seconds_at(ticks: Size) -> F64 { F64(ticks) * tick_seconds }
 
 pub fn Lift.seconds(self) -> F64 { seconds_at(@ticks) }
 
@@ -105,7 +105,7 @@ pub fn Lift.ticks_left(self) -> Size { @job.seconds * ticks_per_second - @ticks 
 
 // The crates that are on the barge, including this one if it has landed.
 pub fn Lift.aboard(self) -> List<Stowed> {
-  if @outcome is not some(:landed) { return @earlier }
+  if @outcome is not some(:landed) { return copy @earlier }
   @earlier + [Stowed { mark: @mark, reading: @reading, ticks: @ticks }]
 }
 
@@ -120,7 +120,7 @@ pub fn Lift.can_hang_another(self) -> Bool {
 pub fn Lift.next(self) -> Lift {
   require @outcome is not none, @can_hang_another()
 
-  Lift.new(@job, @aboard(), @ticks)
+  Lift.new(copy @job, @aboard(), @ticks)
 }
 
 pub fn Lift.press(edit self, control: Control) {

@@ -1,9 +1,13 @@
 // Paints the working part of the harbor: the quay, the crane, the barge and the crate.
 import ./backdrop { paint_sea, paint_sky, paint_wind }
+import ./cargo { Stowed }
 import ./coach { safe_advice }
 import ./crane { Control, Point, rail_height }
-import ./harbor { Box, cabin, container_height, crate_at, crate_height, crate_width, hull, quay }
-import ./lift { Lift }
+import ./harbor {
+  Box, cabin, container_height, crate_at, crate_height, crate_width, hull, on_barge, quay,
+}
+import ./landing { Mark, Reading, crate_height_cm }
+import ./lift { Lift, seconds_at }
 import ./motor { Drive }
 import ./picture { Ink, Picture, mix }
 
@@ -16,6 +20,8 @@ const machinery = Ink { rgb: 0xf5c431, plain: :yellow }
 const steel = Ink { rgb: 0xf4f4f0, plain: :usual }
 const timber = Ink { rgb: 0xe3a857, plain: :yellow, is_foreground: true }
 const batten = Ink { rgb: 0x96602a, plain: :yellow, is_foreground: true }
+const shaded_timber = Ink { rgb: 0xb98548, plain: :yellow }
+const shaded_batten = Ink { rgb: 0x6e4620, plain: :yellow }
 const hull_paint = Ink { rgb: 0x8f2f2a, plain: :red }
 const deck_paint = Ink { rgb: 0xc8503c, plain: :red }
 const cabin_paint = Ink { rgb: 0xe8e4d8, plain: :white }
@@ -42,6 +48,9 @@ pub fn paint(edit picture: Picture, lift: Lift, seconds: F64) {
   paint_sea(edit picture, lift.job.sky, seconds)
   paint_quay(edit picture)
   paint_stacks(edit picture, lift)
+  for stowed in lift.earlier {
+    paint_crate(edit picture, stowed_as_drawn(picture, lift, stowed), shaded_timber, shaded_batten)
+  }
 
   crate = crate_as_drawn(picture, lift)
   paint_plumb_line(edit picture, lift)
@@ -106,7 +115,7 @@ fn paint_barge(edit picture: Picture, lift: Lift) {
 // Without color, the pointers are all that show of the mark, so they go over any dots.
 fn paint_mark(edit picture: Picture, lift: Lift) {
   ink = if lift.reading.is_on_mark(lift.mark.leeway) { mark_found } else { mark_waiting }
-  strip = mark_strip(picture, lift)
+  strip = mark_strip(picture, lift.deck(), lift.mark)
   picture.fill(strip, ink)
   for x in [strip.left + picture.pixel_width, strip.right - picture.pixel_width] {
     picture.write(Point { x, y: strip.top + 2.5 * picture.pixel_height }, "▾", ink)
@@ -114,12 +123,13 @@ fn paint_mark(edit picture: Picture, lift: Lift) {
 }
 
 // The crate is on the mark when all of it is within this painted strip.
-fn mark_strip(picture: Picture, lift: Lift) -> Box {
-  half_width = crate_width / 2.0 + F64(lift.mark.leeway) / 100.0
-  top = picture.snap(lift.deck()).y
+fn mark_strip(picture: Picture, deck: Point, mark: Mark) -> Box {
+  half_width = crate_width / 2.0 + F64(mark.leeway) / 100.0
+  middle = on_barge(deck, mark.x, mark.level())
+  top = picture.snap(middle).y
   Box {
-    left: picture.snap_to_cell(lift.deck().x - half_width),
-    right: picture.snap_to_cell(lift.deck().x + half_width),
+    left: picture.snap_to_cell(middle.x - half_width),
+    right: picture.snap_to_cell(middle.x + half_width),
     bottom: top - 0.4,
     top,
   }
@@ -127,13 +137,13 @@ fn mark_strip(picture: Picture, lift: Lift) -> Box {
 
 // Rounding could put the crate on the other side of the paint's edge from where the judge has it.
 // This is how far to move it so that they agree, which is at most a pixel or two.
-fn shift_to_agree(picture: Picture, lift: Lift, crate: Box) -> F64 {
-  strip = mark_strip(picture, lift)
+fn shift_to_agree(picture: Picture, deck: Point, mark: Mark, reading: Reading, crate: Box) -> F64 {
+  strip = mark_strip(picture, deck, mark)
   (left, right) = picture.sides(crate)
   (room_left, room_right) = (left - strip.left, strip.right - right)
-  if lift.reading.is_on_mark(lift.mark.leeway) {
+  if reading.is_on_mark(mark.leeway) {
     min(room_right, 0.0) - min(room_left, 0.0)
-  } else if lift.reading.offset < 0 {
+  } else if reading.offset < 0 {
     -max(room_left + picture.pixel_width, 0.0)
   } else {
     max(room_right + picture.pixel_width, 0.0)
@@ -167,11 +177,32 @@ fn paint_plumb_line(edit picture: Picture, lift: Lift) {
 }
 
 fn crate_as_drawn(picture: Picture, lift: Lift) -> Box {
-  load = lift.crane.load()
-  base = picture.snap(Point { x: load.x, y: load.y - crate_height / 2.0 })
+  place_crate(picture, lift.deck(), lift.mark, lift.reading)
+}
+
+// This goes by the reading alone, which is all that's kept of a crate once it's aboard.
+fn place_crate(picture: Picture, deck: Point, mark: Mark, reading: Reading) -> Box {
+  base = picture.snap(on_barge(deck, mark.x + reading.offset, mark.level() + reading.height))
   middle = Point { x: base.x, y: base.y + crate_height / 2.0 }
-  shift = shift_to_agree(picture, lift, crate_at(middle))
+  shift = shift_to_agree(picture, deck, mark, reading, crate_at(middle))
   crate_at(Point { ..middle, x: middle.x + shift })
+}
+
+// A crate aboard stays on the pixels of the barge where it was shown landing. If it were rounded
+// afresh in each frame, it would seem to slide about the deck.
+fn stowed_as_drawn(picture: Picture, lift: Lift, crate: Stowed) -> Box {
+  deck_then = lift.job.harbor.deck(seconds_at(crate.ticks))
+  landed = place_crate(picture, deck_then, crate.mark, crate.reading)
+  drift = picture.snap(lift.deck()).x - picture.snap(deck_then).x
+
+  // Its top is rounded just as the base of the next crate is, so that a pile has no gaps.
+  (deck, level) = (lift.deck(), crate.mark.level())
+  Box {
+    left: landed.left + drift,
+    right: landed.right + drift,
+    bottom: picture.snap(on_barge(deck, crate.x(), level)).y,
+    top: picture.snap(on_barge(deck, crate.x(), level + crate_height_cm)).y,
+  }
 }
 
 // The trolley, the cable and the sling.
@@ -192,12 +223,12 @@ fn paint_rigging(edit picture: Picture, lift: Lift, crate: Box) {
   picture.fill(Box { ..trolley, bottom }, machinery)
 }
 
-fn paint_crate(edit picture: Picture, crate: Box) {
+fn paint_crate(edit picture: Picture, crate: Box, boards: Ink = timber, frame: Ink = batten) {
   picture.shade(crate, point => {
     across = (point.x - crate.left) / crate.width()
     up = (point.y - crate.bottom) / crate.height()
     is_frame = not (0.1 < across < 0.9 and 0.1 < up < 0.9)
-    if is_frame or (across - up).abs() < 0.12 { batten } else { timber }
+    if is_frame or (across - up).abs() < 0.12 { frame } else { boards }
   })
 }
 

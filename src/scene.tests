@@ -3,6 +3,7 @@ import ./coach { advice }
 import ./harbor { Harbor }
 import ./jobs { Job, jobs }
 import ./landing { Reading, judge }
+import ./loading { hanging_over, sample_job, stowed_at }
 
 // The column and row of each cell that has the crate's color.
 fn crate_cells(lift: Lift, columns: Size, rows: Size) -> List<(Int, Int)> {
@@ -100,7 +101,7 @@ fn hovering(job: Job, offset: Int, ticks: Int) -> Lift {
 
 fn check_mark(lift: Lift, columns: Size, rows: Size) {
   leeway = lift.mark.leeway
-  soft_touchdown = Reading { ..lift.reading, height: 0, sink: 0, slide: 0 }
+  soft_touchdown = Reading { ..lift.reading, height: 0, sink: 0, slide: 0, was_above: true }
   would_count = judge(soft_touchdown, lift.mark, none, false) == :landed
 
   seen = look_at(lift, columns, rows)
@@ -111,8 +112,9 @@ fn check_mark(lift: Lift, columns: Size, rows: Size) {
   // They don't agree by being drawn in the wrong place.
   (half_cell, cell) = (seen.pixel_width + 1e-6, 2.0 * seen.pixel_width + 0.01)
   half_width = 1.0 + F64(leeway) / 100.0
-  expect seen.paint.left.is_near(lift.deck().x - half_width, half_cell)
-  expect seen.paint.right.is_near(lift.deck().x + half_width, half_cell)
+  mark_x = lift.deck().x + F64(lift.mark.x) / 100.0
+  expect seen.paint.left.is_near(mark_x - half_width, half_cell)
+  expect seen.paint.right.is_near(mark_x + half_width, half_cell)
   expect ((seen.crate.left + seen.crate.right) / 2.0).is_near(
     lift.crane.load().x,
     cell + half_cell / 2.0,
@@ -368,4 +370,92 @@ test "in a swing, the trolley is drawn on its spot, and the dotted line under th
   })
 
   expect not dots.is_empty() and dots.all(column => (F64(column) / 10.0).is_near(load.x, 0.11))
+}
+
+type Miss = Int where -50 <= it <= 50
+
+const drifting_job = Job { ..sample_job, harbor: Harbor { ..sample_job.harbor, drift: 1.5 } }
+
+test "the paint agrees with the judge on a pile, and beside one" (
+  misses: [Miss; 3],
+  tenths: u8,
+  height: Height,
+  columns: Columns,
+  rows: Rows,
+) {
+  for count, leeway in [60, 50, 50, 60] {
+    aboard = stowed_at(drifting_job, misses[..count].map(miss => Int(miss)))
+    for offset in [-leeway - 1, -leeway, leeway, leeway + 1] {
+      for above in [0, height] {
+        check_mark(
+          hanging_over(drifting_job, aboard, offset, above, 10 * Int(tenths)),
+          columns,
+          rows,
+        )
+      }
+    }
+  }
+}
+
+test "without color, only the current mark has pointers, and they're just above it" (
+  misses: [Miss; 3],
+  columns: Columns,
+  rows: Rows,
+) {
+  for count in 0..=3 {
+    lift = Lift.new(sample_job, stowed_at(sample_job, misses[..count].map(miss => Int(miss))))
+    strip = look_at(lift, columns, rows).paint
+    (picture, frame) = painted(lift, columns, rows, has_rich_color: false)
+    shown = pointers(picture, frame).map(((x, _)) => x)
+    expect shown.size == 2
+    expect shown[0].is_near(strip.left + picture.pixel_width, 1e-6)
+    expect shown[1].is_near(strip.right - picture.pixel_width, 1e-6)
+
+    row = frame.text().lines().find_where(line => line.contains("▾")) else panic("there are two")
+    y = picture.view.top - F64(2 * row + 1) * picture.pixel_height
+    expect 0.0 < y - (1.2 + 1.6 * F64(count % 3)) < 4.0 * picture.pixel_height
+  }
+}
+
+test "a crate aboard is drawn where the next would hit it" {
+  lift = Lift.new(drifting_job, stowed_at(drifting_job, [-30, 50, 20]), 650)
+  expect is_drawn_on(shown_at(lift, [shaded_timber, shaded_batten]), Box {
+    left: 22.2,
+    right: 24.9,
+    bottom: 1.2,
+    top: 6.0,
+  })
+}
+
+// How far a crate's sides are painted from the barge's left end, in pixels.
+fn pixels_along_barge(picture: Picture, lift: Lift, crate: Box) -> List<F64> {
+  (end, _) = picture.sides(hull(picture.snap(lift.deck())))
+  (left, right) = picture.sides(crate)
+  [left, right].map(x => ((x - end) / picture.pixel_width).round())
+}
+
+test "a crate aboard is drawn on the spot where it was seen to land, wherever the barge drifts" (
+  miss: Miss,
+  tenths: u8,
+  columns: Columns,
+  rows: Rows,
+) {
+  picture = Picture.new(columns, rows)
+  landed = hanging_over(drifting_job, [], miss, 0, 10 * Int(tenths))
+  spot = pixels_along_barge(picture, landed, crate_as_drawn(picture, landed))
+  for later in 0..2600 by 37 {
+    lift = Lift.new(drifting_job, landed.aboard(), landed.ticks + later)
+    expect pixels_along_barge(picture, lift, stowed_as_drawn(picture, lift, lift.earlier[0]))
+      == spot
+  }
+}
+
+test "the paint never hides the whole of the crate that it's on" (
+  miss: Miss,
+  columns: Columns,
+  rows: Rows,
+) {
+  lift = Lift.new(sample_job, stowed_at(sample_job, [miss]))
+  (picture, frame) = painted(lift, columns, rows)
+  expect extent(picture, frame, [shaded_timber, shaded_batten]) is not none
 }
