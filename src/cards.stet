@@ -7,11 +7,11 @@ import ./panel { Line, bad, faint, good, normal, run, strong }
 import ./report
 import ./score { score, stars }
 
-// This is empty while the crate is being moved.
-pub fn card(app: App) -> List<Line> {
+// This is empty while the crate is being moved. The list of jobs scrolls to fit in `max_lines`.
+pub fn card(app: App, max_lines: Int = Int.max_value()) -> List<Line> {
   if app.lift.outcome is some(outcome) { return result_card(app, outcome) }
   match app.phase {
-    :choosing => job_list(app)
+    :choosing => job_list(app, max_lines)
     :ready if app.lift.ticks > 0 => [
       [
         run(
@@ -35,17 +35,31 @@ pub fn card(app: App) -> List<Line> {
   }
 }
 
-fn job_list(app: App) -> List<Line> {
+fn job_list(app: App, max_lines: Int) -> List<Line> {
+  // The title and the total take a line each.
+  count = (max_lines - 2).clamp(1, jobs.size)
+  first = (app.selected - count / 2).clamp(0, jobs.size - count)
+  last = first + count - 1
+
   var lines: List<Line> = [[run("DOCKSIDE CRANE", strong)]]
-  for index, job in jobs {
-    (pointer, style) = if index == app.selected { ("▸", good) } else { (" ", normal) }
+  for index in first..=last {
+    (pointer, style) = if index == app.selected {
+      ("▸", good)
+    } else if index == first and first > 0 {
+      ("↑", normal)
+    } else if index == last and last < jobs.size - 1 {
+      ("↓", normal)
+    } else {
+      (" ", normal)
+    }
+
     best = if app.best_scores.get(index) is some(total) {
       run("{stars(total)} {"{total}".pad_start(4)}", strong)
     } else {
       run("☆☆☆    -", faint)
     }
 
-    lines.push([run("{pointer} {job.name.pad_end(17)}", style), best])
+    lines.push([run("{pointer} {jobs[index].name.pad_end(17)}", style), best])
   }
 
   total = "{app.best_scores.values().sum()}"

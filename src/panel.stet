@@ -15,6 +15,7 @@ pub const bad = Style { color: :numbered(203), background: slate, bold: true }
 
 const hurry_seconds = 10
 const max_card_width = 48
+pub const card_border_rows = 2
 
 pub type Line = List<Run>
 
@@ -124,7 +125,7 @@ pub fn draw_card(edit frame: Frame, paragraphs: [Line]) {
   }
 
   left = (frame.columns * 2 / 3 - width / 2).clamp(0, frame.columns - width - 4)
-  top = max((frame.rows - rows.size - 2) / 5, 0)
+  top = max((frame.rows - rows.size - card_border_rows) / 5, 0)
   edge = "─".repeat(width + 2)
   frame.put(left, top, "╭{edge}╮", faint)
   for place, row in rows {

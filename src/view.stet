@@ -96,5 +96,5 @@ fn draw(edit frame: Frame, app: App, has_rich_color: Bool) {
     frame.put_frame(0, above.size, harbor)
   }
 
-  panel.draw_card(edit frame, card(app))
+  panel.draw_card(edit frame, card(app, frame.rows - below.size - panel.card_border_rows))
 }

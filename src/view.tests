@@ -3,6 +3,7 @@ import screen_io { ScreenIo }
 import sim
 import system { FakeStdin }
 import tasks
+import ./jobs { jobs }
 
 type FakeScreen {}
 
@@ -203,4 +204,20 @@ test "a frame that takes seconds doesn't pause the game, but a suspension does" 
   _ = tasks.sleep(5s)
   player.type_keys(right)
   expect player.app.phase is :paused and player.app.lift.ticks == 500
+}
+
+test "the list keeps the chosen job, the total and the keys in view, and shows which way it goes on" {
+  (columns, rows) = (each(40, 80), each(8, 12, 13, 14, 24))
+  var player = Player.new(columns, rows)
+  player.type_keys("\x1b")
+  for job in jobs {
+    screen = player.screen()
+    expect screen.contains("▸ {job.name}")
+      and screen.contains("Total")
+      and screen.contains("q quit")
+    is_whole = screen.count("☆☆☆") == jobs.size
+    expect (screen.contains("│ ↑ ") or screen.contains("│ ↓ ")) != is_whole
+    expect is_whole or rows < 14
+    player.type_keys(down)
+  }
 }
