@@ -74,7 +74,7 @@ test "the frame rate changes nothing" (commands: List<(Command, u8)>, frame: u8)
 test "the list of jobs wraps around, and Enter takes the one that's selected" {
   var app = App.new()
   app.handle(:move(:raise), 0s)
-  expect app.phase is :choosing and app.lift.job.name == "Night Shift"
+  expect app.phase is :choosing and app.lift.job.name == "Last Boat"
   for _ in 0..2 { app.handle(:move(:lower), 0s) }
   app.handle(:confirm, 0s)
   expect app.phase is :ready and app.lift == Lift.new(jobs[1])

@@ -1,6 +1,7 @@
-import ./harbor { cabin, crate_at }
+import ./harbor { cabin, crate_at, stowed_box }
 import ./jobs { Job, jobs }
 import ./lift { Lift }
+import ./loading { extreme_loads, leeway_of, stowed_at }
 
 type Decimeters = Int where 25 <= it <= 120
 type ReactionTicks = Int where 0 <= it <= 30
@@ -49,7 +50,8 @@ fn Pilot.choose(edit self, lift: Lift) -> Control? {
   crane = lift.crane
 
   // It waits for a drifting barge near where that turns, as the job's briefing suggests.
-  mark_x = lift.job.harbor.berth + 0.8 * lift.job.harbor.drift
+  along_deck = F64(lift.mark.x) / 100.0
+  mark_x = lift.job.harbor.berth + along_deck + 0.8 * lift.job.harbor.drift
   aim = mark_x - crane.pivot().x
   reach = crane.swing.reach(crane.cable())
   clearance = crate_at(crane.load()).bottom - highest_obstacle_ahead(lift)
@@ -70,7 +72,7 @@ fn Pilot.choose(edit self, lift: Lift) -> Control? {
     }
   }
 
-  miss = (lift.deck().x - crane.pivot().x).abs()
+  miss = (lift.deck().x + along_deck - crane.pivot().x).abs()
   is_lined_up = reach < 0.35 and miss + reach < F64(lift.job.harbor.leeway) / 100.0
   if not is_lined_up and clearance < 0.3 and miss + reach > 1.0 { return :raise }
   if not is_lined_up and clearance < 1.5 { return none }
@@ -79,13 +81,15 @@ fn Pilot.choose(edit self, lift: Lift) -> Control? {
 }
 
 fn highest_obstacle_ahead(lift: Lift) -> F64 {
-  boxes = lift.job.harbor.stacks.map(stack => stack.box(lift.deck())) + [cabin(lift.deck())]
+  boxes = lift.job.harbor.stacks.map(stack => stack.box(lift.deck()))
+    + [cabin(lift.deck())]
+    + lift.earlier.map(crate => stowed_box(crate, lift.deck()))
   ahead = boxes.filter(box => box.right > lift.crane.pivot().x - 4.0)
   ahead.max_by(box => box.top)?.top else 0.0
 }
 
-fn fly(job: Job, first_look: Int) -> Lift {
-  var lift = Lift.new(job), pilot = Pilot {}
+fn fly(take lift: Lift, first_look: Int = 0) -> Lift {
+  var pilot = Pilot {}
   for _ in 0..first_look { lift.tick() }
   while lift.outcome is none {
     choice = pilot.choose(lift)
@@ -97,6 +101,41 @@ fn fly(job: Job, first_look: Int) -> Lift {
 }
 
 test "every job can be done at a human pace, with time to spare" {
-  lift = fly(jobs[each(0..jobs.size)], each(0, 110, 220, 330))
-  expect lift.outcome == :landed and lift.ticks_left() >= 1000
+  first_look = each(0, 110, 220, 330)
+  var lift = fly(Lift.new(jobs[each(0..jobs.size)]), first_look)
+  while lift.outcome == :landed and lift.can_hang_another() { lift = fly(lift.next(), first_look) }
+  expect lift.outcome == :landed and lift.is_job_done() and lift.ticks_left() >= 1000
+}
+
+// Flies a whole job on one clock, as if each crate but the last had landed this far from its mark.
+// The pilot pays no heed to the wind, so a gust can cost it a crate, and the time for another.
+fn check_can_finish(job: Job, offsets: [Int]) {
+  var ticks: Size = 0
+  for count in 0..job.crate_count() {
+    var lift = fly(Lift.new(job, stowed_at(job, offsets[..count]), ticks))
+    while lift.outcome != :landed and not job.gusts.is_empty() and lift.can_hang_another() {
+      lift = fly(lift.next())
+    }
+
+    expect lift.outcome == :landed and lift.ticks_left() >= 1000
+    ticks = lift.ticks
+  }
+}
+
+test "every job can be finished with its earlier crates on the very ends of their marks" {
+  job = jobs[each(6..jobs.size)]
+  for offsets in extreme_loads(job, job.crate_count() - 1) { check_can_finish(job, offsets) }
+}
+
+type Percent = Int where -100 <= it <= 100
+
+test "every job can be finished, wherever on their marks its earlier crates landed" (
+  misses: [Percent; 4],
+) {
+  for job in jobs[6..] {
+    check_can_finish(
+      job,
+      List.filled_by(job.crate_count(), crate => leeway_of(job, crate) * misses[crate] / 100),
+    )
+  }
 }

@@ -1,5 +1,6 @@
 // The jobs, in the order that they're offered.
 import ./backdrop { Sky }
+import ./cargo { Slot }
 import ./harbor { Harbor, Stack }
 import ./wind { Gust }
 
@@ -97,7 +98,7 @@ pub const jobs: List<Job> = [
   },
   Job {
     name: "Night Shift",
-    brief: "Stacks, gusts and a barge that won't keep still. This is the last crate of the day.",
+    brief: "Stacks, gusts and a barge that won't keep still, all in the dark.",
     seconds: 80,
     trolley_x: 4.5,
     cable: 9.5,
@@ -120,5 +121,62 @@ pub const jobs: List<Job> = [
       Gust { start: 69.0, strength: -0.5 },
     ],
     sky: :night,
+  },
+  Job {
+    name: "Full Deck",
+    brief: "Three crates side by side, on one clock. Each stays where you set it down, so keep the next clear of it.",
+    seconds: 140,
+    trolley_x: 6.0,
+    cable: 9.0,
+    harbor: Harbor {
+      berth: 21.0,
+      leeway: 45,
+      slots: [Slot { x: -300 }, Slot { x: 300 }, Slot { x: 0 }],
+      stacks: [Stack { x: 10.5, containers: 1 }],
+    },
+    sky: :noon,
+  },
+  Job {
+    name: "Three High",
+    brief: "Three crates, each on top of the one before. The next mark is wherever the last crate landed.",
+    seconds: 130,
+    trolley_x: 8.0,
+    cable: 9.0,
+    harbor: Harbor {
+      berth: 21.0,
+      leeway: 60,
+      slots: [Slot { tier: 0 }, Slot { tier: 1 }, Slot { tier: 2 }],
+    },
+    sky: :sunset,
+  },
+  Job {
+    name: "Last Boat",
+    brief: "Two piles of two, in gusts, on a drifting barge. Wait for each mark where the barge turns.",
+    seconds: 240,
+    trolley_x: 8.0,
+    cable: 7.5,
+    harbor: Harbor {
+      berth: 21.5,
+      leeway: 60,
+      slots: [
+        Slot { x: 180 },
+        Slot { x: 180, tier: 1 },
+        Slot { x: -270 },
+        Slot { x: -270, tier: 1 },
+      ],
+      drift: 0.9,
+    },
+    gusts: [
+      Gust { start: 9.0, strength: 0.5 },
+      Gust { start: 34.0, strength: -0.5 },
+      Gust { start: 60.0, strength: 0.4 },
+      Gust { start: 86.0, strength: -0.5 },
+      Gust { start: 113.0, strength: 0.5 },
+      Gust { start: 138.0, strength: -0.4 },
+      Gust { start: 165.0, strength: 0.5 },
+      Gust { start: 190.0, strength: -0.5 },
+      Gust { start: 217.0, strength: 0.4 },
+    ],
+    sky: :overcast,
   },
 ]

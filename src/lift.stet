@@ -105,8 +105,12 @@ pub fn Lift.ticks_left(self) -> Size { @job.seconds * ticks_per_second - @ticks 
 
 // The crates that are on the barge, including this one if it has landed.
 pub fn Lift.aboard(self) -> List<Stowed> {
-  if @outcome is not some(:landed) { return copy @earlier }
-  @earlier + [Stowed { mark: @mark, reading: @reading, ticks: @ticks }]
+  var crates = copy @earlier
+  if @outcome is some(:landed) {
+    crates.push(Stowed { mark: @mark, reading: @reading, ticks: @ticks })
+  }
+
+  crates
 }
 
 pub fn Lift.is_job_done(self) -> Bool { @aboard().size == @job.crate_count() }

@@ -2,7 +2,7 @@ import math { tau }
 import ./harbor { Harbor }
 import ./jobs { jobs }
 import ./landing { Faults }
-import ./loading { hanging_over, sample_job, stowed_at, tapped_down }
+import ./loading { extreme_loads, hanging_over, sample_job, stowed_at, tapped_down }
 
 // A calm harbor with its mark at 20 m, where the deck is met with 11.5 m of cable out.
 fn hanging_at(trolley_x: F64, cable: F64) -> Lift {
@@ -79,11 +79,20 @@ test "a stack has to be cleared" {
 
 test "nothing stands in the way of any part of a job's mark" {
   job = jobs[each(0..jobs.size)]
-  seconds = each(0.0, 6.5, 19.5)
-  mark = job.harbor.deck(seconds)
-  x = mark.x + F64(each(-1, 0, 1) * job.harbor.leeway) / 100.0
-  expect job.harbor.collision(Point { x, y: 13.5 }, Point { x, y: mark.y + 0.81 }, seconds) is none
-  expect Lift.new(job).outcome is none
+  ticks: Size = each(0, 650, 1950)
+  expect job.harbor.leeway >= 40
+  for count in 0..job.crate_count() {
+    for offsets in extreme_loads(job, count) {
+      lift = Lift.new(job, stowed_at(job, offsets), ticks)
+      expect lift.outcome is none
+      for side in -1..=1 {
+        for height in 1..500 by 40 {
+          expect hanging_over(job, lift.earlier, side * lift.mark.leeway, height, ticks).outcome
+            is none
+        }
+      }
+    }
+  }
 }
 
 test "a gust sets the crate swinging the way that it blows" {
@@ -238,13 +247,19 @@ fn refereed(job: Job, trolley_x: F64, controls: [Control], offsets: [Int] = []) 
 }
 
 type RailPlace = Int where 30 <= it <= 280
+type Miss = Int where -45 <= it <= 45
 
 test "any lift ends at its first touch, as a second referee sees it" (
-  job: u8,
+  index: u8,
   decimeters: RailPlace,
   controls: List<Control>,
+  misses: [Miss; 3],
 ) {
-  expect refereed(jobs[Int(job) % jobs.size], F64(decimeters) / 10.0, controls) is not none
+  job = jobs[Int(index) % jobs.size]
+  for count in 0..job.crate_count() {
+    offsets = misses[..count].map(miss => Int(miss))
+    expect refereed(job, F64(decimeters) / 10.0, controls, offsets) is not none
+  }
 }
 
 test "the referee agrees wherever along the rail the crate is lowered" {

@@ -51,3 +51,18 @@ pub fn tapped_down(take lift: Lift) -> Lift {
 
   lift
 }
+
+pub fn leeway_of(job: Job, crate: Int) -> Int {
+  if job.harbor.slots[crate].tier == 0 { job.harbor.leeway } else { 50 }
+}
+
+// Each way for the first `count` crates to be on the middles or the very ends of their marks.
+pub fn extreme_loads(job: Job, count: Int) -> List<List<Int>> {
+  var loads: List<List<Int>> = [[]]
+  for crate in 0..count {
+    leeway = leeway_of(job, crate)
+    loads = loads.flat_map(offsets => [-leeway, 0, leeway].map(offset => offsets + [offset]))
+  }
+
+  loads
+}

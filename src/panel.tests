@@ -46,7 +46,7 @@ test "each gauge has its own number, and AIM points to the mark" (
 test "in every job, the wind blows only as shown, and after two seconds' warning" {
   var lift = Lift.new(jobs[each(0..jobs.size)]), shown = List<Text>()
   while lift.outcome is none {
-    shown.push(words(status(lift)[3]))
+    shown.push(words(status(lift).last() else panic("the wind comes last")))
     if lift.wind() != 0.0 {
       arrows = if lift.wind() > 0.0 { "→→→" } else { "←←←" }
       expect shown[lift.ticks] == "WIND {arrows} GUST"

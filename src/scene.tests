@@ -93,7 +93,7 @@ fn look_at(lift: Lift, columns: Size, rows: Size) -> Sighting {
 
 // The crate hangs still and high, this many centimeters to the right of the mark.
 fn hovering(job: Job, offset: Int, ticks: Int) -> Lift {
-  trolley_x = job.harbor.deck(F64(ticks) / 100.0).x + F64(offset) / 100.0
+  trolley_x = job.harbor.deck(F64(ticks) / 100.0).x + F64(job.harbor.slots[0].x + offset) / 100.0
   var lift = Lift.new(Job { ..job, trolley_x, cable: 5.0, gusts: [] })
   for _ in 0..ticks { lift.tick() }
   lift
@@ -156,7 +156,7 @@ fn hanging_low(job: Job, tenths: Int, offset: Int, height: Int) -> Lift {
   Lift.new(Job {
     ..job,
     harbor: Harbor { ..job.harbor, berth },
-    trolley_x: berth + F64(offset) / 100.0,
+    trolley_x: berth + F64(job.harbor.slots[0].x + offset) / 100.0,
     cable: 11.5 - F64(height) / 100.0,
   })
 }
