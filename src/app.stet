@@ -11,10 +11,14 @@ const tick = 1s / ticks_per_second
 // A gap this long between frames means that the program was suspended, and the player wasn't there.
 const longest_gap = 2s
 
-// The clock starts at the player's first move, so a lift that's `ready` waits.
-pub type Phase = choosing | ready | running | paused | over
+// The clock starts at the player's first move, so a lift that's `ready` waits. A question keeps the
+// phase to go back to.
+pub type Phase = choosing | ready | running | paused | over | asking(Exit, Phase)
 
-pub type Command = move(Control) | confirm | pause | retry | back
+// The ways to give up a job.
+pub type Exit = restart | leave
+
+pub type Command = move(Control) | confirm | pause | retry | back | yes | no
 
 pub type JobIndex = Int where 0 <= it < jobs.size
 
@@ -74,6 +78,8 @@ pub fn App.handle(edit self, command: Command, now: Duration) {
     (:choosing, :move(:lower)) => @set_up((@selected + 1) % jobs.size, :choosing)
     (:choosing, :confirm) => @phase = :ready
     (:choosing, _) => {}
+    (:asking(exit, _), :yes) => @give_up(exit)
+    (:asking(_, before), :no | :confirm) => @phase = before
     (:ready | :running, :move(control)) => {
       @phase = :running
       @lift.press(control)
@@ -85,10 +91,20 @@ pub fn App.handle(edit self, command: Command, now: Duration) {
       @lift = @lift.next()
       @phase = :ready
     }
-    (_, :retry) | (:over, :confirm) => @set_up(@selected, :ready)
-    (_, :back) => @set_up(@selected, :choosing)
+    (:over, :confirm) => @give_up(:restart)
+    (_, :retry) => @ask_to(:restart)
+    (_, :back) => @ask_to(:leave)
     else => {}
   }
+}
+
+fn App.ask_to(edit self, exit: Exit) {
+  if not @lift.has_cargo_at_stake() { return @give_up(exit) }
+  @phase = :asking(exit, if @phase is :asking(_, before) { before } else { @phase })
+}
+
+fn App.give_up(edit self, exit: Exit) {
+  @set_up(@selected, if exit is :restart { :ready } else { :choosing })
 }
 
 fn App.set_up(edit self, index: JobIndex, phase: Phase) {

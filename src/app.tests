@@ -177,3 +177,41 @@ test "a crate that fails on the bell is told both things, and Enter starts afres
   app.press(:confirm)
   expect app.phase is :ready and app.lift == Lift.new(jobs[0])
 }
+
+const full_deck = jobs[6]
+
+test "with a crate aboard, r and Esc ask first, and n or Enter goes back to just where the player was" {
+  var app = touching_down_at(2500, full_deck, [], 0)
+
+  // This stops at the landing's card, at the next crate, in its swing or in a pause.
+  for command in [Command.confirm, :move(:left), :pause][..each(0..=3)] { app.press(command, 1s) }
+  (lift, phase, shown) = (app.lift, app.phase, app.card_words())
+
+  (key, question): (Command, Str) = each((:retry, "Restart this job?"), (:back, "Leave this job?"))
+  for command in [key, :move(:lower), :pause, :retry, :back, key] { app.press(command, 5s) }
+  expect app.card_words()
+    == [question, "You would lose the 1 of 3 aboard.", "Press y to go ahead, or n to stay."]
+
+  app.press(each(:no, :confirm))
+  expect app.lift == lift and app.phase == phase and app.card_words() == shown
+  app.press(:yes, 1s)
+  expect app.lift.ticks == lift.ticks + if phase is :running { 100 } else { 0 }
+}
+
+test "y goes ahead, and with no crate aboard Esc then goes straight to the list" {
+  var app = waiting_on(Lift.new(full_deck, stowed_at(full_deck, [0]), 2500))
+  (key, phase): (Command, Phase) = each((:retry, :ready), (:back, :choosing))
+  for command in [:move(:left), key, :yes] { app.press(command, 1s) }
+  expect app.phase == phase and app.lift == Lift.new(full_deck)
+  expect app.top_bar().contains("CRATE 1/3  TIME 140.0")
+  app.press(:back)
+  expect app.phase is :choosing
+}
+
+test "r and Esc don't ask if no crate is aboard, the job is finished or its time is out" {
+  (ticks, count, offset): (Size, Size, Int) = each((2500, 0, 46), (2500, 2, 0), (14_000, 1, 0))
+  var app = touching_down_at(ticks, full_deck, List.filled(count, 0), offset)
+  (key, phase): (Command, Phase) = each((:retry, :ready), (:back, :choosing))
+  app.press(key)
+  expect app.phase == phase and app.lift == Lift.new(full_deck)
+}

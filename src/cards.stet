@@ -1,5 +1,5 @@
 // What the card over the harbor says at each stage of the game.
-import ./app { App }
+import ./app { App, Exit }
 import ./jobs { jobs }
 import ./landing { Outcome }
 import ./lift { Lift }
@@ -9,7 +9,6 @@ import ./score { score, stars }
 
 // This is empty while the crate is being moved. The list of jobs scrolls to fit in `max_lines`.
 pub fn card(app: App, max_lines: Int = Int.max_value()) -> List<Line> {
-  if app.lift.outcome is some(outcome) { return result_card(app, outcome) }
   match app.phase {
     :choosing => job_list(app, max_lines)
     :ready if app.lift.ticks > 0 => [
@@ -31,8 +30,19 @@ pub fn card(app: App, max_lines: Int = Int.max_value()) -> List<Line> {
       [run("The clock starts with your first move.", faint)],
     ]
     :paused => [[run("Paused", strong)], [run("Press p to go on.")]]
-    :running | :over => []
+    :running => []
+    :over => result_card(app, app.lift.outcome else panic("a lift that's over has an outcome"))
+    :asking(exit, _) => [
+      [run(question(exit), strong)],
+      [run("You would lose the {count_aboard(app.lift)}.")],
+      [run("Press y to go ahead, or n to stay.", faint)],
+    ]
   }
+}
+
+table question(exit: Exit) -> Str {
+  :restart => "Restart this job?"
+  :leave   => "Leave this job?"
 }
 
 fn job_list(app: App, max_lines: Int) -> List<Line> {

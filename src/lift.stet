@@ -120,6 +120,9 @@ pub fn Lift.can_hang_another(self) -> Bool {
   @job.has_several_crates() and not @is_job_done() and @ticks_left() > 0
 }
 
+// Whether there's a crate aboard, in a job that can still be finished.
+pub fn Lift.has_cargo_at_stake(self) -> Bool { @can_hang_another() and not @aboard().is_empty() }
+
 // The lift of the job's next crate, or of a replacement if this one failed.
 pub fn Lift.next(self) -> Lift {
   require @outcome is not none, @can_hang_another()

@@ -55,6 +55,8 @@ fn command_for(key: Key) -> Command? {
     :char('p' | ' ') => :pause
     :escape => :back
     :char('r') => :retry
+    :char('y') => :yes
+    :char('n') => :no
     else => none
   }
 }

@@ -221,3 +221,19 @@ test "the list keeps the chosen job, the total and the keys in view, and shows w
     player.type_keys(down)
   }
 }
+
+test "with a crate aboard, Esc and r ask first, and n and y answer" {
+  var player = Player.new()
+  player.type_keys("\x1b")
+  player.type_keys("kk\r")
+  player.type_keys(right, times: 13, wait: 463ms)
+  player.type_keys(down, times: 10)
+  expect player.screen().contains("CRATE 1/3") and player.screen().contains("1 of 3 aboard.")
+  player.type_keys("\rl")
+  player.type_keys("\x1b", wait: 5s)
+  expect player.screen().contains("Leave this job?")
+  player.type_keys("n")
+  expect player.screen().contains("CRATE 2/3") and not player.screen().contains("╭")
+  player.type_keys("ry")
+  expect player.screen().contains("Three High  CRATE 1/3  TIME 130.0")
+}
