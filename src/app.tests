@@ -1,4 +1,5 @@
 import ./cards { card }
+import ./harbor { Harbor }
 import ./jobs { Job }
 import ./loading { hanging_over, sample_job, stowed_at }
 import ./panel
@@ -179,6 +180,8 @@ test "a crate that fails on the bell is told both things, and Enter starts afres
 }
 
 const full_deck = jobs[6]
+const three_high = jobs[7]
+const last_boat = jobs[8]
 
 test "with a crate aboard, r and Esc ask first, and n or Enter goes back to just where the player was" {
   var app = touching_down_at(2500, full_deck, [], 0)
@@ -214,4 +217,102 @@ test "r and Esc don't ask if no crate is aboard, the job is finished or its time
   (key, phase): (Command, Phase) = each((:retry, :ready), (:back, :choosing))
   app.press(key)
   expect app.phase == phase and app.lift == Lift.new(full_deck)
+}
+
+test "a mark on a crate is centered where that crate landed" {
+  // The first crate is at 30 cm from the middle of the deck's mark.
+  (x, headline, reason, count) = each(
+    (80, "Safely aboard!", "0.50 m from the mark's center", 2),
+    (81, "Bad landing", "Off the mark: 0.51 m right of center (limit 0.50).", 1),
+    (-21, "Bad landing", "Off the mark: 0.51 m left of center (limit 0.50).", 1),
+    (220, "Bad landing", "Off the mark: 1.90 m right of center (limit 0.50).", 1),
+    (-250, "Bad landing", "It belonged on the crate, not on the deck.", 1),
+  )
+  job = Job { ..three_high, trolley_x: 21.0 + F64(x) / 100.0 }
+  var app = waiting_on(Lift.new(job, stowed_at(job, [30])))
+  app.tap_down()
+  lines = app.card_words()
+  expect lines[0] == headline and lines[1].contains(reason) and lines[2] == "{count} of 3 aboard."
+}
+
+test "HEIGHT reaches zero on top of the pile" {
+  (count, level): (Size, F64) = each((1, 1.6), (2, 3.2))
+  (above, shown) = each((0.0, "HEIGHT  0.00 m"), (0.001, "HEIGHT  0.01 m"))
+  job = Job { ..three_high, trolley_x: 21.0, cable: 11.5 - level - above + 1e-9 }
+  lift = Lift.new(job, stowed_at(job, List.filled(count, 0)))
+  expect words(panel.gauges(lift))[1] == shown
+}
+
+test "swinging into the side of the marked crate is a hit" {
+  (offset, control): (Int, Control) = each((-250, :right), (250, :left))
+  var app = waiting_on(hanging_over(three_high, stowed_at(three_high, [0]), offset, -60))
+  app.press(:move(control), 5s)
+  expect app.card_words()[..3] == ["Crate lost", "It hit a crate already aboard.", "1 of 3 aboard."]
+}
+
+test "coming down on a crate that doesn't have the mark is a hit, and doesn't move it" {
+  earlier = stowed_at(full_deck, [10])
+  var app = waiting_on(hanging_over(full_deck, earlier, -590, 300))
+  app.tap_down()
+  expect app.card_words()[..3] == ["Crate lost", "It hit a crate already aboard.", "1 of 3 aboard."]
+  expect app.lift.aboard() == earlier and app.lift.reading.height == 160
+}
+
+// Hangs the crate over the water instead, and drops it in, twelve seconds after the clock goes on.
+fn App.lose_in_water(edit self) {
+  job = Job { ..last_boat, trolley_x: 14.5, cable: 12.6, gusts: [] }
+  @lift = Lift.new(job, @lift.earlier, @lift.ticks)
+  descent = 10ms * (loading.tapped_down(@lift).ticks - @lift.ticks)
+  @press(:confirm, 12s - descent)
+  @tap_down()
+}
+
+test "the clock and the barge carry on through a landing and a loss, and the crate rides along" {
+  trolley_x = last_boat.harbor.deck(25.0).x + 1.8 - 0.2
+  job = Job { ..last_boat, trolley_x, cable: 9.5 }
+  descent = loading.tapped_down(Lift.new(job, [], 2200)).ticks - 2200
+  var app = waiting_on(Lift.new(job, [], 2500 - descent))
+  app.tap_down()
+  deck = app.lift.deck()
+  for wait in [500ms, 500ms, 10s] { app.press(:move(:lower), wait) }
+  expect app.card_words().has("1 of 4 aboard.")
+
+  app.press(:confirm, 10s)
+  expect app.top_bar().contains("CRATE 2/4  TIME 215.0  SWING  0.0 m") and app.lift.deck() == deck
+  app.lose_in_water()
+  expect app.lift.outcome == :accident(:hit_water)
+  app.press(:confirm, 10s)
+  expect app.top_bar().contains("CRATE 2/4  TIME 203.0") and app.lift.deck().x > deck.x + 0.5
+
+  box = harbor.stowed_box(app.lift.aboard()[0], app.lift.deck())
+  expect (box.left + 1.0).is_near(app.lift.deck().x + 1.8 - 0.2, 1e-9)
+}
+
+test "the last crate on the bell finishes the job, with no bonus for time" {
+  app = touching_down_at(14_000, full_deck, [0, 0], 0)
+  lines = app.card_words()
+  expect lines[0] == "Safely aboard!" and lines[2] == "3 of 3 aboard."
+  expect lines[3].ends_with("time +0") and app.best_scores.has(6)
+}
+
+test "an earlier crate on the bell counts, but the job is out of time" {
+  var app = touching_down_at(14_000, full_deck, [0], 0)
+  lines = app.card_words()
+  expect lines[0] == "Out of time" and lines[2] == "Time ran out with 2 of 3 aboard."
+  expect not lines.any(line => line.contains("in the air")) and app.best_scores.is_empty()
+  app.press(:confirm)
+  expect app.phase is :ready and app.lift == Lift.new(full_deck)
+}
+
+test "Night Shift leads to Full Deck, and only Last Boat's final card says that it was the last" {
+  for job in jobs {
+    for count in 0..job.crate_count() {
+      calm = Job { ..job, gusts: [], harbor: Harbor { ..job.harbor, drift: 0.0, swell: 0.0 } }
+      text = touching_down_at(2500, calm, List.filled(count, 0), 0).card_words().join(" ")
+      expect text.contains("the last job") == (job.name == "Last Boat" and count == 3)
+      expect text.contains("Enter for Full Deck") == (job.name == "Night Shift")
+    }
+  }
+
+  expect not jobs[5].brief.contains("last")
 }

@@ -3,6 +3,7 @@ import ./harbor { Harbor }
 import ./jobs { jobs }
 import ./landing { Faults }
 import ./loading { extreme_loads, hanging_over, sample_job, stowed_at, tapped_down }
+import ./score { Score, score, stars }
 
 // A calm harbor with its mark at 20 m, where the deck is met with 11.5 m of cable out.
 fn hanging_at(trolley_x: F64, cable: F64) -> Lift {
@@ -316,4 +317,20 @@ test "running the trolley over a leaning pile drags the cable across it" {
   }
 
   expect lift.outcome == :accident(:snagged_cargo)
+}
+
+// The lift as it would be if its crate had just touched down like this.
+fn Lift.touching(self, offset: Int, sink: Int, slide: Int) -> Lift {
+  reading = Reading { height: 0, offset, sink, slide }
+  placed = hanging_over(@job, @earlier, offset, 0, @ticks)
+  Lift { ..self, crane: placed.crane, reading, outcome: judge(reading, @mark, none, false) }
+}
+
+test "a finished job averages its crates' bonuses, and leaves out any crate that was lost" {
+  var lift = Lift.new(jobs[7], [], 8650).touching(0, 60, 10).next()
+  if each(false, true) { lift = lift.touching(0, 101, 50).next() }
+  lift = lift.touching(20, 51, -20).next().touching(-41, 75, 5)
+  earned = score(lift) else panic("the job is finished")
+  expect earned == Score { aim: 178, touch: 171, time: 100 }
+  expect earned.total() == 549 and stars(earned.total()) == "★☆☆"
 }

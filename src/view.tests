@@ -237,3 +237,10 @@ test "with a crate aboard, Esc and r ask first, and n and y answer" {
   player.type_keys("ry")
   expect player.screen().contains("Three High  CRATE 1/3  TIME 130.0")
 }
+
+test "at 40 by 12, going up from the first job shows Last Boat and the total" {
+  var player = Player.new(40, 12)
+  player.type_keys("\x1b")
+  player.type_keys("\x1b[A")
+  expect player.screen().contains("▸ Last Boat") and player.screen().contains("Total")
+}
