@@ -1,5 +1,6 @@
 // The game around a lift: choosing a job, pausing and keeping the best scores. It's told the time,
 // and knows nothing about the screen.
+import ./cargo { keeps_cargo }
 import ./crane { Control }
 import ./jobs { jobs }
 import ./lift { Lift }
@@ -31,6 +32,7 @@ pub type App {
   pub readonly clock: Duration = 0s,
   pub readonly finished_at: Duration = 0s,
 }
+  claim if @phase is :asking(_, before) { before is :ready | :running | :paused | :over }
 
 pub fn App.new() -> App { App { lift: Lift.new(jobs[0]) } }
 
@@ -46,6 +48,9 @@ pub fn App.catch_up(edit self, now: Duration) {
   // A frame only lets time pass, and only for a lift that's running.
   claim Lift.press never called
   claim if old @phase is not :running { identical(@lift, old @lift) and @phase == old @phase }
+
+  // Nothing that happens to the hanging crate disturbs those aboard.
+  claim keeps_cargo((old @lift).aboard(), @lift.aboard())
 
   // The lift keeps to the real clock, at a tick for each 10 ms, however long the frame was.
   claim if @phase is :running and old @clock <= now < century {
@@ -72,6 +77,19 @@ pub fn App.catch_up(edit self, now: Duration) {
 pub fn App.handle(edit self, command: Command, now: Duration) {
   // A key takes effect when it's pressed, and not as of the last frame.
   @catch_up(now)
+  @obey(command)
+}
+
+fn App.obey(edit self, command: Command) {
+  // While a job with a crate aboard can still be finished, only a y to a question can take a crate
+  // away, or give back any time.
+  spec lift = old @lift
+  spec aboard = lift.aboard()
+  spec is_at_stake = 0 < aboard.size < lift.job.crate_count() and lift.ticks_left() > 0
+  spec has_agreed = old @phase is :asking(_, _) and command is :yes
+  claim if old @phase is not :choosing and is_at_stake and not has_agreed {
+    keeps_cargo(aboard, @lift.aboard()) and @lift.ticks == lift.ticks and @phase is not :choosing
+  }
 
   match (@phase, command) {
     (:choosing, :move(:raise)) => @set_up((@selected - 1).floor_mod(jobs.size), :choosing)
@@ -99,6 +117,8 @@ pub fn App.handle(edit self, command: Command, now: Duration) {
 }
 
 fn App.ask_to(edit self, exit: Exit) {
+  proved require @phase is not :choosing
+
   if not @lift.has_cargo_at_stake() { return @give_up(exit) }
   @phase = :asking(exit, if @phase is :asking(_, before) { before } else { @phase })
 }
@@ -108,6 +128,8 @@ fn App.give_up(edit self, exit: Exit) {
 }
 
 fn App.set_up(edit self, index: JobIndex, phase: Phase) {
+  proved require phase is :choosing | :ready
+
   @selected = index
   @lift = Lift.new(jobs[index])
   @phase = phase

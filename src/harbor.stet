@@ -1,6 +1,6 @@
 // Where everything that's solid is, in meters. The judge and the picture both go by these boxes.
 import math { tau }
-import ./cargo { Slot, Stowed }
+import ./cargo { Slot, Stowed, is_sound_plan }
 import ./crane { Point }
 import ./landing { Accident, Leeway, crate_height_cm, crate_width_cm, deck_reach }
 
@@ -94,7 +94,7 @@ pub data Harbor {
   stacks: List<Stack> = [],
   drift: F64 = 0.0,
   swell: F64 = 0.0,
-}
+} where not slots.is_empty() and is_sound_plan(slots, leeway)
 
 pub fn Harbor.deck(self, seconds: F64) -> Point {
   Point {

@@ -1,6 +1,6 @@
 // One attempt at one of a job's crates. Nothing here knows about the screen or the real clock, so
 // the same keys on the same ticks always end the same way.
-import ./cargo { Stowed, next_mark }
+import ./cargo { Stowed, follows_plan, has_no_overlap, is_mark_for, keeps_cargo, next_mark }
 import ./crane { Control, Crane, Point }
 import ./harbor { crate_height, has_happened, is_snagged_on, stowed_box }
 import ./jobs { Job }
@@ -27,8 +27,13 @@ pub type Lift {
   claim (@outcome is some(:landed | :bad_landing(_))) == is_touchdown(@reading, @mark)
   claim if @outcome is some(:bad_landing(faults)) { is_fair_blame(faults, @reading, @mark) }
 
+  // The crates aboard are on their marks, and this one has the next.
+  claim follows_plan(@earlier, @job.harbor.slots, @job.harbor.leeway)
+  claim is_mark_for(@mark, @earlier.size, @job.harbor.slots, @job.harbor.leeway, @earlier)
+
   // The crate is down exactly when its base has reached the deck, and is measured where it is.
   claim (@reading.height + 160 * @mark.tier <= 0) == (place(@job, @crane, @ticks).y <= 0.0)
+  claim is_next_centimeter_up(@reading.height + 160 * @mark.tier, place(@job, @crane, @ticks).y)
   claim is_nearest_centimeter(@mark.x + @reading.offset, place(@job, @crane, @ticks).x)
 
   // An accident that's blamed really happened, and none goes unnoticed.
@@ -53,6 +58,10 @@ spec fn place(job: Job, crane: Crane, ticks: Size) -> Point {
 
 spec fn is_nearest_centimeter(centimeters: Int, meters: F64) -> Bool {
   (meters * 100.0).round().to_int() is some(nearest) and centimeters == nearest
+}
+
+spec fn is_next_centimeter_up(centimeters: Int, meters: F64) -> Bool {
+  (meters * 100.0).ceil().round().to_int() is some(next) and centimeters == next
 }
 
 // Whether a crate with its base at `base` is on or in one that's aboard, to the centimeter.
@@ -84,6 +93,7 @@ spec fn is_true_of(
 // Hangs a crate at the job's starting place, with `earlier` already aboard and `ticks` spent.
 pub fn Lift.new(take job: Job, take earlier: List<Stowed> = [], ticks: Size = 0) -> Lift {
   require earlier.size < job.crate_count(), ticks < job.seconds * ticks_per_second
+  proved require follows_plan(earlier, job.harbor.slots, job.harbor.leeway)
 
   mark = next_mark(job.harbor.slots, job.harbor.leeway, earlier)
   crane = Crane.new(job.trolley_x, job.cable)
@@ -105,6 +115,11 @@ pub fn Lift.ticks_left(self) -> Size { @job.seconds * ticks_per_second - @ticks 
 
 // The crates that are on the barge, including this one if it has landed.
 pub fn Lift.aboard(self) -> List<Stowed> {
+  claim keeps_cargo(@earlier, result)
+  claim result.size == @earlier.size + if @outcome is some(:landed) { 1 } else { 0 }
+  claim follows_plan(result, @job.harbor.slots, @job.harbor.leeway)
+  claim has_no_overlap(result)
+
   var crates = copy @earlier
   if @outcome is some(:landed) {
     crates.push(Stowed { mark: @mark, reading: @reading, ticks: @ticks })
@@ -126,6 +141,7 @@ pub fn Lift.has_cargo_at_stake(self) -> Bool { @can_hang_another() and not @aboa
 // The lift of the job's next crate, or of a replacement if this one failed.
 pub fn Lift.next(self) -> Lift {
   require @outcome is not none, @can_hang_another()
+  claim result.earlier == @aboard() and result.ticks == @ticks
 
   Lift.new(copy @job, @aboard(), @ticks)
 }
@@ -154,6 +170,9 @@ pub fn Lift.tick(edit self) {
     is_nearest_centimeter(@reading.sink, (before.y - after.y) / 0.01)
       and is_nearest_centimeter(@reading.slide, (after.x - before.x) / 0.01)
   }
+
+  // A crate's top is told from its side by where the hanging one was before this tick.
+  claim if old @outcome is none { @reading.was_above == ((old @reading).height > 0) }
 
   if @outcome is not none { return }
   before = base_from(@deck(), @crane)
@@ -208,6 +227,9 @@ fn accident(job: Job, earlier: [Stowed], crane: Crane, seconds: F64) -> Accident
 // The top of the marked crate counts here too, since it's for the judge to tell a touchdown from a
 // hit.
 fn cargo_collision(earlier: [Stowed], deck: Point, crane: Crane) -> Accident? {
+  claim (result == some(:hit_cargo))
+    == any crate in earlier { touches(base_from(deck, crane), crate) }
+
   base = base_from(deck, crane)
   (x, height) = (whole(base.x * 100.0), rounded_up(base.y))
   if earlier.any(crate => crate.is_hit_at(x, height)) { return :hit_cargo }
