@@ -1,8 +1,8 @@
 # Dockside Crane
 
 A real-time game for the terminal. Nudge the trolley out over the water, calm the swinging crate,
-and set it down on the barge before time runs out. There are six jobs, and the later ones add stacks
-to clear, gusts and a drifting barge.
+and set it down on the barge before time runs out. There are nine jobs. The later ones add stacks to
+clear, gusts and a drifting barge, and the last three have several crates to load.
 
     stet build
     tmp/main
@@ -15,25 +15,38 @@ It looks best at 80 by 24 or larger, in true color. It also plays with few color
 | ← → or h l | Nudge the trolley a meter. Hold to travel. |
 | z x | Inch it a quarter of a meter. |
 | ↑ ↓ or k j | Raise or lower the crate. Tapping is gentle, and holding is fast. |
-| Enter | Take a job, or go on to the next. |
+| Enter | Take a job, or go on to the next crate or job. |
 | p or Space, r, Esc, q | Pause, retry, list the jobs, quit. |
+| y, n | Answer when r or Esc asks before giving up the crates aboard. Enter is also no. |
 
 Every nudge sets the crate swinging. To calm it, nudge toward the crate as it reaches the end of a
 swing. In the first two jobs, a green cue shows the moment, if there's room for the nudge.
 
-A landing counts if the whole crate is on the painted mark, and it meets the deck at no more than
+A landing counts if the whole crate is on the painted mark, and it comes down at no more than
 1.00 m/s downward and 0.50 m/s sideways. The AIM, DROP and SIDE gauges show ✓ while that would be
-so. A landing earns 100 points, and up to 300 each for aim, touch and time left.
+so. A finished job earns 100 points, and up to 300 each for aim, touch and time left.
+
+In a job of several crates, each has its own mark, on the deck or on top of the crate before. A
+landed crate stays where it is, and is solid. The paint on a crate overhangs it by 0.50 m on each
+side, to show how far off the next may be. The job has one clock, which stops between crates, and a
+failed crate is replaced, at the cost of the time that it took. Aim and touch are averaged over the
+crates aboard.
 
 ## What's proved
 - While both motors are at rest and no gust is blowing, the swing's energy never grows, not even by
   rounding. Turning the swing into a place on the screen is only tested.
-- A touchdown that's measured as soft and on the mark always counts, even on the bell, and nothing
-  else does. Any other touchdown on the open deck is a bad landing, and is blamed on exactly the
-  limits that it broke.
+- A touchdown that's measured as soft and on the current mark always counts, even on the bell, and
+  nothing else does. Any other touchdown on the open deck, or on top of the marked crate, is a bad
+  landing, and the judge blames it on exactly the limits that it broke.
+- Each crate aboard landed softly on its own mark, and no two overlap, to the centimeter. A mark on
+  a crate is centered where that crate landed, and allows 0.50 m. This relies on a job's marks being
+  far enough apart, which is checked whenever a harbor is made.
+- Passing time never moves or removes a crate aboard. While such a job can still be finished, no key
+  does either, or gives back any time, except y in answer to a question. Quitting is left out.
 - The measurements are of where the crate is and how far it just moved, relative to the barge, to
-  the nearest centimeter. It's down exactly when its base has reached the deck's level. Working out
-  where the crate and the barge are, and the number on the HEIGHT gauge, are only tested.
+  the nearest centimeter. The height is rounded up, and the crate is down on the deck exactly when
+  its base has reached that level. Working out where the crate and the barge are, and the number on
+  the HEIGHT gauge, are only tested.
 - A lost crate is blamed only on something that it's touching, a snagged cable or a swing past 60
   degrees, and no lift goes on after any of those. The sizes and places of the quay, the barge and
   the stacks, the test for a snag, and wording the message are only tested.
@@ -43,7 +56,8 @@ so. A landing earns 100 points, and up to 300 each for aim, touch and time left.
 - A running lift takes one step for each 10 ms that has passed, however long a frame was, unless a
   gap of over two seconds pauses it where it was. Passing time presses no key, moves no lift that's
   paused, and ends none that has no outcome. Reading the clock and timing the keys are only tested.
-- A landing scores from 100 to 1,000, and a failure scores nothing.
+- A finished job scores from 100 to 1,000, and an unfinished one scores nothing. The bonuses and
+  their averages are only tested.
 
 These are about calls that return. Overflow and indexes are checked at run time.
 
@@ -57,8 +71,9 @@ These are about calls that return. Overflow and indexes are checked at run time.
 - A second referee, with the harbor's sizes written out, agrees with each step of whole lifts.
 - Each failure's card names its own cause, and a bad landing's has the judge's numbers.
 - In true color, at 40 to 200 columns, the crate is shown wholly on the paint exactly when it's on
-  the mark, at any height down to the deck, and the paint is then green. The quay, the barge and the
-  stacks are drawn where they're hit.
+  the mark, at any height down to the deck or the pile, and the paint is then green. The quay, the
+  barge, the stacks and the crates aboard are drawn where they're hit. A crate aboard is drawn at the
+  place along the barge where it was seen to land.
 - With few colors or none, a ▾ stands over each end of the paint, unless a low crate hides it.
   Without color, it can take the AIM gauge to tell a crate just on the mark from one just off it.
 - The wind blows only as the warning shows, and two seconds after that first appears.
@@ -66,12 +81,17 @@ These are about calls that return. Overflow and indexes are checked at run time.
   a lift ends, in simulated time. On the built program, a held key loses none of its travel in a
   window of 1,000 by 300. A slow window still shows the player the crate late.
 - A scripted pilot, with four keys a second and a quarter of a second's delay, finishes every job
-  with ten seconds to spare. It uses the cue's advice on all six.
+  with ten seconds to spare. It uses the cue's advice on all nine. It also finishes with the earlier
+  crates on the very ends of their marks, and at generated places between, though in Last Boat it
+  may need a replacement.
+- Nothing is in the way of any part of a mark, with the earlier crates on the ends of theirs.
+- The clock waits between crates, and n or Enter returns from a question to just where the game was.
+- The list of jobs keeps the chosen job and the total in view, at 40 by 12 and other sizes.
 
 ## The code
 | In src/ | What it has |
 |-|-|
 | swing, motor, crane, wind | The physics |
-| harbor, jobs, lift, landing, score, coach | The rules |
+| harbor, cargo, jobs, lift, landing, score, coach | The rules |
 | app, keyboard, view, main | The game's stages, its keys and the terminal |
 | picture, scene, backdrop, effects, panel, cards, report | What's drawn and said |
