@@ -89,11 +89,15 @@ fn Picture.across(self, x: F64) -> F64 { (x - @view.left) / @pixel_width }
 
 fn Picture.down(self, y: F64) -> F64 { (@view.top - y) / @pixel_height }
 
+// An edge that's halfway through a pixel always rounds the same way, so that a box doesn't flicker
+// as it moves, or lose a row.
+const bias = 0.001
+
 // The nearest corner of a pixel. A moving object that's placed from there keeps its shape.
 pub fn Picture.snap(self, point: Point) -> Point {
   Point {
     x: @view.left + @across(point.x).round() * @pixel_width,
-    y: @view.top - @down(point.y).round() * @pixel_height,
+    y: @view.top - (@down(point.y) + bias).round() * @pixel_height,
   }
 }
 
@@ -104,9 +108,8 @@ pub fn Picture.snap_to_cell(self, x: F64) -> F64 {
 
 // Rounds both ends to whole pixels. Even a thin box gets one.
 fn rounded(start: F64, end: F64) -> (F64, F64) {
-  // The bias keeps an edge that's halfway through a pixel from flickering as its box moves.
-  first = (start + 0.001).round()
-  (first, max((end + 0.001).round(), first + 1.0))
+  first = (start + bias).round()
+  (first, max((end + bias).round(), first + 1.0))
 }
 
 // The left and right edges of a box, as it's painted.

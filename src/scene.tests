@@ -459,3 +459,11 @@ test "the paint never hides the whole of the crate that it's on" (
   (picture, frame) = painted(lift, columns, rows)
   expect extent(picture, frame, [shaded_timber, shaded_batten]) is not none
 }
+
+test "a crate aboard keeps its height when its top and bottom are both halfway through a pixel" {
+  picture = Picture.new(40, each(11..=60))
+  lift = Lift.new(sample_job, stowed_at(sample_job, [0, 0, 0]))
+  for crate in lift.earlier {
+    expect stowed_as_drawn(picture, lift, crate).height().is_near(1.6, 1e-6)
+  }
+}
