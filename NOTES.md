@@ -1,7 +1,10 @@
 # Notes
 
 ## Open questions
-None.
+- Should the mark end where the pile would lean? The ticket on lean refuses some soft landings within
+  0.50 m of the crate below, and doesn't mention the paint or the AIM gauge. Rule 4 says that a soft
+  touchdown on the mark always counts. To keep both, the third crate's mark is cut short at the limit
+  on lean, so the paint ends there and AIM shows ✗ past it.
 
 ## Rules that must always hold
 1. If I leave the controls alone and there's no wind, the swing never grows.
@@ -16,6 +19,8 @@ None.
 8. A crate aboard never shifts on the barge, vanishes or overlaps another, until I leave or restart
    the job.
 9. Wherever on their marks the earlier crates landed, all of each later mark stays free.
+10. No crate aboard ever stands more than 0.60 m from the center of its pile's bottom crate.
+11. A card blames lean only when the crate was past the limit, and gives the true side and distance.
 
 ## Other rules
 - The causes of a swing are the trolley, the wind and the winch, since hauling in widens its angle.
@@ -42,6 +47,10 @@ None.
 - Positions and speeds are judged to the nearest centimeter, relative to the barge. A landing that's
   exactly at a limit counts, and the crate stays at the centimeter where it was judged. Two crates
   whose centers are 2.00 m apart don't touch.
+- A crate's lean is how far its center is from that of its pile's bottom crate, where that one
+  landed. It's blamed, after any other faults, only on a crate that comes down on top of a pile of two.
+- Where lean cuts a mark short, its center is still that of the crate below. AIM's number, the aim
+  bonus and "Off the mark" go by that center and the full 0.50 m.
 - A nudge does nothing past the end of the rail or the cable. Presses can put the trolley at most
   about two meters behind, so it stops soon after a held key is released.
 - The cue is held back if its nudge could bring the crate against something, or would take the
