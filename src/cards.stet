@@ -84,7 +84,7 @@ fn result_card(app: App, outcome: Outcome) -> List<Line> {
   var lines: List<Line> = [
     [run(report.headline(ending), if ending is :landed { good } else { bad })],
   ]
-  for line in report.explanation(outcome, app.lift.reading, app.lift.mark.leeway) {
+  for line in report.explanation(outcome, app.lift.reading, app.lift.mark) {
     lines.push([run(line)])
   }
 

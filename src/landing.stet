@@ -27,6 +27,9 @@ pub fn Mark.is_on_crate(self) -> Bool { @tier > 0 }
 // How far it is above the deck.
 pub fn Mark.level(self) -> Int { @tier * crate_height_cm }
 
+// The least and the greatest offset that's on the mark.
+pub fn Mark.ends(self) -> (Int, Int) { (-@leeway, @leeway) }
+
 // Where the crate is and how it's moving, relative to its mark, in centimeters and seconds.
 pub data Reading {
   height: Int,             // of its base above the mark
@@ -36,7 +39,10 @@ pub data Reading {
   was_above: Bool = true,  // whether it had any height a tick ago
 }
 
-pub fn Reading.is_on_mark(self, leeway: Leeway) -> Bool { -leeway <= @offset <= leeway }
+pub fn Reading.is_on_mark(self, mark: Mark) -> Bool {
+  (left, right) = mark.ends()
+  left <= @offset <= right
+}
 
 pub fn Reading.is_gentle(self) -> Bool { @sink <= max_sink }
 
@@ -65,14 +71,14 @@ pub data Faults {
 pub type Outcome = landed | bad_landing(Faults) | accident(Accident) | out_of_time
 
 // Whether all three gauges would allow a landing.
-pub spec fn is_within_limits(reading: Reading, leeway: Int) -> Bool {
-  -leeway <= reading.offset <= leeway and reading.sink <= 100 and -50 <= reading.slide <= 50
+pub spec fn is_within_limits(reading: Reading, mark: Mark) -> Bool {
+  -mark.leeway <= reading.offset <= mark.leeway
+    and reading.sink <= 100
+    and -50 <= reading.slide <= 50
 }
 
 pub spec fn is_soft_touchdown_on_mark(reading: Reading, mark: Mark) -> Bool {
-  reading.height <= 0
-    and (mark.tier == 0 or reading.was_above)
-    and is_within_limits(reading, mark.leeway)
+  reading.height <= 0 and (mark.tier == 0 or reading.was_above) and is_within_limits(reading, mark)
 }
 
 spec fn is_on_open_deck(reading: Reading, mark: Mark) -> Bool {
@@ -123,22 +129,22 @@ pub fn judge(reading: Reading, mark: Mark, accident: Accident?, is_time_up: Bool
   is_on_top =
     reading.was_above and reading.height <= 0 and -crate_width_cm < reading.offset < crate_width_cm
   if mark.is_on_crate() and is_on_top {
-    return judge_touchdown(reading, mark.leeway, belonged_on_crate: false)
+    return judge_touchdown(reading, mark, belonged_on_crate: false)
   }
 
   if mark.level() + reading.height <= 0 and -deck_reach <= mark.x + reading.offset <= deck_reach {
-    return judge_touchdown(reading, mark.leeway, belonged_on_crate: mark.is_on_crate())
+    return judge_touchdown(reading, mark, belonged_on_crate: mark.is_on_crate())
   }
 
   if accident is some(cause) { return :accident(cause) }
   if is_time_up { :out_of_time } else { none }
 }
 
-fn judge_touchdown(reading: Reading, leeway: Leeway, belonged_on_crate: Bool) -> Outcome {
-  is_good = reading.is_on_mark(leeway) and reading.is_gentle() and reading.is_steady()
+fn judge_touchdown(reading: Reading, mark: Mark, belonged_on_crate: Bool) -> Outcome {
+  is_good = reading.is_on_mark(mark) and reading.is_gentle() and reading.is_steady()
   if is_good and not belonged_on_crate { return :landed }
   :bad_landing(Faults {
-    is_off_mark: not reading.is_on_mark(leeway),
+    is_off_mark: not reading.is_on_mark(mark),
     is_too_hard: not reading.is_gentle(),
     is_too_sideways: not reading.is_steady(),
     belonged_on_crate,

@@ -67,7 +67,7 @@ pub fn gauges(lift: Lift) -> List<Line> {
   claim (shows(result[0], "AIM ", true)
       and shows(result[2], "DROP ", true)
       and shows(result[3], "SIDE ", true))
-    == is_within_limits(lift.reading, lift.mark.leeway)
+    == is_within_limits(lift.reading, lift.mark)
 
   reading = lift.reading
   way = if reading.offset < 0 { "→" } else if reading.offset > 0 { "←" } else { " " }
@@ -75,7 +75,7 @@ pub fn gauges(lift: Lift) -> List<Line> {
   drop = "{meters(reading.sink).pad_start(5)}"
   side = "{meters(reading.slide.abs()).pad_start(5)}"
   [
-    gauge("AIM", reading.is_on_mark(lift.mark.leeway), aim, ""),
+    gauge("AIM", reading.is_on_mark(lift.mark), aim, ""),
     [run("HEIGHT ", faint), run("{meters(reading.height).pad_start(5)} m")],
     gauge("DROP", reading.is_gentle(), drop, "/{meters(max_sink)} m/s"),
     gauge("SIDE", reading.is_steady(), side, "/{meters(max_slide)} m/s"),

@@ -1,5 +1,5 @@
 // The words that tell the player how a lift ended.
-import ./landing { Accident, Faults, Leeway, Outcome, Reading, max_sink, max_slide }
+import ./landing { Accident, Faults, Mark, Outcome, Reading, max_sink, max_slide }
 
 pub fn headline(outcome: Outcome) -> Str {
   match outcome {
@@ -11,25 +11,25 @@ pub fn headline(outcome: Outcome) -> Str {
 }
 
 // `reading` is the one that the judge saw.
-pub fn explanation(outcome: Outcome, reading: Reading, leeway: Leeway) -> List<Text> {
+pub fn explanation(outcome: Outcome, reading: Reading, mark: Mark) -> List<Text> {
   match outcome {
     :landed => [
       "Down at {meters(reading.sink)} m/s, {meters(reading.offset.abs())} m from the mark's center.",
     ]
-    :bad_landing(faults) => fault_lines(faults, reading, leeway)
+    :bad_landing(faults) => fault_lines(faults, reading, mark)
     :accident(cause) => [describe(cause)]
     :out_of_time => ["The clock ran out with the crate still in the air."]
   }
 }
 
-fn fault_lines(faults: Faults, reading: Reading, leeway: Leeway) -> List<Text> {
+fn fault_lines(faults: Faults, reading: Reading, mark: Mark) -> List<Text> {
   var lines = List<Text>()
   if faults.belonged_on_crate {
     lines.push("It belonged on the crate, not on the deck.")
   } else if faults.is_off_mark {
     side = if reading.offset < 0 { "left" } else { "right" }
     distance = meters(reading.offset.abs())
-    lines.push("Off the mark: {distance} m {side} of center (limit {meters(leeway)}).")
+    lines.push("Off the mark: {distance} m {side} of center (limit {meters(mark.leeway)}).")
   }
 
   if faults.is_too_hard {

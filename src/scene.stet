@@ -114,7 +114,7 @@ fn paint_barge(edit picture: Picture, lift: Lift) {
 
 // Without color, the pointers are all that show of the mark, so they go over any dots.
 fn paint_mark(edit picture: Picture, lift: Lift) {
-  ink = if lift.reading.is_on_mark(lift.mark.leeway) { mark_found } else { mark_waiting }
+  ink = if lift.reading.is_on_mark(lift.mark) { mark_found } else { mark_waiting }
   strip = mark_strip(picture, lift.deck(), lift.mark)
   picture.fill(strip, ink)
   for x in [strip.left + picture.pixel_width, strip.right - picture.pixel_width] {
@@ -124,12 +124,12 @@ fn paint_mark(edit picture: Picture, lift: Lift) {
 
 // The crate is on the mark when all of it is within this painted strip.
 fn mark_strip(picture: Picture, deck: Point, mark: Mark) -> Box {
-  half_width = crate_width / 2.0 + F64(mark.leeway) / 100.0
+  (left, right) = mark.ends()
   middle = on_barge(deck, mark.x, mark.level())
   top = picture.snap(middle).y
   Box {
-    left: picture.snap_to_cell(middle.x - half_width),
-    right: picture.snap_to_cell(middle.x + half_width),
+    left: picture.snap_to_cell(middle.x + (F64(left) / 100.0 - crate_width / 2.0)),
+    right: picture.snap_to_cell(middle.x + (F64(right) / 100.0 + crate_width / 2.0)),
     bottom: top - 0.4,
     top,
   }
@@ -141,7 +141,7 @@ fn shift_to_agree(picture: Picture, deck: Point, mark: Mark, reading: Reading, c
   strip = mark_strip(picture, deck, mark)
   (left, right) = picture.sides(crate)
   (room_left, room_right) = (left - strip.left, strip.right - right)
-  if reading.is_on_mark(mark.leeway) {
+  if reading.is_on_mark(mark) {
     min(room_right, 0.0) - min(room_left, 0.0)
   } else if reading.offset < 0 {
     -max(room_left + picture.pixel_width, 0.0)
