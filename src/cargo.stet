@@ -42,7 +42,8 @@ pub fn Stowed.is_hit_at(self, x: Int, height: Int) -> Bool {
 pub fn next_mark(slots: [Slot], deck_leeway: Leeway, aboard: [Stowed]) -> Mark {
   slot = slots[aboard.size]
   if slot.tier == 0 { return Mark { x: slot.x, leeway: deck_leeway } }
-  Mark { x: aboard[aboard.size - 1].x(), tier: slot.tier, leeway: stacking_leeway }
+  (bottom, top) = (aboard[aboard.size - slot.tier], aboard[aboard.size - 1])
+  Mark { x: top.x(), tier: slot.tier, leeway: stacking_leeway, lean: top.x() - bottom.x() }
 }
 
 // Whether this is the mark for the crate at `place` in the plan. One on a crate is centered where

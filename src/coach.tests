@@ -49,8 +49,12 @@ const look_ticks = 25
 fn Pilot.choose(edit self, lift: Lift) -> Control? {
   crane = lift.crane
 
+  // It aims for the middle of the paint, and more finely where lean has cut that short.
+  (left, right) = lift.mark.ends()
+  along_deck = F64(lift.mark.x + (left + right) / 2) / 100.0
+  uncut = F64(right - left) / F64(2 * lift.mark.leeway)
+
   // It waits for a drifting barge near where that turns, as the job's briefing suggests.
-  along_deck = F64(lift.mark.x) / 100.0
   mark_x = lift.job.harbor.berth + along_deck + 0.8 * lift.job.harbor.drift
   aim = mark_x - crane.pivot().x
   reach = crane.swing.reach(crane.cable())
@@ -62,7 +66,7 @@ fn Pilot.choose(edit self, lift: Lift) -> Control? {
 
   if lift.ticks >= @calm_from {
     var correction = advice(crane, mark_x)
-    if correction is none and reach < 0.3 and aim.abs() > 0.25 {
+    if correction is none and reach < 0.3 and aim.abs() > 0.25 * uncut {
       correction = if aim > 0.0 { :inch_right } else { :inch_left }
     }
 
@@ -73,7 +77,7 @@ fn Pilot.choose(edit self, lift: Lift) -> Control? {
   }
 
   miss = (lift.deck().x + along_deck - crane.pivot().x).abs()
-  is_lined_up = reach < 0.35 and miss + reach < F64(lift.job.harbor.leeway) / 100.0
+  is_lined_up = reach < 0.35 and miss + reach < uncut * F64(lift.job.harbor.leeway) / 100.0
   if not is_lined_up and clearance < 0.3 and miss + reach > 1.0 { return :raise }
   if not is_lined_up and clearance < 1.5 { return none }
   if lift.reading.height > 200 { return :lower }

@@ -3,6 +3,7 @@
 // The judge works in whole centimeters, as the instruments do, so the two never disagree.
 pub const max_sink = 100
 pub const max_slide = 50
+pub const max_lean = 60
 
 // The open deck reaches this far on each side of its middle.
 pub const deck_reach = 450
@@ -14,8 +15,9 @@ pub const crate_height_cm = 160
 pub type Leeway = Int where 0 < it <= deck_reach
 
 // Where a crate belongs: `x` to the right of the middle of the deck, on top of `tier` other crates.
-// Wherever a crate is on it, there's something below to stand on.
-pub data Mark { x: Int = 0, tier: Size = 0, leeway: Leeway }
+// Wherever a crate is on it, there's something below to stand on. On a pile, its center is `lean`
+// to the right of the bottom crate's.
+pub data Mark { x: Int = 0, tier: Size = 0, leeway: Leeway, lean: Int = 0 }
   where if tier == 0 {
     leeway - deck_reach <= x <= deck_reach - leeway
   } else {
@@ -24,11 +26,18 @@ pub data Mark { x: Int = 0, tier: Size = 0, leeway: Leeway }
 
 pub fn Mark.is_on_crate(self) -> Bool { @tier > 0 }
 
+// A pile's second crate is held to its leeway alone.
+fn Mark.limits_lean(self) -> Bool { @tier >= 2 }
+
 // How far it is above the deck.
 pub fn Mark.level(self) -> Int { @tier * crate_height_cm }
 
-// The least and the greatest offset that's on the mark.
-pub fn Mark.ends(self) -> (Int, Int) { (-@leeway, @leeway) }
+// The least and the greatest offset that's on the mark. It's cut short where the pile would lean
+// too far, so that a soft touchdown anywhere on it counts.
+pub fn Mark.ends(self) -> (Int, Int) {
+  if not @limits_lean() { return (-@leeway, @leeway) }
+  (max(-@leeway, -max_lean - @lean), min(@leeway, max_lean - @lean))
+}
 
 // Where the crate is and how it's moving, relative to its mark, in centimeters and seconds.
 pub data Reading {
@@ -43,6 +52,9 @@ pub fn Reading.is_on_mark(self, mark: Mark) -> Bool {
   (left, right) = mark.ends()
   left <= @offset <= right
 }
+
+// How far the crate is to the right of the bottom one in the mark's pile.
+pub fn Reading.lean(self, mark: Mark) -> Int { mark.lean + @offset }
 
 pub fn Reading.is_gentle(self) -> Bool { @sink <= max_sink }
 
@@ -60,21 +72,29 @@ pub type Accident =
   | snagged_cargo
   | thrown
 
-// A bad landing may have several faults at once.
+// A bad landing may have several faults at once. A crate that misses its mark `is_off_mark` if it's
+// past the leeway, and `would_lean` if it's past the limit on lean.
 pub data Faults {
   is_off_mark: Bool,
   is_too_hard: Bool,
   is_too_sideways: Bool,
   belonged_on_crate: Bool = false,
+  would_lean: Bool = false,
 }
 
 pub type Outcome = landed | bad_landing(Faults) | accident(Accident) | out_of_time
 
+spec fn leans_too_far(reading: Reading, mark: Mark) -> Bool {
+  mark.tier >= 2 and not (-60 <= mark.lean + reading.offset <= 60)
+}
+
+pub spec fn is_well_aimed(reading: Reading, mark: Mark) -> Bool {
+  -mark.leeway <= reading.offset <= mark.leeway and not leans_too_far(reading, mark)
+}
+
 // Whether all three gauges would allow a landing.
 pub spec fn is_within_limits(reading: Reading, mark: Mark) -> Bool {
-  -mark.leeway <= reading.offset <= mark.leeway
-    and reading.sink <= 100
-    and -50 <= reading.slide <= 50
+  is_well_aimed(reading, mark) and reading.sink <= 100 and -50 <= reading.slide <= 50
 }
 
 pub spec fn is_soft_touchdown_on_mark(reading: Reading, mark: Mark) -> Bool {
@@ -100,10 +120,12 @@ pub spec fn is_fair_blame(faults: Faults, reading: Reading, mark: Mark) -> Bool 
     and faults.is_too_hard == (reading.sink > 100)
     and faults.is_too_sideways == (reading.slide < -50 or reading.slide > 50)
     and faults.belonged_on_crate == (mark.tier > 0 and not is_on_marked_crate(reading, mark))
+    and faults.would_lean == (is_on_marked_crate(reading, mark) and leans_too_far(reading, mark))
     and (faults.is_off_mark
       or faults.is_too_hard
       or faults.is_too_sideways
-      or faults.belonged_on_crate)
+      or faults.belonged_on_crate
+      or faults.would_lean)
 }
 
 // Returns none while the lift goes on.
@@ -144,9 +166,12 @@ fn judge_touchdown(reading: Reading, mark: Mark, belonged_on_crate: Bool) -> Out
   is_good = reading.is_on_mark(mark) and reading.is_gentle() and reading.is_steady()
   if is_good and not belonged_on_crate { return :landed }
   :bad_landing(Faults {
-    is_off_mark: not reading.is_on_mark(mark),
+    is_off_mark: reading.offset.abs() > mark.leeway,
     is_too_hard: not reading.is_gentle(),
     is_too_sideways: not reading.is_steady(),
     belonged_on_crate,
+    would_lean: mark.limits_lean()
+      and not belonged_on_crate
+      and reading.lean(mark).abs() > max_lean,
   })
 }

@@ -59,3 +59,11 @@ test "the deck is a bad landing for a crate that belongs on another" {
     == :bad_landing(Faults { ..no_faults, is_off_mark: true, belonged_on_crate: true })
   expect judge(Reading { ..reading, height: -159 }, on_crate, none, false) is none
 }
+
+test "on a pile of two, a lean of 60 cm counts, and one of 61 is the only fault" {
+  side = each(-1, 1)
+  mark = Mark { ..on_crate, tier: 2, lean: 40 * side }
+  expect judge(Reading { ..perfect, offset: side * each(-50, 20) }, mark, none, false) == :landed
+  expect judge(Reading { ..perfect, offset: side * 21 }, mark, none, false)
+    == :bad_landing(Faults { ..no_faults, would_lean: true })
+}

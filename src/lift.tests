@@ -283,7 +283,7 @@ test "backing the trolley over a stack snags the cable" {
 }
 
 test "the referee agrees wherever a crate is lowered among others" {
-  plans: List<List<Int>> = [[30], [-60, 50], [0, -50, -50]]
+  plans: List<List<Int>> = [[30], [-60, 50], [-40, -10, -50]]
   outcomes = plans.flat_map(
     offsets => List.filled_by(
       40,
@@ -294,14 +294,14 @@ test "the referee agrees wherever a crate is lowered among others" {
 }
 
 test "the next crate hangs at the start, with the same clock, and only a landed one stays aboard" {
-  (offset, count, mark_x) = each((50, 2, 280), (51, 1, 230))
+  (offset, count, mark_x, lean) = each((50, 2, 280, 50), (51, 1, 230, 0))
   earlier = stowed_at(sample_job, [30])
   lift = tapped_down(hanging_over(sample_job, earlier, offset, 300))
   next = lift.next()
   expect next.outcome is none and next.ticks == lift.ticks
   expect next.crane == Crane.new(lift.job.trolley_x, lift.job.cable)
   expect next.aboard().map(crate => crate.x()) == [230, 280][..count]
-  expect next.mark == Mark { x: mark_x, tier: count, leeway: 50 }
+  expect next.mark == Mark { x: mark_x, tier: count, leeway: 50, lean }
 }
 
 test "the ledge of a lower crate in the pile is a hit, and not a landing" {
@@ -310,7 +310,7 @@ test "the ledge of a lower crate in the pile is a hit, and not a landing" {
 }
 
 test "running the trolley over a leaning pile drags the cable across it" {
-  var lift = hanging_over(sample_job, stowed_at(sample_job, [0, -50, -50]), 200, 30)
+  var lift = hanging_over(sample_job, stowed_at(sample_job, [-40, -10, -50]), 200, 30)
   while lift.outcome is none {
     lift.press(:right)
     lift.tick_with_referee()

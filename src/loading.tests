@@ -21,11 +21,9 @@ pub fn stowed_at(job: Job, offsets: [Int]) -> List<Stowed> {
   var aboard = List<Stowed>()
   for offset in offsets {
     mark = next_mark(job.harbor.slots, job.harbor.leeway, aboard)
-    aboard.push(Stowed {
-      mark,
-      reading: Reading { height: 0, offset, sink: 50, slide: 0 },
-      ticks: 0,
-    })
+    reading = Reading { height: 0, offset, sink: 50, slide: 0 }
+    expect reading.is_on_mark(mark)
+    aboard.push(Stowed { mark, reading, ticks: 0 })
   }
 
   aboard

@@ -1,6 +1,6 @@
 // The instruments above and below the harbor, and the cards that are laid over it.
 import extra/tui { Frame, Run, Style }
-import ./landing { is_within_limits, max_sink, max_slide }
+import ./landing { is_well_aimed, is_within_limits, max_sink, max_slide }
 import ./lift { Lift }
 import ./report { meters }
 import ./swing { ticks_per_second }
@@ -59,7 +59,7 @@ spec fn shows(gauge: Line, name: Str, is_good: Bool) -> Bool {
 pub fn gauges(lift: Lift) -> List<Line> {
   // Each gauge answers for its own limit.
   claim result.size == 4
-  claim shows(result[0], "AIM ", lift.reading.offset.abs() <= lift.mark.leeway)
+  claim shows(result[0], "AIM ", is_well_aimed(lift.reading, lift.mark))
   claim shows(result[2], "DROP ", lift.reading.sink <= 100)
   claim shows(result[3], "SIDE ", lift.reading.slide.abs() <= 50)
 

@@ -1,5 +1,5 @@
 // The words that tell the player how a lift ended.
-import ./landing { Accident, Faults, Mark, Outcome, Reading, max_sink, max_slide }
+import ./landing { Accident, Faults, Mark, Outcome, Reading, max_lean, max_sink, max_slide }
 
 pub fn headline(outcome: Outcome) -> Str {
   match outcome {
@@ -27,9 +27,8 @@ fn fault_lines(faults: Faults, reading: Reading, mark: Mark) -> List<Text> {
   if faults.belonged_on_crate {
     lines.push("It belonged on the crate, not on the deck.")
   } else if faults.is_off_mark {
-    side = if reading.offset < 0 { "left" } else { "right" }
-    distance = meters(reading.offset.abs())
-    lines.push("Off the mark: {distance} m {side} of center (limit {meters(mark.leeway)}).")
+    miss = to_one_side(reading.offset)
+    lines.push("Off the mark: {miss} of center (limit {meters(mark.leeway)}).")
   }
 
   if faults.is_too_hard {
@@ -41,7 +40,17 @@ fn fault_lines(faults: Faults, reading: Reading, mark: Mark) -> List<Text> {
     lines.push("Too fast sideways: it skidded at {speed} m/s (limit {meters(max_slide)}).")
   }
 
+  if faults.would_lean {
+    lean = to_one_side(reading.lean(mark))
+    lines.push("The pile would lean: {lean} of the bottom crate (limit {meters(max_lean)}).")
+  }
+
   lines
+}
+
+fn to_one_side(centimeters: Int) -> Text {
+  side = if centimeters < 0 { "left" } else { "right" }
+  "{meters(centimeters.abs())} m {side}"
 }
 
 table describe(accident: Accident) -> Str {

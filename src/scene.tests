@@ -99,8 +99,14 @@ fn hovering(job: Job, offset: Int, ticks: Int) -> Lift {
   lift
 }
 
+// How far the next crate may be to the left and to the right of its mark's center.
+fn room_on(mark: Mark, aboard: [Stowed]) -> (Int, Int) {
+  if mark.tier != 2 { return (mark.leeway, mark.leeway) }
+  second = aboard[aboard.size - 1].reading.offset
+  (min(50, 60 + second), min(50, 60 - second))
+}
+
 fn check_mark(lift: Lift, columns: Size, rows: Size) {
-  leeway = lift.mark.leeway
   soft_touchdown = Reading { ..lift.reading, height: 0, sink: 0, slide: 0, was_above: true }
   would_count = judge(soft_touchdown, lift.mark, none, false) == :landed
 
@@ -111,10 +117,10 @@ fn check_mark(lift: Lift, columns: Size, rows: Size) {
 
   // They don't agree by being drawn in the wrong place.
   (half_cell, cell) = (seen.pixel_width + 1e-6, 2.0 * seen.pixel_width + 0.01)
-  half_width = 1.0 + F64(leeway) / 100.0
+  (left, right) = room_on(lift.mark, lift.earlier)
   mark_x = lift.deck().x + F64(lift.mark.x) / 100.0
-  expect seen.paint.left.is_near(mark_x - half_width, half_cell)
-  expect seen.paint.right.is_near(mark_x + half_width, half_cell)
+  expect seen.paint.left.is_near(mark_x - 1.0 - F64(left) / 100.0, half_cell)
+  expect seen.paint.right.is_near(mark_x + 1.0 + F64(right) / 100.0, half_cell)
   expect ((seen.crate.left + seen.crate.right) / 2.0).is_near(
     lift.crane.load().x,
     cell + half_cell / 2.0,
@@ -376,6 +382,11 @@ type Miss = Int where -50 <= it <= 50
 
 const drifting_job = Job { ..sample_job, harbor: Harbor { ..sample_job.harbor, drift: 1.5 } }
 
+// The offsets for a pile of three, whose top crate is moved in if it would lean too far.
+fn pile_from(misses: [Miss; 3]) -> List<Int> {
+  [misses[0], misses[1], Int(misses[2]).clamp(-60 - misses[1], 60 - misses[1])]
+}
+
 test "the paint agrees with the judge on a pile, and beside one" (
   misses: [Miss; 3],
   tenths: u8,
@@ -384,8 +395,9 @@ test "the paint agrees with the judge on a pile, and beside one" (
   rows: Rows,
 ) {
   for count, leeway in [60, 50, 50, 60] {
-    aboard = stowed_at(drifting_job, misses[..count].map(miss => Int(miss)))
-    for offset in [-leeway - 1, -leeway, leeway, leeway + 1] {
+    aboard = stowed_at(drifting_job, pile_from(misses)[..count])
+    (left, right) = room_on(Mark { tier: count % 3, leeway }, aboard)
+    for offset in [-left - 1, -left, right, right + 1] {
       for above in [0, height] {
         check_mark(
           hanging_over(drifting_job, aboard, offset, above, 10 * Int(tenths)),
@@ -403,7 +415,7 @@ test "without color, only the current mark has pointers, and they're just above 
   rows: Rows,
 ) {
   for count in 0..=3 {
-    lift = Lift.new(sample_job, stowed_at(sample_job, misses[..count].map(miss => Int(miss))))
+    lift = Lift.new(sample_job, stowed_at(sample_job, pile_from(misses)[..count]))
     strip = look_at(lift, columns, rows).paint
     (picture, frame) = painted(lift, columns, rows, has_rich_color: false)
     shown = pointers(picture, frame).map(((x, _)) => x)
@@ -418,10 +430,10 @@ test "without color, only the current mark has pointers, and they're just above 
 }
 
 test "a crate aboard is drawn where the next would hit it" {
-  lift = Lift.new(drifting_job, stowed_at(drifting_job, [-30, 50, 20]), 650)
+  lift = Lift.new(drifting_job, stowed_at(drifting_job, [-30, 50, 10]), 650)
   expect is_drawn_on(shown_at(lift, [shaded_timber, shaded_batten]), Box {
     left: 22.2,
-    right: 24.9,
+    right: 24.8,
     bottom: 1.2,
     top: 6.0,
   })
