@@ -138,7 +138,7 @@ pub const jobs: List<Job> = [
   },
   Job {
     name: "Three High",
-    brief: "Three crates, each on top of the one before. The next mark is wherever the last crate landed.",
+    brief: "Three crates, each on top of the one before. The next mark is wherever the last crate landed. The top crate may lean at most 0.60 m from the bottom one, so its mark can be cut short.",
     seconds: 130,
     trolley_x: 8.0,
     cable: 9.0,

@@ -244,3 +244,13 @@ test "at 40 by 12, going up from the first job shows Last Boat and the total" {
   player.type_keys("\x1b[A")
   expect player.screen().contains("▸ Last Boat") and player.screen().contains("Total")
 }
+
+test "Three High's briefing gives the limit on lean, and all of it shows at 80 by 24" {
+  var player = Player.new(80, 24)
+  player.type_keys("\x1b")
+  player.type_keys("kk\r")
+  screen = player.screen()
+  shown = screen.lines().filter_map(line => line.split_text("│").get(1)?.trim()).join(" ")
+  expect shown.starts_with("Three High {jobs[7].brief}") and shown.ends_with("your first move.")
+  for part in ["0.60 m", "╰", "TIME 130.0", "AIM ", "SIDE "] { expect screen.contains(part) }
+}
