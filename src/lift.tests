@@ -3,6 +3,7 @@ import ./harbor { Harbor }
 import ./jobs { jobs }
 import ./landing { Faults }
 import ./loading { extreme_loads, hanging_over, sample_job, stowed_at, tapped_down }
+import ./report
 import ./score { Score, score, stars }
 
 // A calm harbor with its mark at 20 m, where the deck is met with 11.5 m of cable out.
@@ -333,4 +334,39 @@ test "a finished job averages its crates' bonuses, and leaves out any crate that
   earned = score(lift) else panic("the job is finished")
   expect earned == Score { aim: 178, touch: 171, time: 100 }
   expect earned.total() == 549 and stars(earned.total()) == "★☆☆"
+}
+
+test "a landing can be off the mark, too hard and leaning, all at once" {
+  lift = Lift.new(jobs[7], stowed_at(jobs[7], [0, -5])).touching(-85, 120, 0)
+  outcome = lift.outcome else panic("it has touched down")
+  expect report.explanation(outcome, lift.reading, lift.mark) == [
+    "Off the mark: 0.85 m left of center (limit 0.50).",
+    "Too hard: it hit at 1.20 m/s (limit 1.00).",
+    "The pile would lean: 0.90 m left of the bottom crate (limit 0.60).",
+  ]
+}
+
+type FirstMiss = Int where -60 <= it <= 60
+type SecondMiss = Int where -50 <= it <= 50
+
+test "anywhere on top of any pile of two, lean is blamed just when it's past the limit, and truly" (
+  first: FirstMiss,
+  second: SecondMiss,
+) {
+  earlier = stowed_at(sample_job, [first, second])
+  for offset in -199..=199 {
+    lift = tapped_down(hanging_over(sample_job, earlier, offset, 1))
+    outcome = lift.outcome else panic("it has touched down")
+    lines = report.explanation(outcome, lift.reading, lift.mark)
+
+    // The bottom crate's mark is at 22 m.
+    lean = lift.crane.load().x - 22.0 - F64(first) / 100.0
+    (distance, side) = (lean.abs().to_fixed(2), if lean < 0.0 { "left" } else { "right" })
+    if lean.abs() > 0.605 {
+      expect lines.has("The pile would lean: {distance} m {side} of the bottom crate (limit 0.60).")
+    } else {
+      expect not lines.any(line => line.contains("lean"))
+      expect (outcome == :landed) == (offset.abs() <= 50)
+    }
+  }
 }
