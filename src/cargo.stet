@@ -48,7 +48,7 @@ pub fn next_mark(slots: [Slot], deck_leeway: Leeway, aboard: [Stowed]) -> Mark {
 
 // Whether this is the mark for the crate at `place` in the plan. One on a crate is centered where
 // that crate landed, and allows 50 cm. That limits how far it can be from its slot, which is what
-// keeps the piles apart.
+// keeps the piles apart. Its lean is from where the pile's bottom crate landed.
 pub spec fn is_mark_for(
   mark: Mark,
   place: Int,
@@ -64,9 +64,12 @@ pub spec fn is_mark_for(
 
   if slot.tier == 0 { return mark.x == slot.x and mark.leeway == deck_leeway }
   below = aboard.get(place - 1) else return false
+  bottom = aboard.get(place - mark.tier) else return false
   mark.x == below.mark.x + below.reading.offset
     and mark.tier == below.mark.tier + 1
     and mark.leeway == 50
+    and bottom.mark.tier == 0
+    and mark.lean == mark.x - bottom.mark.x - bottom.reading.offset
 }
 
 // Whether each crate landed softly on its own mark.
@@ -84,6 +87,15 @@ pub spec fn has_no_overlap(aboard: [Stowed]) -> Bool {
       gap = crate.mark.x + crate.reading.offset - other.mark.x - other.reading.offset
       crate.mark.tier != other.mark.tier or gap.abs() >= 200
     }
+  }
+}
+
+// Whether each crate is within 60 cm of its pile's bottom one, which stands on the deck.
+pub spec fn stands_upright(aboard: [Stowed]) -> Bool {
+  every place, crate in aboard {
+    aboard.get(place - crate.mark.tier) is some(bottom)
+      and bottom.mark.tier == 0
+      and (crate.mark.x + crate.reading.offset - bottom.mark.x - bottom.reading.offset).abs() <= 60
   }
 }
 

@@ -1,6 +1,8 @@
 // One attempt at one of a job's crates. Nothing here knows about the screen or the real clock, so
 // the same keys on the same ticks always end the same way.
-import ./cargo { Stowed, follows_plan, has_no_overlap, is_mark_for, keeps_cargo, next_mark }
+import ./cargo {
+  Stowed, follows_plan, has_no_overlap, is_mark_for, keeps_cargo, next_mark, stands_upright,
+}
 import ./crane { Control, Crane, Point }
 import ./harbor { crate_height, has_happened, is_snagged_on, stowed_box }
 import ./jobs { Job }
@@ -36,6 +38,13 @@ pub type Lift {
   claim is_next_centimeter_up(@reading.height + 160 * @mark.tier, place(@job, @crane, @ticks).y)
   claim is_nearest_centimeter(@mark.x + @reading.offset, place(@job, @crane, @ticks).x)
 
+  // Lean is blamed only on a crate that's really more than 60 cm from its pile's bottom one, and
+  // the figure for its card is that distance, with its sign.
+  claim if @outcome is some(:bad_landing(faults)) and faults.would_lean {
+    @earlier.get(@earlier.size - @mark.tier) is some(bottom)
+      and is_true_lean(@mark.lean + @reading.offset, place(@job, @crane, @ticks), bottom)
+  }
+
   // An accident that's blamed really happened, and none goes unnoticed.
   claim if @outcome is some(:accident(cause)) { is_true_of(cause, @job, @earlier, @crane, @ticks) }
   claim every cause: Accident {
@@ -70,6 +79,10 @@ spec fn touches(base: Point, crate: Stowed) -> Bool {
     and (base.y * 100.0).ceil().round().to_int() is some(y)
     and -200 < x - crate.mark.x - crate.reading.offset < 200
     and -160 < y - 160 * crate.mark.tier <= 160
+}
+
+spec fn is_true_lean(lean: Int, base: Point, bottom: Stowed) -> Bool {
+  lean.abs() > 60 and is_nearest_centimeter(bottom.mark.x + bottom.reading.offset + lean, base.x)
 }
 
 spec fn is_true_of(
@@ -119,6 +132,7 @@ pub fn Lift.aboard(self) -> List<Stowed> {
   claim result.size == @earlier.size + if @outcome is some(:landed) { 1 } else { 0 }
   claim follows_plan(result, @job.harbor.slots, @job.harbor.leeway)
   claim has_no_overlap(result)
+  claim stands_upright(result)
 
   var crates = copy @earlier
   if @outcome is some(:landed) {
