@@ -66,7 +66,12 @@ fn Pilot.choose(edit self, lift: Lift) -> Control? {
 
   if lift.ticks >= @calm_from {
     var correction = advice(crane, mark_x)
-    if correction is none and reach < 0.3 and aim.abs() > 0.25 * uncut {
+
+    // It times a nudge toward the mark as it would one that calms, so that neither undoes the
+    // other.
+    is_swinging_that_way =
+      crane.swing.lean_after(crane.cable(), lead_seconds) * aim.sign() >= 0.8 * reach
+    if correction is none and reach < 0.3 and aim.abs() > 0.25 * uncut and is_swinging_that_way {
       correction = if aim > 0.0 { :inch_right } else { :inch_left }
     }
 
@@ -77,7 +82,7 @@ fn Pilot.choose(edit self, lift: Lift) -> Control? {
   }
 
   miss = (lift.deck().x + along_deck - crane.pivot().x).abs()
-  is_lined_up = reach < 0.35 and miss + reach < uncut * F64(lift.job.harbor.leeway) / 100.0
+  is_lined_up = reach < 0.35 and miss + reach < F64(right - left) / 200.0
   if not is_lined_up and clearance < 0.3 and miss + reach > 1.0 { return :raise }
   if not is_lined_up and clearance < 1.5 { return none }
   if lift.reading.height > 200 { return :lower }
@@ -129,6 +134,17 @@ fn check_can_finish(job: Job, offsets: [Int]) {
 test "every job can be finished with its earlier crates on the very ends of their marks" {
   job = jobs[each(6..jobs.size)]
   for offsets in extreme_loads(job, job.crate_count() - 1) { check_can_finish(job, offsets) }
+}
+
+// Few piles are awkward, such as the one at 51 and 39 cm, so generated ones can miss them.
+test "Three High can be finished on every pile of two, however short lean cuts its last mark" {
+  set_time_limit(120s)
+  (job, first) = (jobs[7], each(-60..=60))
+  ticks = fly(Lift.new(job, stowed_at(job, [first]), fly(Lift.new(job)).ticks)).ticks
+  for second in -50..=50 {
+    lift = fly(Lift.new(job, stowed_at(job, [first, second]), ticks))
+    expect lift.outcome == :landed and lift.ticks_left() >= 1000
+  }
 }
 
 type Percent = Int where -100 <= it <= 100
