@@ -32,6 +32,10 @@ side, to show how far off the next may be. The job has one clock, which stops be
 failed crate is replaced, at the cost of the time that it took. Aim and touch are averaged over the
 crates aboard.
 
+A pile may lean at most 0.60 m, from the center of its bottom crate to that of its top one. So in
+Three High, the third crate's paint is cut short on the side that the pile already leans to, if the
+full 0.50 m would pass that limit. AIM shows ✗ past the paint, and a landing there is a bad one.
+
 ## What's proved
 - While both motors are at rest and no gust is blowing, the swing's energy never grows, not even by
   rounding. Turning the swing into a place on the screen is only tested.
@@ -39,8 +43,12 @@ crates aboard.
   nothing else does. Any other touchdown on the open deck, or on top of the marked crate, is a bad
   landing, and the judge blames it on exactly the limits that it broke.
 - Each crate aboard landed softly on its own mark, and no two overlap, to the centimeter. A mark on
-  a crate is centered where that crate landed, and allows 0.50 m. This relies on a job's marks being
-  far enough apart, which is checked whenever a harbor is made.
+  a crate is centered where that crate landed, and allows 0.50 m, except where the pile would lean
+  too far. This relies on a job's marks being far enough apart, which is checked whenever a harbor
+  is made.
+- No crate aboard stands more than 0.60 m from where its pile's bottom crate landed, to the
+  centimeter. The judge blames lean exactly when a crate comes down on top of a pile of two or more,
+  past that limit. Putting the side and the distance on the card is only tested.
 - Passing time never moves or removes a crate aboard. While such a job can still be finished, no key
   does either, or gives back any time, except y in answer to a question. Quitting is left out.
 - The measurements are of where the crate is and how far it just moved, relative to the barge, to
@@ -51,7 +59,8 @@ crates aboard.
   degrees, and no lift goes on after any of those. The sizes and places of the quay, the barge and
   the stacks, the test for a snag, and wording the message are only tested.
 - AIM, DROP and SIDE each have a ✓ exactly when their own limit is met, so all three do exactly when
-  a touchdown would count. Their numbers, and putting them on the screen, are only tested.
+  a touchdown would count. AIM's limit includes the one on lean. Their numbers, and putting them on
+  the screen, are only tested.
 - No lift goes on past its time, the clock is never blamed early, and a lift's outcome is final.
 - A running lift takes one step for each 10 ms that has passed, however long a frame was, unless a
   gap of over two seconds pauses it where it was. Passing time presses no key, moves no lift that's
@@ -69,7 +78,8 @@ These are about calls that return. Overflow and indexes are checked at run time.
   a lift that would have gone on.
 - The motors come to rest within three seconds of the last key.
 - A second referee, with the harbor's sizes written out, agrees with each step of whole lifts.
-- Each failure's card names its own cause, and a bad landing's has the judge's numbers.
+- Each failure's card names its own cause, and a bad landing's has the judge's numbers. One that
+  blames lean gives the crate's true side and distance, at each centimeter across generated piles.
 - In true color, at 40 to 200 columns, the crate is shown wholly on the paint exactly when it's on
   the mark, at any height down to the deck or the pile, and the paint is then green. The quay, the
   barge, the stacks and the crates aboard are drawn where they're hit. A crate aboard is drawn at the
@@ -83,7 +93,7 @@ These are about calls that return. Overflow and indexes are checked at run time.
 - A scripted pilot, with four keys a second and a quarter of a second's delay, finishes every job
   with ten seconds to spare. It uses the cue's advice on all nine. It also finishes with the earlier
   crates on the very ends of their marks, and at generated places between, though in Last Boat it
-  may need a replacement.
+  may need a replacement. In Three High, it lands the top crate first time on every pile of two.
 - Nothing is in the way of any part of a mark, with the earlier crates on the ends of theirs.
 - The clock waits between crates, and n or Enter returns from a question to just where the game was.
 - The list of jobs keeps the chosen job and the total in view, at 40 by 12 and other sizes.
