@@ -207,6 +207,8 @@ fn base_from(deck: Point, crane: Crane) -> Point {
 // Speeds come from how far the crate really moved in the tick, so they include the swing, both
 // motors and the barge.
 fn measure(before: Point, now: Point, mark: Mark) -> Reading {
+  claim is_next_centimeter_up(result.height + 160 * mark.tier, now.y)
+
   Reading {
     height: rounded_up(now.y) - mark.level(),
     offset: whole(now.x * 100.0) - mark.x,
