@@ -38,37 +38,41 @@ full 0.50 m would pass that limit. AIM shows ✗ past the paint, and a landing t
 
 ## What's proved
 - While both motors are at rest and no gust is blowing, the swing's energy never grows, not even by
-  rounding. Turning the swing into a place on the screen is only tested.
-- A touchdown that's measured as soft and on the current mark always counts, even on the bell, and
-  nothing else does. Any other touchdown on the open deck, or on top of the marked crate, is a bad
-  landing, and the judge blames it on exactly the limits that it broke.
+  rounding.
+- A touchdown that's measured as soft and on the current mark always counts, even as time runs out,
+  and nothing else does. Any other touchdown on the open deck, or on top of the marked crate, is a
+  bad landing, and is blamed on exactly the limits that it broke.
 - Each crate aboard landed softly on its own mark, and no two overlap, to the centimeter. A mark on
   a crate is centered where that crate landed, and allows 0.50 m, except where the pile would lean
   too far. This relies on a job's marks being far enough apart, which is checked whenever a harbor
   is made.
 - No crate aboard stands more than 0.60 m from where its pile's bottom crate landed, to the
-  centimeter. The judge blames lean exactly when a crate comes down on top of a pile of two or more,
-  past that limit. Putting the side and the distance on the card is only tested.
-- Passing time never moves or removes a crate aboard. While such a job can still be finished, no key
-  does either, or gives back any time, except y in answer to a question. Quitting is left out.
-- The measurements are of where the crate is and how far it just moved, relative to the barge, to
-  the nearest centimeter. The height is rounded up, and the crate is down on the deck exactly when
-  its base has reached that level. Working out where the crate and the barge are, and the number on
-  the HEIGHT gauge, are only tested.
+  centimeter. Lean is blamed exactly when a crate comes down past that limit on top of its own pile,
+  and that pile already has two or more.
+- Passing time never moves or removes a crate aboard. While a job has a crate aboard, more to load
+  and time left, the only way to lose that crate or get time back is to answer yes to a question, or
+  to quit.
+- The crate's place and speed are measured relative to the barge, to the nearest centimeter. Its
+  height is rounded up, so it's down on the deck exactly when its base has reached that level.
 - A lost crate is blamed only on something that it's touching, a snagged cable or a swing past 60
-  degrees, and no lift goes on after any of those. The sizes and places of the quay, the barge and
-  the stacks, the test for a snag, and wording the message are only tested.
+  degrees, and no lift goes on after any of those.
 - AIM, DROP and SIDE each have a ✓ exactly when their own limit is met, so all three do exactly when
-  a touchdown would count. AIM's limit includes the one on lean. Their numbers, and putting them on
-  the screen, are only tested.
+  a touchdown would count. AIM's limit includes the one on lean.
 - No lift goes on past its time, the clock is never blamed early, and a lift's outcome is final.
-- A running lift takes one step for each 10 ms that has passed, however long a frame was, unless a
-  gap of over two seconds pauses it where it was. Passing time presses no key, moves no lift that's
-  paused, and ends none that has no outcome. Reading the clock and timing the keys are only tested.
-- A finished job scores from 100 to 1,000, and an unfinished one scores nothing. The bonuses and
-  their averages are only tested.
+- A running lift takes one step for each 10 ms that has passed, whatever the frame rate. If the game
+  is suspended for over two seconds, the lift is paused where it was. Passing time never works the
+  controls, moves a paused lift, or ends a lift that has no outcome.
+- A finished job scores from 100 to 1,000, and an unfinished one scores nothing.
 
-These are about calls that return. Overflow and indexes are checked at run time.
+The proofs stop short of these jobs, which are only tested:
+- Reading the clock and the keys, including when each key came and which one means yes.
+- Working out where the crate, the quay, the barge and the stacks are, how big they are, and whether
+  the cable is snagged.
+- Showing anything on the screen: the scene, the gauges' numbers, the questions, and each card's
+  words and numbers, such as the side and distance of a lean.
+- Working out the bonuses and their averages, and keeping the best scores.
+
+The proofs are about calls that return. Overflow and indexes are checked at run time.
 
 ## What's only tested
 - The swing has the textbook period, and is slower on a long cable. The crate stays within 3 cm of a
