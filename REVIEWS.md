@@ -40,3 +40,34 @@ These are as NOTES.md or README.md says, but could hurt a player.
   keys timed to the middle of a step all earned 749. A stall of 80 s lost nothing.
 - Also on the built program: Ctrl-Z with fg and bg, SIGSTOP, a hangup, pipes, no color, long pastes,
   function keys, broken UTF-8, and thousands of random keys among random resizes.
+
+## 2027-01-07, a second look at the same code (e1b377b)
+
+I found no new bug. The one above is still there, with a gap of 1.9 s at 480 by 135. Faster keys
+bring it to an ordinary window: at 200 by 50, ↑ sent 300 times a second for 2 s froze the picture for
+1.7 s. A terminal that turns scrolling into arrows could send that. It was smooth there at 66 a second.
+
+### For the owner to decide
+Neither breaks a rule in README.md or NOTES.md, but either could cost a player a lift.
+- An arrow can be taken for Esc. In First Light, a → whose first byte came 70 ms before the rest, as
+  it might over a poor connection, ended the lift and showed the list of jobs. A gap of 40 ms was
+  fine. Alt-→ ends the lift too, where a terminal sends it as Esc and then →.
+- Ctrl-Z pauses only if the player stays away for over two seconds. After `fg` at 1.9 s, the lift
+  had run on unseen and wasn't paused. With no shell to return to, Ctrl-Z hides the game for a second
+  while its clock runs.
+
+### What I tried
+- 400 runs of random taps and holds, each of up to a minute, against a separate pendulum model.
+  With swings up to 60 degrees, the crate stayed within about 5 cm of it. Once the motors
+  had stopped, SWING never rose.
+- Each of the four nudges, at every 10 cm of cable. Each started a swing, and a second one, well
+  timed, left under 8% of it.
+- The opening picture of all nine jobs in true color, 256 colors and 16. Three High's briefing, and
+  its cards for a lost crate and for running out of time, at 40 by 12, 60 by 16 and 80 by 24.
+- A worse landing and a failure after a good one. The list kept the best score.
+- One CPU, windows of 0 by 0 and 1 by 1, and a dumb or unset TERM. SIGTERM, SIGINT and SIGQUIT each
+  put the terminal back.
+- Ctrl-Z 60 times in a row, under a wrapper script, with a resize and typing meanwhile, and followed
+  by `kill`. Control keys, modified arrows, a terminal's own replies, and CR LF for Enter.
+- A held key on a line of 16 or 64 kB a second, where the worst gap was 0.8 s. Starting and leaving
+  1,500 jobs, over which memory leveled off below 5 MB.
