@@ -1,10 +1,7 @@
 # Notes
 
 ## Open questions
-- Should the mark end where the pile would lean? The ticket on lean refuses some soft landings within
-  0.50 m of the crate below, and doesn't mention the paint or the AIM gauge. Rule 4 says that a soft
-  touchdown on the mark always counts. To keep both, the third crate's mark is cut short at the limit
-  on lean, so the paint ends there and AIM shows ✗ past it.
+None.
 
 ## Rules that must always hold
 1. If I leave the controls alone and there's no wind, the swing never grows.
@@ -21,6 +18,10 @@
 9. Wherever on their marks the earlier crates landed, all of each later mark stays free.
 10. No crate aboard ever stands more than 0.60 m from the center of its pile's bottom crate.
 11. A card blames lean only when the crate was past the limit, and gives the true side and distance.
+12. However fast I press keys, the picture keeps up with the game, and no key is lost.
+13. While a job can still be finished, I lose a crate aboard only by answering y to a question, or by
+    Ctrl-C.
+14. No time passes in a lift while Ctrl-Z has it off the screen.
 
 ## Other rules
 - The causes of a swing are the trolley, the wind and the winch, since hauling in widens its angle.
