@@ -5,18 +5,29 @@ import settings
 import tasks
 import extra/tui
 
-// Starts the program at 80 by 24, lets `script` play, and then quits it.
-pub fn play<E>(script: fn(net.Conn) fails E) {
+// Starts the program in true color.
+pub fn start(columns: Int, rows: Int) -> exec.Child {
   program = settings.program("PROGRAM") else panic("PROGRAM isn't set")
   options = exec.Start {
     input: :terminal,
     output: :terminal,
-    rows: 24,
-    columns: 80,
+    rows,
+    columns,
+    settings: [
+      exec.EnvVar { name: "TERM", value: "xterm-256color" },
+      exec.EnvVar { name: "COLORTERM", value: "truecolor" },
+      exec.unset("NO_COLOR"),
+    ],
     input_permit: exec.any_input(),
   }
 
   :started(child) = exec.start(program, options) else panic("it didn't start")
+  child
+}
+
+// Starts the program, lets `script` play, and then quits it.
+pub fn play<E>(script: fn(net.Conn) fails E, columns: Int = 80, rows: Int = 24) {
+  child = start(columns, rows)
   terminal = Exec.stream(child, :input) else panic("it has no terminal")
   script(terminal)
   terminal.add("q".bytes)
