@@ -1,4 +1,5 @@
 // A Session runs the view with no terminal, and the real keyboard listens to a fake one.
+import colors
 import screen_io { ScreenIo }
 import sim
 import system { FakeStdin }
@@ -8,7 +9,19 @@ import ./jobs { jobs }
 type FakeScreen {}
 
 FakeScreen is ScreenIo {
-  forward size, palette, is_full_screen, hold, release, draw, write, wait_for_resize, suspend
+  fn size(self) -> (Int, Int) { (80, 3) }
+  fn palette(self) -> colors.ColorSupport { :true_color }
+  fn is_full_screen(self) -> Bool { true }
+  fn hold(self) {}
+  fn release(self) {}
+  fn draw(self, _text: Str) -> ScreenIo.draw { :done }
+  fn write(self, _text: Str) {}
+  fn suspend(self) -> ScreenIo.suspend { :resumed }
+
+  fn wait_for_resize(self) -> ScreenIo.wait_for_resize {
+    _ = tasks.sleep(forever)
+    :canceled
+  }
 
   fn read(self, max_bytes: Size) -> ScreenIo.read {
     match Stdin.read(max_bytes) {
@@ -253,4 +266,31 @@ test "Three High's briefing gives the limit on lean, and all of it shows at 80 b
   shown = screen.lines().filter_map(line => line.split_text("│").get(1)?.trim()).join(" ")
   expect shown.starts_with("Three High {jobs[7].brief}") and shown.ends_with("your first move.")
   for part in ["0.60 m", "╰", "TIME 130.0", "AIM ", "SIDE "] { expect screen.contains(part) }
+}
+
+// Runs the view in term_ui's own loop for two seconds, and counts its passes. Each one may paint
+// the whole harbor, which is nearly all that a frame costs.
+fn count_passes(edit app: App) -> Int {
+  var passes = 0
+  tasks.cancel_when(
+    () => with ScreenIo = keyboard.Relay {} {
+      _ = tasks.limit_waits(2s, () => ui.run_without_undo((edit provider) => {
+        passes += 1
+        with ui.View = edit provider { show(edit app, true) }
+      }))
+    },
+    keyboard.listen,
+  )
+  passes
+}
+
+// Any input but the keys that end the program or take it off the screen.
+type Typed = List<u8> where 0 < it.size <= 6 and not it.any(byte => byte is 3 | 26 | 'q' | 'Q')
+
+test "no keys, however fast they come, make the view paint more often" (keys: Typed, gap: u8) {
+  sim.set_max_delay(0s)
+  var app = App.new()
+  idle = count_passes(edit app)
+  for repeat in 0..100 { Stdin.after((Int(gap) % 16) * repeat * 1ms, keys) }
+  expect count_passes(edit app) <= idle
 }
