@@ -5,6 +5,8 @@ import tasks
 import extra/tui { Event }
 
 const max_read_bytes = 4096
+const ctrl_c: u8 = 3
+const ctrl_z: u8 = 26
 
 // A quiet keyboard still reports this often, so that a slow frame isn't taken for a suspension.
 const report_period = 500ms
@@ -12,7 +14,8 @@ const report_period = 500ms
 // What was typed at `time`, which counts from the start of the game. It may be nothing.
 pub data Arrival { events: List<Event>, time: Duration }
 
-// `unread` has the same input as bytes, for term_ui, which sees to keys such as Ctrl-C and Ctrl-Z.
+// `unread` has Ctrl-C and Ctrl-Z as bytes, for term_ui to act on. It gets no other keys, because it
+// paints the view again for each one, and would fall further and further behind a held key.
 pub type Inbox {
   started: MonotonicTime,
   changed: tasks.Notify,
@@ -28,10 +31,14 @@ pub fn Inbox.new() -> Inbox {
 }
 
 // The clock is read under the lock, here and below, so no key is older than a frame that missed it.
-pub fn Inbox.add(edit self, take events: List<Event>, bytes: [u8]) {
+pub fn Inbox.add(edit self, take events: List<Event>) {
+  for event in events {
+    if event is :key(:char('c'), :ctrl) { @unread.push(ctrl_c) }
+    if event is :key(:char('z'), :ctrl) { @unread.push(ctrl_z) }
+  }
+
   @arrivals.push(Arrival { events, time: Clock.monotonic() - @started })
-  @unread.extend(bytes)
-  @changed.wake_all()
+  if @has_input() { @changed.wake_all() }
 }
 
 // Returns all that has arrived since the last call, and the time now.
@@ -71,7 +78,7 @@ pub fn listen() {
     if input is :timed_out { parser.flush() } else { parser.push(bytes) }
     var events = List<Event>()
     while parser.next_without_alt() is some(event) { events.push(event) }
-    Keyboard.add(events, bytes)
+    Keyboard.add(events)
   }
 }
 

@@ -35,6 +35,14 @@ test "Ctrl-C isn't a success" {
   expect main() == 130
 }
 
+test "Ctrl-L draws the whole screen again" {
+  run_as_written()
+  (keys, clearings) = each(("l", 1), ("\x0c", 2))
+  Stdin.after(1s, keys)
+  Stdin.after(2s, "q")
+  expect main() == 0 and Stdout.out.utf8_lossy().count("\x1b[2J") == clearings
+}
+
 test "the terminal is put back after SIGTERM" {
   run_as_written()  // If the signal were lost, the program would rightly keep running.
   Signals.after(1s, :term)

@@ -11,15 +11,15 @@ import ./scene
 
 const frame_time = 33ms
 
-// This runs again after every key or timer, so the state changes only inside a handler. Only `draw`
+// This runs several times for each frame, so the state changes only inside a handler. Only `draw`
 // sees the window's size, and it can't change the game.
 pub fn show(edit app: App, has_rich_color: Bool) {
   if ui.every("frame", frame_time) { play(edit app) }
 
-  // The keyboard has the same key, along with the time that it arrived.
-  ui.intercept_keys(event => {
+  // Only Ctrl-C and Ctrl-Z come this way, and the keys that were typed before them count first.
+  ui.intercept_keys(_ => {
     play(edit app)
-    event is :key(_, :plain | :shift)
+    false
   })
 
   ui.canvas((edit frame) => draw(edit frame, app, has_rich_color))
@@ -37,6 +37,7 @@ fn play(edit app: App) {
 }
 
 fn handle_event(edit app: App, event: tui.Event, time: Duration) {
+  if event is :key(:char('l'), :ctrl) { ui.repaint() }
   :key(pressed, :plain | :shift) = event else return
   key: Key = if pressed is :char(letter) { :char(letter.lower_ascii()) } else { pressed }
   if key is :char('q') { ui.quit() }

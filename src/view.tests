@@ -46,6 +46,7 @@ type Player { app: App, session: ui.Session }
 fn Player.new(columns: Int = 80, rows: Int = 24) -> Player {
   sim.set_max_delay(0s)
   var player = Player { app: App.new(), session: ui.Session.new((columns, rows)) }
+  _ = player.frame()
   player.type_keys("\r")
   player
 }
@@ -62,7 +63,6 @@ fn Player.type_keys(edit self, keys: Str, times: Int = 1, wait: Duration = 500ms
   for _ in 0..times {
     Stdin.input.extend(keys)
     tasks.cancel_when(() => { _ = tasks.sleep(wait) }, keyboard.listen)
-    @session.send_keys(keys)
     @session.advance(wait)
     _ = @frame()
   }
