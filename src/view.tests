@@ -235,12 +235,17 @@ test "the list keeps the chosen job, the total and the keys in view, and shows w
   }
 }
 
+// Goes from the first job to Three High, and lands its first crate.
+fn Player.load_one_of_three(edit self) {
+  @type_keys("\x1b")
+  @type_keys("kk\r")
+  @type_keys(right, times: 13, wait: 463ms)
+  @type_keys(down, times: 10)
+}
+
 test "with a crate aboard, Esc and r ask first, and n and y answer" {
   var player = Player.new()
-  player.type_keys("\x1b")
-  player.type_keys("kk\r")
-  player.type_keys(right, times: 13, wait: 463ms)
-  player.type_keys(down, times: 10)
+  player.load_one_of_three()
   expect player.screen().contains("CRATE 1/3") and player.screen().contains("1 of 3 aboard.")
   player.type_keys("\rl")
   player.type_keys("\x1b", wait: 5s)
@@ -293,4 +298,25 @@ test "no keys, however fast they come, make the view paint more often" (keys: Ty
   idle = count_passes(edit app)
   for repeat in 0..100 { Stdin.after((Int(gap) % 16) * repeat * 1ms, keys) }
   expect count_passes(edit app) <= idle
+}
+
+test "keys with Alt leave a lift running on the same clock" {
+  var player = Player.new()
+  player.type_keys("\r")
+  for key in ["b", "l", "r", "q", "\r", "\x7f", right, "[1;3C"] { player.type_keys("\x1b{key}") }
+  expect player.app.phase is :running and not player.session.has_quit()
+  expect player.screen().contains("TIME 70.5  SWING  0.0 m") and player.screen().contains("11.00 m")
+}
+
+test "Alt-y neither asks a question nor answers one" {
+  var player = Player.new()
+  player.load_one_of_three()
+  player.type_keys("\r\r")
+  player.type_keys("\x1by")
+  expect player.app.phase is :running and player.screen().contains("CRATE 2/3")
+  player.type_keys("\x1b")
+  player.type_keys("\x1by")
+  expect player.screen().contains("Leave this job?")
+  player.type_keys("y")
+  expect player.screen().contains("DOCKSIDE CRANE")
 }
