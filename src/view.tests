@@ -320,3 +320,37 @@ test "Alt-y neither asks a question nor answers one" {
   player.type_keys("y")
   expect player.screen().contains("DOCKSIDE CRANE")
 }
+
+// Plays Three High's first crate, and goes on to each stage of the game in turn.
+fn at_each_stage() -> Player {
+  var player = Player.new(80, 3)
+  player.load_one_of_three()
+
+  // The landing's card, the next crate, its swing, a pause, two questions, a briefing and the list.
+  stage: List<Text> = each([], ["\r"], ["\rl"], ["\rlp"], ["\rlr"], ["\x1b"], ["ry"], ["\x1b", "y"])
+  for keys in stage { player.type_keys(keys) }
+  player
+}
+
+// What a terminal sends for each key but Esc, Ctrl-C and Ctrl-Z.
+fn ordinary_keys() -> List<Text> {
+  var keys: List<Text> = ["é", "\x1bOP", "\x1bOM", "\x1b[3~", "\x1b[E"]
+  for arrow in ["A", "B", "C", "D"] {
+    for prefix in ["[", "O", "[1;2"] { keys.push("\x1b{prefix}{arrow}") }
+  }
+
+  for code in 0..128 {
+    if code is not 3 | 26 | 27 { keys.push("{Char(u8(code))}") }
+  }
+
+  keys
+}
+
+test "at every stage, any key with Alt is the same as no key" {
+  var player = at_each_stage(), untouched = copy player.app
+  for key in ordinary_keys() {
+    player.type_keys("\x1b{key}", wait: 200ms)
+    untouched.catch_up(player.app.clock)
+    expect player.app == untouched and not player.session.has_quit()
+  }
+}
