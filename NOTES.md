@@ -32,7 +32,6 @@ None.
   In a job of several, it hangs a replacement on the same clock, even if none is aboard yet.
 - If a crate fails on the bell, the card gives its cause, and Enter starts afresh.
 - While r or Esc is asking, either of them changes the question to its own. Moves and p do nothing.
-- Alt with a letter counts as Esc, and then that letter.
 - If the program is suspended for more than two seconds, it comes back paused. Keys that were typed
   while it was frozen count once it runs again.
 - A window that's too small, slow to draw or stalled doesn't pause the game. A key counts from when

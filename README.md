@@ -19,6 +19,8 @@ It looks best at 80 by 24 or larger, in true color. It also plays with few color
 | p or Space, r, Esc, q | Pause, retry, list the jobs, quit. |
 | y, n | Answer when r or Esc asks before giving up the crates aboard. Enter is also no. |
 
+A key with Alt held does nothing.
+
 Every nudge sets the crate swinging. To calm it, nudge toward the crate as it reaches the end of a
 swing. In the first two jobs, a green cue shows the moment, if there's room for the nudge.
 
@@ -107,5 +109,5 @@ The proofs are about calls that return. Overflow and indexes are checked at run 
 |-|-|
 | swing, motor, crane, wind | The physics |
 | harbor, cargo, jobs, lift, landing, score, coach | The rules |
-| app, keyboard, view, main | The game's stages, its keys and the terminal |
+| app, keys, keyboard, view, main | The game's stages, its keys and the terminal |
 | picture, scene, backdrop, effects, panel, cards, report | What's drawn and said |

@@ -3,6 +3,7 @@
 import screen_io { ScreenIo }
 import tasks
 import extra/tui { Event }
+import ./keys { Decoder }
 
 const max_read_bytes = 4096
 const ctrl_c: u8 = 3
@@ -64,20 +65,15 @@ pub fn Inbox.changes(self) -> tasks.Notify { @changed }
 
 // Passes on what's typed, until the input ends or this is canceled.
 pub fn listen() {
-  var parser = tui.InputParser.new(max_read_bytes)
+  var decoder = Decoder.new()
   loop {
-    // A lone Esc is known to be a key only when nothing follows it.
-    timeout = parser.next_timeout() else report_period
-    input = tasks.limit_waits(timeout, () => ScreenIo.read(max_read_bytes))
-    bytes: List<u8> = match input {
-      :bytes(read) => read
-      :timed_out => []
+    timeout = decoder.timeout() else report_period
+    events = match tasks.limit_waits(timeout, () => ScreenIo.read(max_read_bytes)) {
+      :bytes(bytes) => decoder.read(bytes)
+      :timed_out => decoder.give_up()
       :closed | :canceled | :malformed => return Keyboard.close()
     }
 
-    if input is :timed_out { parser.flush() } else { parser.push(bytes) }
-    var events = List<Event>()
-    while parser.next_without_alt() is some(event) { events.push(event) }
     Keyboard.add(events)
   }
 }

@@ -20,7 +20,7 @@ const time_to_stop = 5s
 fn run_view() -> ui.Ending {
   var app = App.new()
   has_rich_color = ScreenIo.palette() is :ansi256 | :true_color
-  options = ui.Options { uses_mouse: false, uses_alt: false }
+  options = ui.Options { uses_mouse: false }
   ui.run(edit app, options, (edit draft, edit provider) => with ui.View = edit provider {
     view.show(edit draft, has_rich_color)
   })
