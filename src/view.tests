@@ -354,3 +354,21 @@ test "at every stage, any key with Alt is the same as no key" {
     expect player.app == untouched and not player.session.has_quit()
   }
 }
+
+test "an arrow whose two parts come 0.10 s apart is one nudge" {
+  cut = each(1, 2)
+  var player = Player.new()
+  player.type_keys("\r")
+  Stdin.after(100ms, right[cut..])
+  player.type_keys(right[..cut], wait: 2s)
+  expect player.app.phase is :running and player.app.lift.crane.pivot().x == 10.0
+}
+
+test "Esc shows the list within 0.3 s, whether it's pressed once or twice, or is still held" {
+  (repeats, gap) = each((0, 0ms), (1, 50ms), (30, 33ms))
+  var player = Player.new()
+  player.type_keys("\r")
+  for repeat in 1..=repeats { Stdin.after(gap * repeat, "\x1b") }
+  player.type_keys("\x1b", wait: 300ms - frame_time)
+  expect player.screen().contains("DOCKSIDE CRANE")
+}
