@@ -1,36 +1,10 @@
 // A Session runs the view with no terminal, and the real keyboard listens to a fake one.
-import colors
 import screen_io { ScreenIo }
 import sim
 import system { FakeStdin }
 import tasks
+import ./fake_screen { FakeScreen }
 import ./jobs { jobs }
-
-type FakeScreen {}
-
-FakeScreen is ScreenIo {
-  fn size(self) -> (Int, Int) { (80, 3) }
-  fn palette(self) -> colors.ColorSupport { :true_color }
-  fn is_full_screen(self) -> Bool { true }
-  fn hold(self) {}
-  fn release(self) {}
-  fn draw(self, _text: Str) -> ScreenIo.draw { :done }
-  fn write(self, _text: Str) {}
-  fn suspend(self) -> ScreenIo.suspend { :resumed }
-
-  fn wait_for_resize(self) -> ScreenIo.wait_for_resize {
-    _ = tasks.sleep(forever)
-    :canceled
-  }
-
-  fn read(self, max_bytes: Size) -> ScreenIo.read {
-    match Stdin.read(max_bytes) {
-      :ok(bytes) => :bytes(bytes)
-      :timed_out => :timed_out
-      else => :canceled
-    }
-  }
-}
 
 with Stdin = FakeStdin { input: [], stays_open: true },
   ScreenIo = FakeScreen {},
