@@ -32,6 +32,8 @@ None.
   In a job of several, it hangs a replacement on the same clock, even if none is aboard yet.
 - If a crate fails on the bell, the card gives its cause, and Enter starts afresh.
 - While r or Esc is asking, either of them changes the question to its own. Moves and p do nothing.
+- Alt-[ and Alt-Shift-O are the first two bytes of an arrow, so a key within 0.15 s after either may
+  be taken for the rest of it. Pasted text isn't keys, where the terminal marks it as a paste.
 - If the program is suspended for more than two seconds, it comes back paused. Keys that were typed
   while it was frozen count once it runs again.
 - A window that's too small, slow to draw or stalled doesn't pause the game. A key counts from when

@@ -19,7 +19,11 @@ It looks best at 80 by 24 or larger, in true color. It also plays with few color
 | p or Space, r, Esc, q | Pause, retry, list the jobs, quit. |
 | y, n | Answer when r or Esc asks before giving up the crates aboard. Enter is also no. |
 
-A key with Alt held does nothing.
+A key with Alt held does nothing. A terminal begins an arrow, and a key with Alt, with the same byte
+as Esc, so the game goes by one rule: the bytes of one key may come up to 0.15 s apart. Esc takes
+that long to act, and a different key within that time counts as Alt with that key. Esc pressed
+twice or held is still Esc, and Ctrl-C and Ctrl-Z always work. On a connection so poor that an
+arrow's bytes come further apart than that, the arrow can count as Esc.
 
 Every nudge sets the crate swinging. To calm it, nudge toward the crate as it reaches the end of a
 swing. In the first two jobs, a green cue shows the moment, if there's room for the nudge.

@@ -3,11 +3,9 @@
 import screen_io { ScreenIo }
 import tasks
 import extra/tui { Event }
-import ./keys { Decoder }
+import ./keys { Decoder, ctrl_c, ctrl_z }
 
 const max_read_bytes = 4096
-const ctrl_c: u8 = 3
-const ctrl_z: u8 = 26
 
 // A quiet keyboard still reports this often, so that a slow frame isn't taken for a suspension.
 const report_period = 500ms
