@@ -131,3 +131,21 @@ test "no key is lost or repeated, however the keyboard's core and the view's tak
   simulate(only: [], () => { expect main() == 0 })
   expect last_screen(80, 3).contains("HEIGHT  5.55 m")
 }
+
+test "y to \"Quit the game?\" is a success, and Ctrl-C doesn't wait for an answer" {
+  run_as_written()
+
+  // This lands the first crate of Three High, and starts the second.
+  Terminal.rows = 8
+  Stdin.after(100ms, "kk\r")
+  for press in 0..13 { Stdin.after(200ms + 463ms * press, "l") }
+  for press in 0..10 { Stdin.after(6219ms + 500ms * press, "j") }
+  Stdin.after(11500ms, "\r\rq")
+
+  (key, status): (Str, u8) = each(("y", 0), ("\x03", 130))
+  Stdin.after(12s, key)
+  started = Clock.monotonic()
+  expect main() == status and Terminal.mode is :normal
+  expect 12s <= Clock.monotonic() - started < 12100ms
+  expect last_screen(80, 8).contains("Quit the game?")
+}

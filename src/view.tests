@@ -346,3 +346,36 @@ test "Esc shows the list within 0.3 s, whether it's pressed once or twice, or is
   player.type_keys("\x1b", wait: 300ms - frame_time)
   expect player.screen().contains("DOCKSIDE CRANE")
 }
+
+test "with a crate aboard, q asks first and stops the clock, and only y quits" {
+  var player = Player.new()
+  player.load_one_of_three()
+  player.type_keys("\r\r")
+  before = copy player.app.lift
+  for (key, question) in [
+    ("q", "Quit the game?"),
+    ("q", "Quit the game?"),
+    ("r", "Restart this job?"),
+    ("Q", "Quit the game?"),
+    ("\x1b", "Leave this job?"),
+    ("q", "Quit the game?"),
+  ] {
+    player.type_keys(key)
+    expect not player.session.has_quit() and player.screen().contains(question)
+    expect player.screen().contains("You would lose the 1 of 3 aboard.")
+  }
+
+  player.type_keys(each("n", "\r"))
+  expect player.app.phase is :running and player.app.lift.aboard() == before.aboard()
+  expect player.app.lift.ticks == before.ticks + 50
+  player.type_keys("qy")
+  expect player.session.has_quit()
+}
+
+test "q quits at once in the list, in First Light and in Three High with no crate aboard" {
+  stage: List<Text> = each(["\x1b"], ["\r"], ["\x1b", "kk\r\r"])
+  var player = Player.new()
+  for keys in stage { player.type_keys(keys) }
+  player.type_keys("q", wait: frame_time)
+  expect player.session.has_quit()
+}
