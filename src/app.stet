@@ -19,7 +19,7 @@ pub type Phase = choosing | ready | running | paused | over | asking(Exit, Phase
 // The ways to give up a job.
 pub type Exit = restart | leave
 
-pub type Command = move(Control) | confirm | pause | retry | back | yes | no
+pub type Command = move(Control) | confirm | pause | retry | back | quit | yes | no
 
 pub type JobIndex = Int where 0 <= it < jobs.size
 
@@ -31,6 +31,7 @@ pub type App {
   pub readonly phase: Phase = :choosing,
   pub readonly clock: Duration = 0s,
   pub readonly finished_at: Duration = 0s,
+  pub readonly has_quit: Bool = false,
 }
   claim if @phase is :asking(_, before) { before is :ready | :running | :paused | :over }
 
@@ -47,6 +48,7 @@ spec fn keeps_time(before: App, after: App) -> Bool {
 pub fn App.catch_up(edit self, now: Duration) {
   // A frame only lets time pass, and only for a lift that's running.
   claim Lift.press never called
+  claim @has_quit == old @has_quit
   claim if old @phase is not :running { identical(@lift, old @lift) and @phase == old @phase }
 
   // Nothing that happens to the hanging crate disturbs those aboard.
@@ -82,16 +84,20 @@ pub fn App.handle(edit self, command: Command, now: Duration) {
 
 fn App.obey(edit self, command: Command) {
   // While a job with a crate aboard can still be finished, only a y to a question can take a crate
-  // away, or give back any time.
+  // away, give back any time or quit the game.
   spec lift = old @lift
   spec aboard = lift.aboard()
   spec is_at_stake = 0 < aboard.size < lift.job.crate_count() and lift.ticks_left() > 0
   spec has_agreed = old @phase is :asking(_, _) and command is :yes
   claim if old @phase is not :choosing and is_at_stake and not has_agreed {
-    keeps_cargo(aboard, @lift.aboard()) and @lift.ticks == lift.ticks and @phase is not :choosing
+    keeps_cargo(aboard, @lift.aboard())
+      and @lift.ticks == lift.ticks
+      and @phase is not :choosing
+      and @has_quit == old @has_quit
   }
 
   match (@phase, command) {
+    (_, :quit) => @has_quit = true
     (:choosing, :move(:raise)) => @set_up((@selected - 1).floor_mod(jobs.size), :choosing)
     (:choosing, :move(:lower)) => @set_up((@selected + 1) % jobs.size, :choosing)
     (:choosing, :confirm) => @phase = :ready

@@ -34,13 +34,13 @@ fn play(edit app: App) {
   }
 
   app.catch_up(now)
+  if app.has_quit { ui.quit() }
 }
 
 fn handle_event(edit app: App, event: tui.Event, time: Duration) {
   if event is :key(:char('l'), :ctrl) { ui.repaint() }
   :key(pressed, :plain | :shift) = event else return
   key: Key = if pressed is :char(letter) { :char(letter.lower_ascii()) } else { pressed }
-  if key is :char('q') { ui.quit() }
   if command_for(key) is some(command) { app.handle(command, time) }
 }
 
@@ -56,6 +56,7 @@ fn command_for(key: Key) -> Command? {
     :char('p' | ' ') => :pause
     :escape => :back
     :char('r') => :retry
+    :char('q') => :quit
     :char('y') => :yes
     :char('n') => :no
     else => none
