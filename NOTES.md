@@ -31,7 +31,8 @@ None.
 - In a job of one crate, Enter after a failure starts afresh, and crates aren't counted on screen.
   In a job of several, it hangs a replacement on the same clock, even if none is aboard yet.
 - If a crate fails on the bell, the card gives its cause, and Enter starts afresh.
-- While r or Esc is asking, either of them changes the question to its own. Moves and p do nothing.
+- r, Esc and q ask only while a job with a crate aboard can still be finished. While one is asking,
+  any of them changes the question to its own. Moves and p do nothing.
 - Alt-[ and Alt-Shift-O are the first two bytes of an arrow, so a key within 0.15 s after either may
   be taken for the rest of it. Pasted text isn't keys, where the terminal marks it as a paste.
 - If the program is suspended for more than two seconds, it comes back paused. Keys that were typed

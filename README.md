@@ -17,7 +17,8 @@ It looks best at 80 by 24 or larger, in true color. It also plays with few color
 | ↑ ↓ or k j | Raise or lower the crate. Tapping is gentle, and holding is fast. |
 | Enter | Take a job, or go on to the next crate or job. |
 | p or Space, r, Esc, q | Pause, retry, list the jobs, quit. |
-| y, n | Answer when r or Esc asks before giving up the crates aboard. Enter is also no. |
+| y, n | Answer when r, Esc or q asks before giving up the crates aboard. Enter is also no. |
+| Ctrl-C | Quit without being asked. |
 
 A key with Alt held does nothing. A terminal begins an arrow, and a key with Alt, with the same byte
 as Esc, so the game goes by one rule: the bytes of one key may come up to 0.15 s apart. Esc takes
@@ -56,8 +57,8 @@ full 0.50 m would pass that limit. AIM shows ✗ past the paint, and a landing t
   centimeter. Lean is blamed exactly when a crate comes down past that limit on top of its own pile,
   and that pile already has two or more.
 - Passing time never moves or removes a crate aboard. While a job has a crate aboard, more to load
-  and time left, the only way to lose that crate or get time back is to answer yes to a question, or
-  to quit.
+  and time left, the only way to lose that crate or get time back is to answer yes to a question. q
+  asks exactly then, and otherwise quits. Ctrl-C and signals end the program without asking the game.
 - The crate's place and speed are measured relative to the barge, to the nearest centimeter. Its
   height is rounded up, so it's down on the deck exactly when its base has reached that level.
 - A lost crate is blamed only on something that it's touching, a snagged cable or a swing past 60

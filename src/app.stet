@@ -17,7 +17,7 @@ const longest_gap = 2s
 pub type Phase = choosing | ready | running | paused | over | asking(Exit, Phase)
 
 // The ways to give up a job.
-pub type Exit = restart | leave
+pub type Exit = restart | leave | quit
 
 pub type Command = move(Control) | confirm | pause | retry | back | quit | yes | no
 
@@ -96,11 +96,20 @@ fn App.obey(edit self, command: Command) {
       and @has_quit == old @has_quit
   }
 
+  // q asks exactly where there's a crate to lose, and never answers. Anywhere else it quits.
+  claim if command is :quit {
+    if old @phase is not :choosing and is_at_stake {
+      @phase is :asking(:quit, _)
+    } else {
+      @has_quit
+    }
+  }
+
   match (@phase, command) {
-    (_, :quit) => @has_quit = true
     (:choosing, :move(:raise)) => @set_up((@selected - 1).floor_mod(jobs.size), :choosing)
     (:choosing, :move(:lower)) => @set_up((@selected + 1) % jobs.size, :choosing)
     (:choosing, :confirm) => @phase = :ready
+    (:choosing, :quit) => @give_up(:quit)
     (:choosing, _) => {}
     (:asking(exit, _), :yes) => @give_up(exit)
     (:asking(_, before), :no | :confirm) => @phase = before
@@ -118,6 +127,7 @@ fn App.obey(edit self, command: Command) {
     (:over, :confirm) => @give_up(:restart)
     (_, :retry) => @ask_to(:restart)
     (_, :back) => @ask_to(:leave)
+    (_, :quit) => @ask_to(:quit)
     else => {}
   }
 }
@@ -130,7 +140,11 @@ fn App.ask_to(edit self, exit: Exit) {
 }
 
 fn App.give_up(edit self, exit: Exit) {
-  @set_up(@selected, if exit is :restart { :ready } else { :choosing })
+  match exit {
+    :restart => @set_up(@selected, :ready)
+    :leave => @set_up(@selected, :choosing)
+    :quit => @has_quit = true
+  }
 }
 
 fn App.set_up(edit self, index: JobIndex, phase: Phase) {

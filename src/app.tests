@@ -183,20 +183,21 @@ const full_deck = jobs[6]
 const three_high = jobs[7]
 const last_boat = jobs[8]
 
-test "with a crate aboard, r and Esc ask first, and n or Enter goes back to just where the player was" {
+test "with a crate aboard, r, Esc and q ask first, and n or Enter goes back to just where the game was" {
   var app = touching_down_at(2500, full_deck, [], 0)
 
   // This stops at the landing's card, at the next crate, in its swing or in a pause.
   for command in [Command.confirm, :move(:left), :pause][..each(0..=3)] { app.press(command, 1s) }
   (lift, phase, shown) = (app.lift, app.phase, app.card_words())
 
-  (key, question): (Command, Str) = each((:retry, "Restart this job?"), (:back, "Leave this job?"))
-  for command in [key, :move(:lower), :pause, :retry, :back, key] { app.press(command, 5s) }
+  (key, question): (Command, Str) =
+    each((:retry, "Restart this job?"), (:back, "Leave this job?"), (:quit, "Quit the game?"))
+  for command in [key, :move(:lower), :pause, :retry, :back, :quit, key] { app.press(command, 5s) }
   expect app.card_words()
     == [question, "You would lose the 1 of 3 aboard.", "Press y to go ahead, or n to stay."]
 
   app.press(each(:no, :confirm))
-  expect app.lift == lift and app.phase == phase and app.card_words() == shown
+  expect app.lift == lift and app.phase == phase and app.card_words() == shown and not app.has_quit
   app.press(:yes, 1s)
   expect app.lift.ticks == lift.ticks + if phase is :running { 100 } else { 0 }
 }
@@ -217,6 +218,13 @@ test "r and Esc don't ask if no crate is aboard, the job is finished or its time
   (key, phase): (Command, Phase) = each((:retry, :ready), (:back, :choosing))
   app.press(key)
   expect app.phase == phase and app.lift == Lift.new(full_deck)
+}
+
+test "q quits at once if no crate is aboard, the job is finished or its time is out" {
+  (ticks, count, offset): (Size, Size, Int) = each((2500, 0, 90), (2500, 2, 0), (13_000, 1, 0))
+  var app = touching_down_at(ticks, three_high, List.filled(count, 0), offset)
+  app.press(:quit)
+  expect app.has_quit
 }
 
 test "a mark on a crate is centered where that crate landed" {

@@ -43,6 +43,7 @@ pub fn card(app: App, max_lines: Int = Int.max_value()) -> List<Line> {
 table question(exit: Exit) -> Str {
   :restart => "Restart this job?"
   :leave   => "Leave this job?"
+  :quit    => "Quit the game?"
 }
 
 fn job_list(app: App, max_lines: Int) -> List<Line> {
