@@ -14,9 +14,8 @@ with Env = FakeEnv.new(),
 
 // What a terminal showed just before the program put it back.
 fn last_screen(columns: tui.Dimension = 80, rows: tui.Dimension = 24) -> Text {
-  (drawing, _) = Stdout.out.cut_bytes("\x1b[?1049l")
   var pane = tui.Pane.new(columns, rows, 0)
-  _ = pane.push(drawing)
+  _ = pane.push(Stdout.out.strip_suffix("\x1b[?1049l") else panic("it wasn't put back"))
   pane.frame(0).text()
 }
 
@@ -148,4 +147,31 @@ test "y to \"Quit the game?\" is a success, and Ctrl-C doesn't wait for an answe
   expect main() == status and Terminal.mode is :normal
   expect 12s <= Clock.monotonic() - started < 12100ms
   expect last_screen(80, 8).contains("Quit the game?")
+}
+
+// Presses Ctrl-Z, and comes back half a second later by `fg`, or by itself if there's no shell.
+fn suspend_at(time: Duration, has_shell: Bool) {
+  Stdin.after(time, "\x1a")
+  if has_shell { Signals.after(time + 500ms, :cont) }
+}
+
+test "Ctrl-Z pauses as of that key, however soon the player is back, and p goes on from there" {
+  run_as_written()
+  (has_shell, times, goes_on) = (each(true, false), each(1, 2), each(false, true))
+  Stdin.after(100ms, "\r\r")
+  for time in [1150ms, 3s][..times] { suspend_at(time, has_shell) }
+  if goes_on { Stdin.after(4450ms, "p") }
+  Stdin.after(5s, "q")
+  expect main() == 0 and Stdout.out.utf8_lossy().count("\x1b[?1049h") == 1 + times
+  expect last_screen().contains("Paused") != goes_on
+  expect last_screen().contains(if goes_on { "TIME 73.4" } else { "TIME 74.0" })
+}
+
+test "Ctrl-Z at the briefing brings back the briefing" {
+  run_as_written()
+  Stdin.after(100ms, "\r")
+  suspend_at(1s, has_shell: true)
+  Stdin.after(3s, "q")
+  expect main() == 0 and last_screen().contains("TIME 75.0")
+  expect last_screen().contains("The clock starts with your first move.")
 }
