@@ -1,4 +1,5 @@
 // These tests run the real main on a fake terminal. Time is simulated, so waiting takes no time.
+import sim
 import sockets { FakeSignals }
 import system { FakeEnv, FakeLog, FakeStdin, FakeStdout }
 import tasks
@@ -174,4 +175,52 @@ test "Ctrl-Z at the briefing brings back the briefing" {
   Stdin.after(3s, "q")
   expect main() == 0 and last_screen().contains("TIME 75.0")
   expect last_screen().contains("The clock starts with your first move.")
+}
+
+// Adds up how long the game is off the screen.
+shared type WatchedTerminal { left_at: MonotonicTime? = none, away: Duration = 0s }
+
+WatchedTerminal is Terminal {
+  forward is_terminal, size, set_exit_sequence, redirect_output, restore_output
+
+  fn set_input_mode(edit self, mode: unix.InputMode) -> Terminal.set_input_mode {
+    if mode is :stopped { @left_at = Clock.monotonic() }
+    if mode is :full_screen and @left_at.take() is some(time) { @away += Clock.monotonic() - time }
+    Terminal.set_input_mode(mode)
+  }
+}
+
+fn time_left() -> Duration {
+  (_, some(rest)) = last_screen().cut_text("TIME ") else panic("it shows no time")
+  100ms * (rest.cut(' ').0.replace(".", "").to_int() else panic("it isn't a time"))
+}
+
+// The keys that can set a clock going, and Ctrl-Z again.
+table LateKey | sent: Str {
+  pause       | "p"
+  enter       | "\r"
+  nudge       | "l"
+  suspend     | "\x1a"
+}
+
+type LateKeys = List<(LateKey, u8)> where it.size <= 4
+
+test "no time passes off the screen, whatever is typed after Ctrl-Z" (
+  late_keys: LateKeys,
+  has_shell: Bool,
+  frame_ms: u8,
+) {
+  run_as_written()
+  sim.set_max_delay(0s)
+  Terminal.rows = 3
+  Stdin.after(0s, "\r\r")
+  suspend_at(1050ms, has_shell)
+  for (key, delay) in late_keys { Stdin.after(1050ms + 2ms * Int(delay), key.sent) }
+  Signals.after(3s, :term)
+  away = with Terminal = WatchedTerminal {} {
+    with Stdout = SlowTerminal { frame_time: 1ms * Int(frame_ms) } { _ = main() }
+    Terminal.away
+  }
+
+  expect away > 0s and 1s <= 75s - time_left() <= 3s - away
 }
