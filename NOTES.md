@@ -35,8 +35,10 @@ None.
   any of them changes the question to its own. Moves and p do nothing.
 - Alt-[ and Alt-Shift-O are the first two bytes of an arrow, so a key within 0.15 s after either may
   be taken for the rest of it. Pasted text isn't keys, where the terminal marks it as a paste.
-- If the program is suspended for more than two seconds, it comes back paused. Keys that were typed
-  while it was frozen count once it runs again.
+- Ctrl-Z pauses a running lift as of that key, even with no shell to return to, and any other screen
+  comes back as it was. A key that the game gets after Ctrl-Z counts from when it's back.
+- If the program is suspended in any other way for more than two seconds, it comes back paused. Keys
+  that were typed while it was frozen count once it runs again.
 - A window that's too small, slow to draw or stalled doesn't pause the game. A key counts from when
   it arrives, and not from when the screen catches up.
 - There's no smallest window, and a card that doesn't fit is cut off at the bottom. The list of jobs

@@ -19,6 +19,7 @@ It looks best at 80 by 24 or larger, in true color. It also plays with few color
 | p or Space, r, Esc, q | Pause, retry, list the jobs, quit. |
 | y, n | Answer when r, Esc or q asks before giving up the crates aboard. Enter is also no. |
 | Ctrl-C | Quit without being asked. |
+| Ctrl-Z | Pause, and go to the shell until `fg`. |
 
 A key with Alt held does nothing. A terminal begins an arrow, and a key with Alt, with the same byte
 as Esc, so the game goes by one rule: the bytes of one key may come up to 0.15 s apart. Esc takes

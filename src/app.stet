@@ -19,7 +19,7 @@ pub type Phase = choosing | ready | running | paused | over | asking(Exit, Phase
 // The ways to give up a job.
 pub type Exit = restart | leave | quit
 
-pub type Command = move(Control) | confirm | pause | retry | back | quit | yes | no
+pub type Command = move(Control) | confirm | pause | suspend | retry | back | quit | yes | no
 
 pub type JobIndex = Int where 0 <= it < jobs.size
 
@@ -105,6 +105,14 @@ fn App.obey(edit self, command: Command) {
     }
   }
 
+  // Ctrl-Z pauses a running lift just where it is, and changes nothing else.
+  claim if command is :suspend {
+    identical(self, App {
+      ..old self,
+      phase: if old @phase is :running { :paused } else { old @phase },
+    })
+  }
+
   match (@phase, command) {
     (:choosing, :move(:raise)) => @set_up((@selected - 1).floor_mod(jobs.size), :choosing)
     (:choosing, :move(:lower)) => @set_up((@selected + 1) % jobs.size, :choosing)
@@ -117,7 +125,7 @@ fn App.obey(edit self, command: Command) {
       @phase = :running
       @lift.press(control)
     }
-    (:running, :pause) => @phase = :paused
+    (:running, :pause | :suspend) => @phase = :paused
     (:ready, :confirm) | (:paused, :pause | :confirm) => @phase = :running
     (:over, :confirm) if @lift.is_job_done() => @move_on()
     (:over, :confirm) if @lift.can_hang_another() => {

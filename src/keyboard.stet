@@ -11,7 +11,7 @@ const max_read_bytes = 4096
 const report_period = 500ms
 
 // What was typed at `time`, which counts from the start of the game. It may be nothing.
-pub data Arrival { events: List<Event>, time: Duration }
+pub data Arrival { event: Event?, time: Duration }
 
 // `unread` has Ctrl-C and Ctrl-Z as bytes, for term_ui to act on. It gets no other keys, because it
 // paints the view again for each one, and would fall further and further behind a held key.
@@ -20,23 +20,34 @@ pub type Inbox {
   changed: tasks.Notify,
   arrivals: List<Arrival> = [],
   unread: List<u8> = [],
+  is_suspended: Bool = false,
   is_closed: Bool = false,
 }
 
-pub locked port Keyboard = Inbox { add, take_arrivals, has_input, take_input, close, changes }
+pub locked port Keyboard = Inbox {
+  add,
+  take_arrivals,
+  has_input,
+  take_input,
+  is_on_screen,
+  resume,
+  close,
+  changes,
+}
 
 pub fn Inbox.new() -> Inbox {
   Inbox { started: Clock.monotonic(), changed: tasks.Notify.new() }
 }
 
 // The clock is read under the lock, here and below, so no key is older than a frame that missed it.
-pub fn Inbox.add(edit self, take events: List<Event>) {
-  for event in events {
-    if event is :key(:char('c'), :ctrl) { @unread.push(ctrl_c) }
-    if event is :key(:char('z'), :ctrl) { @unread.push(ctrl_z) }
+pub fn Inbox.add(edit self, take event: Event?) {
+  if event is some(:key(:char('c'), :ctrl)) { @unread.push(ctrl_c) }
+  if event is some(:key(:char('z'), :ctrl)) {
+    @unread.push(ctrl_z)
+    @is_suspended = true
   }
 
-  @arrivals.push(Arrival { events, time: Clock.monotonic() - @started })
+  @arrivals.push(Arrival { event, time: Clock.monotonic() - @started })
   if @has_input() { @changed.wake_all() }
 }
 
@@ -54,6 +65,13 @@ pub fn Inbox.take_input(edit self, max_bytes: Size) -> List<u8>? {
   replace(edit @unread, rest)
 }
 
+pub fn Inbox.is_on_screen(self) -> Bool { not @is_suspended }
+
+pub fn Inbox.resume(edit self) {
+  @is_suspended = false
+  @changed.wake_all()
+}
+
 pub fn Inbox.close(edit self) {
   @is_closed = true
   @changed.wake_all()
@@ -61,7 +79,7 @@ pub fn Inbox.close(edit self) {
 
 pub fn Inbox.changes(self) -> tasks.Notify { @changed }
 
-// Passes on what's typed, until the input ends or this is canceled.
+// Passes on what's typed, until Ctrl-C, the input's end or a cancel.
 pub fn listen() {
   var decoder = Decoder.new()
   loop {
@@ -72,7 +90,14 @@ pub fn listen() {
       :closed | :canceled | :malformed => return Keyboard.close()
     }
 
-    Keyboard.add(events)
+    if events.is_empty() { Keyboard.add(none) }
+    for event in events {
+      Keyboard.add(event)
+      if event is :key(:char('c'), :ctrl) { return }
+
+      // A key that was taken between Ctrl-Z and the game's return could set the clock going unseen.
+      if not Keyboard.changes().wait_until(test: () => Keyboard.is_on_screen()) { return }
+    }
   }
 }
 
@@ -80,7 +105,13 @@ pub fn listen() {
 pub data Relay {}
 
 pub Relay is ScreenIo {
-  forward size, palette, is_full_screen, hold, release, draw, write, wait_for_resize, suspend
+  forward size, palette, is_full_screen, hold, release, draw, write, wait_for_resize
+
+  fn suspend(self) -> ScreenIo.suspend {
+    ending = ScreenIo.suspend()
+    Keyboard.resume()
+    ending
+  }
 
   fn read(self, max_bytes: Size) -> ScreenIo.read {
     loop {

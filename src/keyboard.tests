@@ -12,9 +12,8 @@ fn keys_heard(length: Duration) -> List<Event> {
   sim.set_max_delay(0s)
   tasks.limit_waits(length, listen)
   (arrivals, _) = Keyboard.take_arrivals()
-  arrivals.flat_map(
-    arrival => arrival.events.filter(event => event is :key(_, :plain | :shift | :ctrl))
-  )
+  events = arrivals.filter_map(arrival => arrival.event)
+  events.filter(event => event is :key(_, :plain | :shift | :ctrl))
 }
 
 table Sample | sent: Str   | key: tui.Key | mods: tui.Mods {

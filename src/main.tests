@@ -35,6 +35,13 @@ test "Ctrl-C isn't a success" {
   expect main() == 130
 }
 
+test "of q and Ctrl-C in the same frame, the first is what ends the game" {
+  run_as_written()
+  (keys, status): (Str, u8) = each(("q\x03", 0), ("\x03q", 130))
+  Stdin.after(1s, keys)
+  expect main() == status
+}
+
 test "Ctrl-L draws the whole screen again" {
   run_as_written()
   (keys, clearings) = each(("l", 1), ("\x0c", 2))
@@ -161,11 +168,11 @@ test "Ctrl-Z pauses as of that key, however soon the player is back, and p goes 
   (has_shell, times, goes_on) = (each(true, false), each(1, 2), each(false, true))
   Stdin.after(100ms, "\r\r")
   for time in [1150ms, 3s][..times] { suspend_at(time, has_shell) }
-  if goes_on { Stdin.after(4450ms, "p") }
+  if goes_on { Stdin.after(4500ms, "p") }
   Stdin.after(5s, "q")
   expect main() == 0 and Stdout.out.utf8_lossy().count("\x1b[?1049h") == 1 + times
   expect last_screen().contains("Paused") != goes_on
-  expect last_screen().contains(if goes_on { "TIME 73.4" } else { "TIME 74.0" })
+  expect last_screen().contains(if goes_on { "TIME 73.5" } else { "TIME 74.0" })
 }
 
 test "Ctrl-Z at the briefing brings back the briefing" {
@@ -216,11 +223,22 @@ test "no time passes off the screen, whatever is typed after Ctrl-Z" (
   Stdin.after(0s, "\r\r")
   suspend_at(1050ms, has_shell)
   for (key, delay) in late_keys { Stdin.after(1050ms + 2ms * Int(delay), key.sent) }
-  Signals.after(3s, :term)
+
+  // By now it's back, even from five Ctrl-Zs with no shell, which take a second each.
+  Signals.after(10s, :term)
   away = with Terminal = WatchedTerminal {} {
     with Stdout = SlowTerminal { frame_time: 1ms * Int(frame_ms) } { _ = main() }
     Terminal.away
   }
 
-  expect away > 0s and 1s <= 75s - time_left() <= 3s - away
+  expect away > 0s and 1s <= 75s - time_left() <= 10s - away
+}
+
+test "a key that follows Ctrl-Z at once isn't lost, and counts when the game is back" {
+  run_as_written()
+  Stdin.after(0s, "\r\r")
+  Stdin.after(1050ms, "\x1ap")
+  Signals.after(1550ms, :cont)
+  Stdin.after(2550ms, "q")
+  expect main() == 0 and last_screen().contains("TIME 73.0")
 }

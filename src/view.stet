@@ -19,7 +19,7 @@ pub fn show(edit app: App, has_rich_color: Bool) {
   // Only Ctrl-C and Ctrl-Z come this way, and the keys that were typed before them count first.
   ui.intercept_keys(_ => {
     play(edit app)
-    false
+    app.has_quit
   })
 
   ui.canvas((edit frame) => draw(edit frame, app, has_rich_color))
@@ -30,7 +30,7 @@ fn play(edit app: App) {
   (arrivals, now) = Keyboard.take_arrivals()
   for arrival in arrivals {
     app.catch_up(arrival.time)
-    for event in arrival.events { handle_event(edit app, event, arrival.time) }
+    if arrival.event is some(event) { handle_event(edit app, event, arrival.time) }
   }
 
   app.catch_up(now)
@@ -39,6 +39,7 @@ fn play(edit app: App) {
 
 fn handle_event(edit app: App, event: tui.Event, time: Duration) {
   if event is :key(:char('l'), :ctrl) { ui.repaint() }
+  if event is :key(:char('z'), :ctrl) { app.handle(:suspend, time) }
   :key(pressed, :plain | :shift) = event else return
   key: Key = if pressed is :char(letter) { :char(letter.lower_ascii()) } else { pressed }
   if command_for(key) is some(command) { app.handle(command, time) }
