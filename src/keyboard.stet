@@ -30,7 +30,6 @@ pub locked port Keyboard = Inbox {
   has_input,
   take_input,
   is_on_screen,
-  resume,
   close,
   changes,
 }
@@ -60,17 +59,18 @@ pub fn Inbox.has_input(self) -> Bool { not @unread.is_empty() or @is_closed }
 
 // Returns none if there's nothing to read yet, and no bytes if there never will be.
 pub fn Inbox.take_input(edit self, max_bytes: Size) -> List<u8>? {
+  // term_ui asks for more once it's done with a Ctrl-Z, even if a panic kept it from suspending.
+  if @is_suspended and @unread.is_empty() {
+    @is_suspended = false
+    @changed.wake_all()
+  }
+
   if not @has_input() { return none }
   rest = @unread.split_off(min(max_bytes, @unread.size))
   replace(edit @unread, rest)
 }
 
 pub fn Inbox.is_on_screen(self) -> Bool { not @is_suspended }
-
-pub fn Inbox.resume(edit self) {
-  @is_suspended = false
-  @changed.wake_all()
-}
 
 pub fn Inbox.close(edit self) {
   @is_closed = true
@@ -105,13 +105,7 @@ pub fn listen() {
 pub data Relay {}
 
 pub Relay is ScreenIo {
-  forward size, palette, is_full_screen, hold, release, draw, write, wait_for_resize
-
-  fn suspend(self) -> ScreenIo.suspend {
-    ending = ScreenIo.suspend()
-    Keyboard.resume()
-    ending
-  }
+  forward size, palette, is_full_screen, hold, release, draw, write, wait_for_resize, suspend
 
   fn read(self, max_bytes: Size) -> ScreenIo.read {
     loop {

@@ -215,7 +215,7 @@ type LateKeys = List<(LateKey, u8)> where it.size <= 4
 test "no time passes off the screen, whatever is typed after Ctrl-Z" (
   late_keys: LateKeys,
   has_shell: Bool,
-  frame_ms: u8,
+  slowness: u8,
 ) {
   run_as_written()
   sim.set_max_delay(0s)
@@ -225,13 +225,13 @@ test "no time passes off the screen, whatever is typed after Ctrl-Z" (
   for (key, delay) in late_keys { Stdin.after(1050ms + 2ms * Int(delay), key.sent) }
 
   // By now it's back, even from five Ctrl-Zs with no shell, which take a second each.
-  Signals.after(10s, :term)
+  Signals.after(20s, :term)
   away = with Terminal = WatchedTerminal {} {
-    with Stdout = SlowTerminal { frame_time: 1ms * Int(frame_ms) } { _ = main() }
+    with Stdout = SlowTerminal { frame_time: 4ms * Int(slowness) } { _ = main() }
     Terminal.away
   }
 
-  expect away > 0s and 1s <= 75s - time_left() <= 10s - away
+  expect away > 0s and 1s <= 75s - time_left() <= 20s - away
 }
 
 test "a key that follows Ctrl-Z at once isn't lost, and counts when the game is back" {

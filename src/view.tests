@@ -379,3 +379,24 @@ test "q quits at once in the list, in First Light and in Three High with no crat
   player.type_keys("q", wait: frame_time)
   expect player.session.has_quit()
 }
+
+test "Ctrl-C still works after a Ctrl-Z, even if the view can't be drawn" {
+  sim.allow_panics(10)
+  Stdin.after(1s, "\x1a")
+  Stdin.after(2s, "\x03")
+  var app = App.new()
+  started = Clock.monotonic()
+  tasks.cancel_when(
+    () => with ScreenIo = keyboard.Relay {} {
+      _ = tasks.limit_waits(
+        10s,
+        () => ui.run(edit app, (edit _draft, edit _provider) => panic("a bug")),
+      )
+    },
+    () => {
+      keyboard.listen()
+      _ = tasks.sleep(forever)
+    },
+  )
+  expect 2s <= Clock.monotonic() - started < 3s
+}
