@@ -12,6 +12,11 @@ fn script(terminal: net.Conn) {
   terminal.add("l".bytes)
   wait_for(terminal, edit screen, "10.")
 
+  // There's no shell on this terminal, so it comes back from Ctrl-Z by itself.
+  terminal.add("\x1a".bytes)
+  wait_for(terminal, edit screen, "Paused")
+  terminal.add("p".bytes)
+
   // Lowering the crate where it is has to end on the quay, however slow this machine is.
   while not screen.frame(0).text().contains("It hit the quay.") {
     terminal.add("j".bytes)
