@@ -57,9 +57,10 @@ full 0.50 m would pass that limit. AIM shows ✗ past the paint, and a landing t
 - No crate aboard stands more than 0.60 m from where its pile's bottom crate landed, to the
   centimeter. Lean is blamed exactly when a crate comes down past that limit on top of its own pile,
   and that pile already has two or more.
-- Passing time never moves or removes a crate aboard. While a job has a crate aboard, more to load
-  and time left, the only way to lose that crate or get time back is to answer yes to a question. q
-  asks exactly then, and otherwise quits. Ctrl-C and signals end the program without asking the game.
+- Passing time never moves or removes a crate aboard, or quits. While a job has a crate aboard, more
+  to load and time left, the only command that can lose that crate, give time back or quit is a yes
+  to a question. q asks exactly then, and otherwise quits. Ctrl-C and signals aren't commands, and
+  end the program regardless.
 - The crate's place and speed are measured relative to the barge, to the nearest centimeter. Its
   height is rounded up, so it's down on the deck exactly when its base has reached that level.
 - A lost crate is blamed only on something that it's touching, a snagged cable or a swing past 60
@@ -70,6 +71,8 @@ full 0.50 m would pass that limit. AIM shows ✗ past the paint, and a landing t
 - A running lift takes one step for each 10 ms that has passed, whatever the frame rate. If the game
   is suspended for over two seconds, the lift is paused where it was. Passing time never works the
   controls, moves a paused lift, or ends a lift that has no outcome.
+- Ctrl-Z pauses a running lift just where it is, and changes nothing else. Holding back the keys
+  that follow it until the game is on the screen again is only tested.
 - A finished job scores from 100 to 1,000, and an unfinished one scores nothing.
 
 The proofs stop short of these jobs, which are only tested:
@@ -102,6 +105,13 @@ The proofs are about calls that return. Overflow and indexes are checked at run 
 - Resizing the window, the frame rate and a terminal that's slow to take each frame don't change how
   a lift ends, in simulated time. On the built program, a held key loses none of its travel in a
   window of 1,000 by 300. A slow window still shows the player the crate late.
+- No input makes the game paint more often than it does with no key down. On the built program, a
+  held key leaves at least half of the frames at 480 by 135, as do 300 keys a second at 200 by 50,
+  and Ctrl-C acts within a second at 500 by 140.
+- Keys are heard once and in order, with up to 0.15 s between their bytes. Ctrl-C and Ctrl-Z are
+  heard after any unfinished key. At every stage of the game, a key with Alt is the same as no key.
+- No time passes in a lift while Ctrl-Z has it off the screen, whatever is typed meanwhile, with or
+  without a shell.
 - A scripted pilot, with four keys a second and a quarter of a second's delay, finishes every job
   with ten seconds to spare. It uses the cue's advice on all nine. It also finishes with the earlier
   crates on the very ends of their marks, and at generated places between, though in Last Boat it
