@@ -1,7 +1,10 @@
 import ./cards { card }
+import ./fixtures {
+  first_light, full_deck, hanging_over, index_of, last_boat, night_shift, over_the_top, sample_job,
+  stowed_at, three_high,
+}
 import ./harbor { Harbor }
 import ./jobs { Job }
-import ./loading { hanging_over, sample_job, stowed_at }
 import ./panel
 
 fn briefed() -> App {
@@ -78,12 +81,12 @@ test "the list of jobs wraps around, and Enter takes the one that's selected" {
   expect app.phase is :choosing and app.lift.job.name == "Last Boat"
   for _ in 0..2 { app.handle(:move(:lower), 0s) }
   app.handle(:confirm, 0s)
-  expect app.phase is :ready and app.lift == Lift.new(jobs[1])
+  expect app.phase is :ready and app.lift == Lift.new(over_the_top)
 }
 
 // Ends the selected job with the crate set down at this x.
 fn App.set_down_at(edit self, trolley_x: F64) {
-  @lift = Lift.new(Job { ..jobs[0], trolley_x, cable: 11.3 })
+  @lift = Lift.new(Job { ..first_light, trolley_x, cable: 11.3 })
   @phase = :ready
   @handle(:move(:lower), @clock)
   @catch_up(@clock + 2s)
@@ -121,10 +124,7 @@ fn App.card_words(self) -> List<Text> { words(card(self)) }
 fn App.top_bar(self) -> Text { words(panel.status(@lift)).join("  ") }
 
 // The game, with this lift waiting for its first move.
-fn waiting_on(lift: Lift) -> App {
-  selected = jobs.find_where(job => job.name == lift.job.name) else panic("it isn't on the list")
-  App { selected, lift, phase: :ready }
-}
+fn waiting_on(lift: Lift) -> App { App { selected: index_of(lift.job), lift, phase: :ready } }
 
 fn App.press(edit self, command: Command, wait: Duration = 0s) {
   @handle(command, @clock)
@@ -138,7 +138,7 @@ fn App.tap_down(edit self) {
 // Sets the next crate down, this far from its mark, just as the clock reaches `ticks`.
 fn touching_down_at(ticks: Size, job: Job, offsets: [Int], offset: Int) -> App {
   earlier = stowed_at(job, offsets)
-  descent = loading.tapped_down(hanging_over(job, earlier, offset, 200)).ticks
+  descent = fixtures.tapped_down(hanging_over(job, earlier, offset, 200)).ticks
   var app = waiting_on(hanging_over(job, earlier, offset, 200, ticks - descent))
   app.tap_down()
   expect app.lift.ticks == ticks
@@ -161,7 +161,7 @@ test "between crates the clock stands still, until the first move or a second En
 }
 
 test "time stays spent when the first of several crates fails, but not when the only one does" {
-  (job, ticks) = each((sample_job, 2500), (jobs[0], 0))
+  (job, ticks) = each((sample_job, 2500), (first_light, 0))
   var app = touching_down_at(2500, job, [], -150)
   app.press(:confirm)
   expect app.phase is :ready and app.lift.ticks == ticks
@@ -176,12 +176,8 @@ test "a crate that fails on the bell is told both things, and Enter starts afres
     "Press Enter to try again.",
   ]
   app.press(:confirm)
-  expect app.phase is :ready and app.lift == Lift.new(jobs[0])
+  expect app.phase is :ready and app.lift == Lift.new(first_light)
 }
-
-const full_deck = jobs[6]
-const three_high = jobs[7]
-const last_boat = jobs[8]
 
 test "with a crate aboard, r, Esc and q ask first, and n or Enter goes back to just where the game was" {
   var app = touching_down_at(2500, full_deck, [], 0)
@@ -270,7 +266,7 @@ test "coming down on a crate that doesn't have the mark is a hit, and doesn't mo
 fn App.lose_in_water(edit self) {
   job = Job { ..last_boat, trolley_x: 14.5, cable: 12.6, gusts: [] }
   @lift = Lift.new(job, @lift.earlier, @lift.ticks)
-  descent = 10ms * (loading.tapped_down(@lift).ticks - @lift.ticks)
+  descent = 10ms * (fixtures.tapped_down(@lift).ticks - @lift.ticks)
   @press(:confirm, 12s - descent)
   @tap_down()
 }
@@ -278,7 +274,7 @@ fn App.lose_in_water(edit self) {
 test "the clock and the barge carry on through a landing and a loss, and the crate rides along" {
   trolley_x = last_boat.harbor.deck(25.0).x + 1.8 - 0.2
   job = Job { ..last_boat, trolley_x, cable: 9.5 }
-  descent = loading.tapped_down(Lift.new(job, [], 2200)).ticks - 2200
+  descent = fixtures.tapped_down(Lift.new(job, [], 2200)).ticks - 2200
   var app = waiting_on(Lift.new(job, [], 2500 - descent))
   app.tap_down()
   deck = app.lift.deck()
@@ -300,7 +296,7 @@ test "the last crate on the bell finishes the job, with no bonus for time" {
   app = touching_down_at(14_000, full_deck, [0, 0], 0)
   lines = app.card_words()
   expect lines[0] == "Safely aboard!" and lines[2] == "3 of 3 aboard."
-  expect lines[3].ends_with("time +0") and app.best_scores.has(6)
+  expect lines[3].ends_with("time +0") and app.best_scores.has(index_of(full_deck))
 }
 
 test "an earlier crate on the bell counts, but the job is out of time" {
@@ -322,14 +318,14 @@ test "Night Shift leads to Full Deck, and only Last Boat's final card says that 
     }
   }
 
-  expect not jobs[5].brief.contains("last")
+  expect not night_shift.brief.contains("last")
 }
 
 test "a lean of exactly 0.60 m counts, from where the bottom crate really landed" {
   side = each(-1, 1)
   app = touching_down_at(2500, three_high, [55 * side, 10 * side], 50 * side)
   expect app.lift.aboard().map(crate => crate.x() * side) == [55, 65, 115]
-  expect app.card_words()[0] == "Safely aboard!" and app.best_scores.has(7)
+  expect app.card_words()[0] == "Safely aboard!" and app.best_scores.has(index_of(three_high))
 }
 
 test "a crate that would lean is replaced on the same clock, and the pile stays as it was" {
@@ -382,7 +378,7 @@ test "Last Boat's piles may still be built on the very ends of their marks" {
   var aboard = List<cargo.Stowed>()
   for offset in [60, 50, 60, 50] {
     // The barge is at the end of its drift, where it's still for a moment.
-    lift = loading.tapped_down(hanging_over(last_boat, aboard, offset, 1, 650))
+    lift = fixtures.tapped_down(hanging_over(last_boat, aboard, offset, 1, 650))
     expect lift.outcome == :landed
     aboard = lift.aboard()
   }

@@ -1,13 +1,15 @@
 import ./crane { Control }
+import ./fixtures { first_light, index_of, over_the_top }
+import ./jobs { Job }
 import ./landing { Accident }
 
 // A key, how many times it's pressed, and how long the player waits after each.
 type Step = (Control, Int, Duration)
 
 // Plays the steps, and then lets the lift end.
-fn played(job: Int, steps: [Step]) -> App {
+fn played(job: Job, steps: [Step]) -> App {
   var app = App.new()
-  for _ in 0..job { app.handle(:move(:lower), 0s) }
+  for _ in 0..index_of(job) { app.handle(:move(:lower), 0s) }
   app.handle(:confirm, 0s)
 
   var now = 0s
@@ -30,7 +32,7 @@ fn words(lines: [Line]) -> List<Text> { lines.map(line => line.map(run => run.te
 
 // In the first job, inches the crate this far out, and taps it down.
 fn lowered_after(inches: Int) -> List<Text> {
-  words(card(played(0, [(:inch_right, inches, 330ms), (:lower, 20, 500ms)])))
+  words(card(played(first_light, [(:inch_right, inches, 330ms), (:lower, 20, 500ms)])))
 }
 
 test "the card names what the crate was lowered onto" {
@@ -44,12 +46,12 @@ test "the card names what the crate was lowered onto" {
 }
 
 test "the card says when a stack was in the way" {
-  expect words(card(played(1, [(:right, 5, 500ms)])))[1]
+  expect words(card(played(over_the_top, [(:right, 5, 500ms)])))[1]
     == "It hit a stack of containers. Raise it clear, and allow for the swing."
 }
 
 test "the card says when the time ran out" {
-  expect words(card(played(0, [(:raise, 1, 1s)]))) == [
+  expect words(card(played(first_light, [(:raise, 1, 1s)]))) == [
     "Out of time",
     "The clock ran out with the crate still in the air.",
     "Press Enter to try again.",
@@ -57,7 +59,7 @@ test "the card says when the time ran out" {
 }
 
 test "the card for a bad landing has the judge's numbers" {
-  app = played(0, [(:inch_right, 32, 330ms), (:lower, 20, 500ms)])
+  app = played(first_light, [(:inch_right, 32, 330ms), (:lower, 20, 500ms)])
   expect -320 < app.lift.reading.offset < -280
   distance = "{-app.lift.reading.offset / 100}.{(-app.lift.reading.offset % 100).zero_pad(2)}"
   expect words(card(app)) == [
@@ -68,8 +70,11 @@ test "the card for a bad landing has the judge's numbers" {
 }
 
 test "the card for a later job has that job's narrower limit" {
-  reason =
-    words(card(played(1, [(:raise, 18, 250ms), (:right, 14, 510ms), (:lower, 30, 500ms)])))[1]
+  reason = words(card(played(over_the_top, [
+    (:raise, 18, 250ms),
+    (:right, 14, 510ms),
+    (:lower, 30, 500ms),
+  ])))[1]
   expect reason.starts_with("Off the mark") and reason.ends_with("left of center (limit 1.00).")
 }
 

@@ -1,7 +1,7 @@
+import ./fixtures { extreme_loads, leeway_of, stowed_at, three_high }
 import ./harbor { cabin, crate_at, stowed_box }
 import ./jobs { Job, jobs }
 import ./lift { Lift }
-import ./loading { extreme_loads, leeway_of, stowed_at }
 
 type Decimeters = Int where 25 <= it <= 120
 type ReactionTicks = Int where 0 <= it <= 30
@@ -132,14 +132,14 @@ fn check_can_finish(job: Job, offsets: [Int]) {
 }
 
 test "every job can be finished with its earlier crates on the very ends of their marks" {
-  job = jobs[each(6..jobs.size)]
+  job = each(jobs.filter(listed => listed.has_several_crates()))
   for offsets in extreme_loads(job, job.crate_count() - 1) { check_can_finish(job, offsets) }
 }
 
 // Few piles are awkward, such as the one at 51 and 39 cm, so generated ones can miss them.
 test "Three High can be finished on every pile of two, however short lean cuts its last mark" {
   set_time_limit(120s)
-  (job, first) = (jobs[7], each(-60..=60))
+  (job, first) = (three_high, each(-60..=60))
   ticks = fly(Lift.new(job, stowed_at(job, [first]), fly(Lift.new(job)).ticks)).ticks
   for second in -50..=50 {
     lift = fly(Lift.new(job, stowed_at(job, [first, second]), ticks))
@@ -152,7 +152,7 @@ type Percent = Int where -100 <= it <= 100
 test "every job can be finished, wherever on their marks its earlier crates landed" (
   misses: [Percent; 4],
 ) {
-  for job in jobs[6..] {
+  for job in jobs.filter(job => job.has_several_crates()) {
     check_can_finish(
       job,
       List.filled_by(job.crate_count(), crate => leeway_of(job, crate) * misses[crate] / 100),

@@ -1,14 +1,17 @@
 import math { tau }
+import ./fixtures {
+  extreme_loads, first_light, hanging_over, over_the_top, sample_job, squall, stowed_at,
+  tapped_down, three_high,
+}
 import ./harbor { Harbor }
 import ./jobs { jobs }
 import ./landing { Faults }
-import ./loading { extreme_loads, hanging_over, sample_job, stowed_at, tapped_down }
 import ./report
 import ./score { Score, score, stars }
 
 // A calm harbor with its mark at 20 m, where the deck is met with 11.5 m of cable out.
 fn hanging_at(trolley_x: F64, cable: F64) -> Lift {
-  Lift.new(Job { ..jobs[0], trolley_x, cable, harbor: Harbor { berth: 20.0, leeway: 100 } })
+  Lift.new(Job { ..first_light, trolley_x, cable, harbor: Harbor { berth: 20.0, leeway: 100 } })
 }
 
 fn Lift.wait(edit self, ticks: Int) {
@@ -74,7 +77,7 @@ test "coming at the barge from below its deck isn't a touchdown" {
 }
 
 test "a stack has to be cleared" {
-  var low = Lift.new(jobs[1]), high = Lift.new(Job { ..jobs[1], cable: 4.0 })
+  var low = Lift.new(over_the_top), high = Lift.new(Job { ..over_the_top, cable: 4.0 })
   expect low.repeat(:right, 100) == :accident(:hit_stack)
   expect high.repeat(:right, 100) == :out_of_time
 }
@@ -98,7 +101,7 @@ test "nothing stands in the way of any part of a job's mark" {
 }
 
 test "a gust sets the crate swinging the way that it blows" {
-  var lift = Lift.new(jobs[3])
+  var lift = Lift.new(squall)
   lift.wait(400)
   expect lift.crane.load().x == 4.5
   lift.wait(250)
@@ -107,7 +110,7 @@ test "a gust sets the crate swinging the way that it blows" {
 
 test "a landing is judged against the barge as it moves" {
   harbor = Harbor { berth: 20.0, leeway: 100, drift: 3.0, swell: 0.3 }
-  var lift = Lift.new(Job { ..jobs[0], trolley_x: 20.0, cable: 11.4, harbor })
+  var lift = Lift.new(Job { ..first_light, trolley_x: 20.0, cable: 11.4, harbor })
 
   // The crate hangs still, and the deck slides and rises to meet it.
   lift.wait(100)
@@ -274,7 +277,7 @@ test "the referee agrees wherever along the rail the crate is lowered" {
 }
 
 test "backing the trolley over a stack snags the cable" {
-  var lift = Lift.new(Job { ..jobs[1], trolley_x: 13.5, cable: 10.6 })
+  var lift = Lift.new(Job { ..over_the_top, trolley_x: 13.5, cable: 10.6 })
   while lift.outcome is none {
     lift.press(:left)
     lift.tick_with_referee()
@@ -328,7 +331,7 @@ fn Lift.touching(self, offset: Int, sink: Int, slide: Int) -> Lift {
 }
 
 test "a finished job averages its crates' bonuses, and leaves out any crate that was lost" {
-  var lift = Lift.new(jobs[7], [], 8650).touching(0, 60, 10).next()
+  var lift = Lift.new(three_high, [], 8650).touching(0, 60, 10).next()
   if each(false, true) { lift = lift.touching(0, 101, 50).next() }
   lift = lift.touching(20, 51, -20).next().touching(-41, 75, 5)
   earned = score(lift) else panic("the job is finished")
@@ -337,7 +340,7 @@ test "a finished job averages its crates' bonuses, and leaves out any crate that
 }
 
 test "a landing can be off the mark, too hard and leaning, all at once" {
-  lift = Lift.new(jobs[7], stowed_at(jobs[7], [0, -5])).touching(-85, 120, 0)
+  lift = Lift.new(three_high, stowed_at(three_high, [0, -5])).touching(-85, 120, 0)
   outcome = lift.outcome else panic("it has touched down")
   expect report.explanation(outcome, lift.reading, lift.mark) == [
     "Off the mark: 0.85 m left of center (limit 0.50).",

@@ -1,8 +1,9 @@
 import ./crane { Control }
+import ./fixtures { loose_moorings, squall }
 import ./jobs { Job, jobs }
 
 fn wind_after(ticks: Int) -> Text {
-  var lift = Lift.new(jobs[3])
+  var lift = Lift.new(squall)
   for _ in 0..ticks { lift.tick() }
   wind_warning(lift).text.trim()
 }
@@ -28,7 +29,7 @@ test "each gauge has its own number, and AIM points to the mark" (
   controls: List<Control>,
   start: u8,
 ) {
-  var lift = Lift.new(Job { ..jobs[4], trolley_x: 15.0 + F64(start) / 20.0, cable: 5.0 })
+  var lift = Lift.new(Job { ..loose_moorings, trolley_x: 15.0 + F64(start) / 20.0, cable: 5.0 })
   for control in controls {
     lift.press(control)
     for _ in 0..37 { lift.tick() }

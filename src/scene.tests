@@ -1,9 +1,12 @@
 import extra/tui { Frame }
 import ./coach { advice }
+import ./fixtures {
+  first_light, hanging_over, loose_moorings, night_shift, over_the_top, sample_job, stowed_at,
+  tight_stow,
+}
 import ./harbor { Harbor }
 import ./jobs { Job, jobs }
 import ./landing { Reading, judge }
-import ./loading { hanging_over, sample_job, stowed_at }
 
 // The column and row of each cell that has the crate's color.
 fn crate_cells(lift: Lift, columns: Size, rows: Size) -> List<(Int, Int)> {
@@ -27,7 +30,7 @@ fn crate_cells(lift: Lift, columns: Size, rows: Size) -> List<(Int, Int)> {
 }
 
 test "the crate is drawn where it is, at the window's scale" {
-  lift = Lift.new(Job { ..jobs[0], trolley_x: 9.0, cable: 6.7 })
+  lift = Lift.new(Job { ..first_light, trolley_x: 9.0, cable: 6.7 })
 
   // It spans 8 to 10 m across, and 6 to 7.6 m up.
   expect crate_cells(lift, 32, 9) == [(8, 4), (9, 4)]
@@ -134,7 +137,7 @@ test "the crate is shown wholly on the paint up to the judge's limit, and not a 
 }
 
 test "a crate that has landed on the mark is shown wholly on the paint" {
-  var lift = Lift.new(Job { ..jobs[0], trolley_x: 20.8, cable: 11.3 })
+  var lift = Lift.new(Job { ..first_light, trolley_x: 20.8, cable: 11.3 })
   lift.press(:lower)
   while lift.outcome is none { lift.tick() }
   expect lift.outcome == :landed
@@ -192,16 +195,16 @@ test "the paint agrees with the judge all the way down to the deck" (
 
 test "a crate that's just off the mark keeps its outline against the stack beside it" {
   (columns, rows, height) = each((40, 11, 0), (53, 13, 0), (59, 9, 0), (67, 18, 191))
-  check_mark(hanging_low(jobs[2], 0, each(-71, 71), height), columns, rows)
+  check_mark(hanging_low(tight_stow, 0, each(-71, 71), height), columns, rows)
 }
 
 test "the dotted line doesn't hide the end of the mark that it falls on" {
-  (_, frame) = painted(hovering(jobs[0], -190, 0), 80, 21, has_rich_color: false)
+  (_, frame) = painted(hovering(first_light, -190, 0), 80, 21, has_rich_color: false)
   expect frame.text().count("▾") == 2
 }
 
 test "the sling doesn't hide the end of the mark beside the crate" {
-  (_, frame) = painted(hanging_low(jobs[4], 160, 0, 0), 40, 11, has_rich_color: false)
+  (_, frame) = painted(hanging_low(loose_moorings, 160, 0, 0), 40, 11, has_rich_color: false)
 
   // In so small a window, the crate itself is over the other end.
   expect frame.text().count("▾") == 1
@@ -250,7 +253,7 @@ test "with few colors or none, each end of the paint has a pointer, unless the c
 
 test "a cue is shown whole, even in a wide swing in a small window, and only in a coached job" {
   (columns, rows) = each((40, 10), (80, 21))
-  job = Job { ..jobs[1], trolley_x: 21.5, cable: 8.0, is_coached: each(true, false) }
+  job = Job { ..over_the_top, trolley_x: 21.5, cable: 8.0, is_coached: each(true, false) }
 
   // Nudging to and fro in time with the crate builds a swing of about six meters.
   var lift = Lift.new(job), cues = 0
@@ -341,14 +344,14 @@ fn is_drawn_on(drawn: Box, solid: Box) -> Bool {
 }
 
 test "the quay and the drifting barge are drawn where the crate would hit them" {
-  lift = hovering(jobs[4], 0, each(0, 620, 1900))
+  lift = hovering(loose_moorings, 0, each(0, 620, 1900))
   expect is_drawn_on(shown_at(lift, [concrete]), Box { ..quay, left: 0.0 })
   expect is_drawn_on(shown_at(lift, [deck_paint]), hull(lift.deck()))
   expect is_drawn_on(shown_at(lift, [cabin_paint]), cabin(lift.deck()))
 }
 
 test "each stack is drawn where the crate would hit it" {
-  job = jobs[each(2, 5)]
+  job = each(tight_stow, night_shift)
   stack = job.harbor.stacks[each(0..3)]
   lift = hovering(Job { ..job, harbor: Harbor { ..job.harbor, stacks: [stack] } }, 0, 620)
   ribs = container_paints.map(ink => Ink { rgb: mix(ink.rgb, 0x000000, 0.18) })
@@ -359,7 +362,7 @@ test "each stack is drawn where the crate would hit it" {
 }
 
 test "in a swing, the trolley is drawn on its spot, and the dotted line under the crate" {
-  var lift = Lift.new(Job { ..jobs[0], trolley_x: 14.0, is_coached: false })
+  var lift = Lift.new(Job { ..first_light, trolley_x: 14.0, is_coached: false })
   for _ in 0..2 { lift.press(:right) }
   for _ in 0..100 { lift.tick() }
   (pivot, load) = (lift.crane.pivot(), lift.crane.load())

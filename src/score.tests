@@ -1,9 +1,9 @@
+import ./fixtures { first_light, hanging_over, sample_job, stowed_at, tapped_down }
 import ./jobs { Job, jobs }
-import ./loading { hanging_over, sample_job, stowed_at, tapped_down }
 
 // Lowers the crate from a meter above the first job's deck, whose mark is at 20 m.
 fn lowered(trolley_x: F64, ticks_between: Int) -> Lift {
-  var lift = Lift.new(Job { ..jobs[0], trolley_x, cable: 10.5 })
+  var lift = Lift.new(Job { ..first_light, trolley_x, cable: 10.5 })
   while lift.outcome is none {
     lift.press(:lower)
     for _ in 0..ticks_between { lift.tick() }

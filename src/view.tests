@@ -4,6 +4,7 @@ import sim
 import system { FakeStdin }
 import tasks
 import ./fake_screen { FakeScreen }
+import ./fixtures { three_high }
 import ./jobs { jobs }
 
 with Stdin = FakeStdin { input: [], stays_open: true },
@@ -243,7 +244,7 @@ test "Three High's briefing gives the limit on lean, and all of it shows at 80 b
   player.type_keys("kk\r")
   screen = player.screen()
   shown = screen.lines().filter_map(line => line.split_text("│").get(1)?.trim()).join(" ")
-  expect shown.starts_with("Three High {jobs[7].brief}") and shown.ends_with("your first move.")
+  expect shown.starts_with("Three High {three_high.brief}") and shown.ends_with("your first move.")
   for part in ["0.60 m", "╰", "TIME 130.0", "AIM ", "SIDE "] { expect screen.contains(part) }
 }
 

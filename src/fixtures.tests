@@ -1,13 +1,28 @@
-// Helpers for tests that begin partway through a job of several crates.
+// The jobs, piles and hanging crates that tests start from.
 import ./cargo { Slot, Stowed, next_mark }
 import ./harbor { Harbor }
 import ./jobs { Job, jobs }
 import ./landing { Reading }
 import ./lift { Lift }
 
+pub const first_light = jobs[0]
+pub const over_the_top = jobs[1]
+pub const tight_stow = jobs[2]
+pub const squall = jobs[3]
+pub const loose_moorings = jobs[4]
+pub const night_shift = jobs[5]
+pub const full_deck = jobs[6]
+pub const three_high = jobs[7]
+pub const last_boat = jobs[8]
+
+// Where a job is on the list, even if a test has changed its harbor or its starting place.
+pub fn index_of(job: Job) -> Int {
+  jobs.find_where(listed => listed.name == job.name) else panic("it isn't on the list")
+}
+
 // A pile of three at 22 m, and then one crate at 17 m.
 pub const sample_job = Job {
-  ..jobs[0],
+  ..first_light,
   harbor: Harbor {
     berth: 20.0,
     leeway: 60,
