@@ -44,7 +44,11 @@ pub fn stowed_at(job: Job, offsets: [Int]) -> List<Stowed> {
   aboard
 }
 
-// The next crate hangs still, this many centimeters to the right of its mark and above it.
+// A height, in centimeters, that clears everything on any barge.
+pub const high_up = 650
+
+// The next crate hangs still, this many centimeters to the right of its mark and above it, with the
+// barge and the wind as they are at `ticks`.
 pub fn hanging_over(job: Job, aboard: [Stowed], offset: Int, height: Int, ticks: Size = 0) -> Lift {
   mark = next_mark(job.harbor.slots, job.harbor.leeway, aboard)
   deck = job.harbor.deck(F64(ticks) / 100.0)

@@ -9,10 +9,8 @@ import ./landing { Faults }
 import ./report
 import ./score { Score, score, stars }
 
-// A calm harbor with its mark at 20 m, where the deck is met with 11.5 m of cable out.
-fn hanging_at(trolley_x: F64, cable: F64) -> Lift {
-  Lift.new(Job { ..first_light, trolley_x, cable, harbor: Harbor { berth: 20.0, leeway: 100 } })
-}
+// Its mark is at 20 m, where the deck is met with 11.5 m of cable out.
+const calm_job = Job { ..first_light, harbor: Harbor { berth: 20.0, leeway: 100 } }
 
 fn Lift.wait(edit self, ticks: Int) {
   for _ in 0..ticks { @tick() }
@@ -32,27 +30,28 @@ const tapping = 50
 const holding = 3
 
 test "tapping the crate down anywhere on the mark lands it" {
-  var lift = hanging_at(each(19.0, 20.0, 21.0), each(2.5, 7.0, 11.4))
+  var lift =
+    Lift.new(Job { ..calm_job, trolley_x: each(19.0, 20.0, 21.0), cable: each(2.5, 7.0, 11.4) })
   expect lift.repeat(:lower, tapping) == :landed
   expect lift.reading.height == 0
 }
 
 test "holding the key all the way down is too hard" {
-  var lift = hanging_at(20.0, 7.0)
+  var lift = Lift.new(Job { ..calm_job, trolley_x: 20.0, cable: 7.0 })
   expect lift.repeat(:lower, holding)
     == :bad_landing(Faults { is_off_mark: false, is_too_hard: true, is_too_sideways: false })
   expect 200 <= lift.reading.sink <= 220
 }
 
 test "a soft landing beside the mark says how far off it was" {
-  var lift = hanging_at(18.5, 9.0)
+  var lift = Lift.new(Job { ..calm_job, trolley_x: 18.5, cable: 9.0 })
   expect lift.repeat(:lower, tapping)
     == :bad_landing(Faults { is_off_mark: true, is_too_hard: false, is_too_sideways: false })
   expect lift.reading.offset == -150
 }
 
 test "a crate that swings onto the mark is going too fast sideways" {
-  var lift = hanging_at(19.0, 11.2)
+  var lift = Lift.new(Job { ..calm_job, trolley_x: 19.0, cable: 11.2 })
   lift.press(:right)
   lift.wait(130)
   expect lift.repeat(:lower, tapping)
@@ -67,12 +66,12 @@ test "lowering the crate anywhere else names what it met" {
     (15.0, :hit_hull),
     (24.0, :hit_cabin),
   )
-  var lift = hanging_at(x, 7.0)
+  var lift = Lift.new(Job { ..calm_job, trolley_x: x, cable: 7.0 })
   expect lift.repeat(:lower, tapping) == :accident(cause)
 }
 
 test "coming at the barge from below its deck isn't a touchdown" {
-  var lift = hanging_at(13.5, 12.2)
+  var lift = Lift.new(Job { ..calm_job, trolley_x: 13.5, cable: 12.2 })
   expect lift.repeat(:inch_right, 100) == :accident(:hit_hull)
 }
 
@@ -120,7 +119,7 @@ test "a landing is judged against the barge as it moves" {
 }
 
 test "pumping the swing throws the crate" {
-  var lift = hanging_at(15.0, 3.0)
+  var lift = Lift.new(Job { ..calm_job, trolley_x: 15.0, cable: 3.0 })
   while lift.outcome is none {
     lift.press(if lift.crane.swing.sine() > 0.0 { :left } else { :right })
     for _ in 0..holding {
@@ -132,7 +131,7 @@ test "pumping the swing throws the crate" {
 }
 
 test "time runs out on the bell" {
-  var lift = hanging_at(9.0, 7.0)
+  var lift = Lift.new(Job { ..calm_job, trolley_x: 9.0, cable: 7.0 })
   lift.wait(7499)
   expect lift.outcome is none
   lift.tick()

@@ -1,8 +1,8 @@
 import extra/tui { Frame }
 import ./coach { advice }
 import ./fixtures {
-  first_light, hanging_over, loose_moorings, night_shift, over_the_top, sample_job, stowed_at,
-  tight_stow,
+  first_light, hanging_over, high_up, loose_moorings, night_shift, over_the_top, sample_job,
+  stowed_at, tight_stow,
 }
 import ./harbor { Harbor }
 import ./jobs { Job, jobs }
@@ -94,14 +94,6 @@ fn look_at(lift: Lift, columns: Size, rows: Size) -> Sighting {
   }
 }
 
-// The crate hangs still and high, this many centimeters to the right of the mark.
-fn hovering(job: Job, offset: Int, ticks: Int) -> Lift {
-  trolley_x = job.harbor.deck(F64(ticks) / 100.0).x + F64(job.harbor.slots[0].x + offset) / 100.0
-  var lift = Lift.new(Job { ..job, trolley_x, cable: 5.0, gusts: [] })
-  for _ in 0..ticks { lift.tick() }
-  lift
-}
-
 // How far the next crate may be to the left and to the right of its mark's center.
 fn room_on(mark: Mark, aboard: [Stowed]) -> (Int, Int) {
   if mark.tier != 2 { return (mark.leeway, mark.leeway) }
@@ -133,7 +125,8 @@ fn check_mark(lift: Lift, columns: Size, rows: Size) {
 test "the crate is shown wholly on the paint up to the judge's limit, and not a centimeter past" {
   job = jobs[each(0..jobs.size)]
   (columns, rows) = each((40, 9), (80, 21), (133, 37))
-  check_mark(hovering(job, each(-1, 1) * (job.harbor.leeway + each(0, 1)), 0), columns, rows)
+  offset = each(-1, 1) * (job.harbor.leeway + each(0, 1))
+  check_mark(hanging_over(job, [], offset, high_up), columns, rows)
 }
 
 test "a crate that has landed on the mark is shown wholly on the paint" {
@@ -149,25 +142,14 @@ type Rows = Int where 9 <= it <= 60
 type Offset = Int where -200 <= it <= 200
 
 test "the paint agrees with the judge at any size, wherever the barge has drifted" (
-  job: u8,
+  index: u8,
   offset: Offset,
   tenths: u8,
   columns: Columns,
   rows: Rows,
 ) {
-  check_mark(hovering(jobs[Int(job) % jobs.size], offset, 10 * Int(tenths)), columns, rows)
-}
-
-// The crate hangs this many centimeters right of the mark, and above the deck. The barge stays
-// where it has drifted to, since one that moved could run into so low a crate.
-fn hanging_low(job: Job, tenths: Int, offset: Int, height: Int) -> Lift {
-  berth = job.harbor.deck(F64(tenths) / 10.0).x
-  Lift.new(Job {
-    ..job,
-    harbor: Harbor { ..job.harbor, berth },
-    trolley_x: berth + F64(job.harbor.slots[0].x + offset) / 100.0,
-    cable: 11.5 - F64(height) / 100.0,
-  })
+  job = jobs[Int(index) % jobs.size]
+  check_mark(hanging_over(job, [], offset, high_up, 10 * Int(tenths)), columns, rows)
 }
 
 // Offsets on both sides of both ends of the mark.
@@ -188,23 +170,24 @@ test "the paint agrees with the judge all the way down to the deck" (
 ) {
   job = jobs[Int(index) % jobs.size]
   for offset in near_the_limits(job) {
-    check_mark(hanging_low(job, Int(tenths), offset, 0), columns, rows)
-    check_mark(hanging_low(job, Int(tenths), offset, height), columns, rows)
+    check_mark(hanging_over(job, [], offset, 0, 10 * Int(tenths)), columns, rows)
+    check_mark(hanging_over(job, [], offset, height, 10 * Int(tenths)), columns, rows)
   }
 }
 
 test "a crate that's just off the mark keeps its outline against the stack beside it" {
   (columns, rows, height) = each((40, 11, 0), (53, 13, 0), (59, 9, 0), (67, 18, 191))
-  check_mark(hanging_low(tight_stow, 0, each(-71, 71), height), columns, rows)
+  check_mark(hanging_over(tight_stow, [], each(-71, 71), height), columns, rows)
 }
 
 test "the dotted line doesn't hide the end of the mark that it falls on" {
-  (_, frame) = painted(hovering(first_light, -190, 0), 80, 21, has_rich_color: false)
+  (_, frame) = painted(hanging_over(first_light, [], -190, high_up), 80, 21, has_rich_color: false)
   expect frame.text().count("▾") == 2
 }
 
 test "the sling doesn't hide the end of the mark beside the crate" {
-  (_, frame) = painted(hanging_low(loose_moorings, 160, 0, 0), 40, 11, has_rich_color: false)
+  job = Job { ..loose_moorings, harbor: Harbor { ..loose_moorings.harbor, swell: 0.0 } }
+  (_, frame) = painted(hanging_over(job, [], 0, 0, ticks: 1600), 40, 11, has_rich_color: false)
 
   // In so small a window, the crate itself is over the other end.
   expect frame.text().count("▾") == 1
@@ -238,7 +221,7 @@ test "with few colors or none, each end of the paint has a pointer, unless the c
   for offset in [-100, -85, -70, 0, 70, 85, 100].map(
     beyond => beyond + beyond.sign() * job.harbor.leeway
   ) {
-    lift = hanging_low(job, Int(tenths), offset, 3 * height)
+    lift = hanging_over(job, [], offset, 3 * height, 10 * Int(tenths))
     seen = look_at(lift, columns, rows)
     (picture, frame) = painted(lift, columns, rows, has_rich_color: false)
     shown = pointers(picture, frame)
@@ -344,7 +327,7 @@ fn is_drawn_on(drawn: Box, solid: Box) -> Bool {
 }
 
 test "the quay and the drifting barge are drawn where the crate would hit them" {
-  lift = hovering(loose_moorings, 0, each(0, 620, 1900))
+  lift = hanging_over(loose_moorings, [], 0, high_up, ticks: each(0, 620, 1900))
   expect is_drawn_on(shown_at(lift, [concrete]), Box { ..quay, left: 0.0 })
   expect is_drawn_on(shown_at(lift, [deck_paint]), hull(lift.deck()))
   expect is_drawn_on(shown_at(lift, [cabin_paint]), cabin(lift.deck()))
@@ -353,7 +336,8 @@ test "the quay and the drifting barge are drawn where the crate would hit them" 
 test "each stack is drawn where the crate would hit it" {
   job = each(tight_stow, night_shift)
   stack = job.harbor.stacks[each(0..3)]
-  lift = hovering(Job { ..job, harbor: Harbor { ..job.harbor, stacks: [stack] } }, 0, 620)
+  harbor = Harbor { ..job.harbor, stacks: [stack] }
+  lift = hanging_over(Job { ..job, harbor }, [], 0, high_up, ticks: 620)
   ribs = container_paints.map(ink => Ink { rgb: mix(ink.rgb, 0x000000, 0.18) })
   expect is_drawn_on(
     shown_at(lift, ribs + container_paints.map(ink => ink)),
