@@ -1,7 +1,7 @@
 import ./cards { card }
 import ./fixtures {
   first_light, full_deck, hanging_over, index_of, last_boat, night_shift, over_the_top, sample_job,
-  stowed_at, three_high,
+  stowed_at, tapped_down, three_high,
 }
 import ./harbor { Harbor }
 import ./jobs { Job }
@@ -138,7 +138,7 @@ fn App.tap_down(edit self) {
 // Sets the next crate down, this far from its mark, just as the clock reaches `ticks`.
 fn touching_down_at(ticks: Size, job: Job, offsets: [Int], offset: Int) -> App {
   earlier = stowed_at(job, offsets)
-  descent = fixtures.tapped_down(hanging_over(job, earlier, offset, 200)).ticks
+  descent = tapped_down(hanging_over(job, earlier, offset, 200)).ticks
   var app = waiting_on(hanging_over(job, earlier, offset, 200, ticks - descent))
   app.tap_down()
   expect app.lift.ticks == ticks
@@ -266,7 +266,7 @@ test "coming down on a crate that doesn't have the mark is a hit, and doesn't mo
 fn App.lose_in_water(edit self) {
   job = Job { ..last_boat, trolley_x: 14.5, cable: 12.6, gusts: [] }
   @lift = Lift.new(job, @lift.earlier, @lift.ticks)
-  descent = 10ms * (fixtures.tapped_down(@lift).ticks - @lift.ticks)
+  descent = 10ms * (tapped_down(@lift).ticks - @lift.ticks)
   @press(:confirm, 12s - descent)
   @tap_down()
 }
@@ -274,7 +274,7 @@ fn App.lose_in_water(edit self) {
 test "the clock and the barge carry on through a landing and a loss, and the crate rides along" {
   trolley_x = last_boat.harbor.deck(25.0).x + 1.8 - 0.2
   job = Job { ..last_boat, trolley_x, cable: 9.5 }
-  descent = fixtures.tapped_down(Lift.new(job, [], 2200)).ticks - 2200
+  descent = tapped_down(Lift.new(job, [], 2200)).ticks - 2200
   var app = waiting_on(Lift.new(job, [], 2500 - descent))
   app.tap_down()
   deck = app.lift.deck()
@@ -378,7 +378,7 @@ test "Last Boat's piles may still be built on the very ends of their marks" {
   var aboard = List<cargo.Stowed>()
   for offset in [60, 50, 60, 50] {
     // The barge is at the end of its drift, where it's still for a moment.
-    lift = fixtures.tapped_down(hanging_over(last_boat, aboard, offset, 1, 650))
+    lift = tapped_down(hanging_over(last_boat, aboard, offset, 1, 650))
     expect lift.outcome == :landed
     aboard = lift.aboard()
   }

@@ -1,4 +1,4 @@
-import ./fixtures { extreme_loads, leeway_of, stowed_at, three_high }
+import ./fixtures { advance, extreme_loads, leeway_of, stowed_at, three_high }
 import ./harbor { cabin, crate_at, stowed_box }
 import ./jobs { Job, jobs }
 import ./lift { Lift }
@@ -99,10 +99,10 @@ fn highest_obstacle_ahead(lift: Lift) -> F64 {
 
 fn fly(take lift: Lift, first_look: Int = 0) -> Lift {
   var pilot = Pilot {}
-  for _ in 0..first_look { lift.tick() }
+  advance(edit lift, first_look)
   while lift.outcome is none {
     choice = pilot.choose(lift)
-    for _ in 0..look_ticks { lift.tick() }
+    advance(edit lift, look_ticks)
     if choice is some(control) { lift.press(control) }
   }
 

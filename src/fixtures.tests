@@ -1,5 +1,6 @@
 // The jobs, piles and hanging crates that tests start from.
 import ./cargo { Slot, Stowed, next_mark }
+import ./crane { Control }
 import ./harbor { Harbor }
 import ./jobs { Job, jobs }
 import ./landing { Reading }
@@ -59,15 +60,25 @@ pub fn hanging_over(job: Job, aboard: [Stowed], offset: Int, height: Int, ticks:
   Lift.new(Job { ..job, trolley_x, cable }, aboard, ticks)
 }
 
-// Taps the crate down until the lift is over.
-pub fn tapped_down(take lift: Lift) -> Lift {
+pub fn advance(edit lift: Lift, ticks: Int) {
+  for _ in 0..ticks { lift.tick() }
+}
+
+// The ticks between presses of a key that's tapped twice a second, and of one that's held.
+const tapping = 50
+pub const holding = 3
+
+// Presses a key again and again until the lift is over.
+pub fn repeating(take lift: Lift, control: Control, ticks_between: Int) -> Lift {
   while lift.outcome is none {
-    lift.press(:lower)
-    for _ in 0..50 { lift.tick() }
+    lift.press(control)
+    advance(edit lift, ticks_between)
   }
 
   lift
 }
+
+pub fn tapped_down(take lift: Lift) -> Lift { repeating(lift, :lower, tapping) }
 
 pub fn leeway_of(job: Job, crate: Int) -> Int {
   if job.harbor.slots[crate].tier == 0 { job.harbor.leeway } else { 50 }

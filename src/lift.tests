@@ -1,7 +1,7 @@
 import math { tau }
 import ./fixtures {
-  extreme_loads, first_light, hanging_over, over_the_top, sample_job, squall, stowed_at,
-  tapped_down, three_high,
+  advance, extreme_loads, first_light, hanging_over, holding, over_the_top, repeating, sample_job,
+  squall, stowed_at, tapped_down, three_high,
 }
 import ./harbor { Harbor }
 import ./jobs { jobs }
@@ -12,40 +12,23 @@ import ./score { Score, score, stars }
 // Its mark is at 20 m, where the deck is met with 11.5 m of cable out.
 const calm_job = Job { ..first_light, harbor: Harbor { berth: 20.0, leeway: 100 } }
 
-fn Lift.wait(edit self, ticks: Int) {
-  for _ in 0..ticks { @tick() }
-}
-
-// Presses a key again and again until the lift is over.
-fn Lift.repeat(edit self, control: Control, ticks_between: Int) -> Outcome? {
-  while @outcome is none {
-    @press(control)
-    @wait(ticks_between)
-  }
-
-  @outcome
-}
-
-const tapping = 50
-const holding = 3
-
 test "tapping the crate down anywhere on the mark lands it" {
-  var lift =
-    Lift.new(Job { ..calm_job, trolley_x: each(19.0, 20.0, 21.0), cable: each(2.5, 7.0, 11.4) })
-  expect lift.repeat(:lower, tapping) == :landed
+  (trolley_x, cable) = (each(19.0, 20.0, 21.0), each(2.5, 7.0, 11.4))
+  lift = tapped_down(Lift.new(Job { ..calm_job, trolley_x, cable }))
+  expect lift.outcome == :landed
   expect lift.reading.height == 0
 }
 
 test "holding the key all the way down is too hard" {
-  var lift = Lift.new(Job { ..calm_job, trolley_x: 20.0, cable: 7.0 })
-  expect lift.repeat(:lower, holding)
+  lift = repeating(Lift.new(Job { ..calm_job, trolley_x: 20.0, cable: 7.0 }), :lower, holding)
+  expect lift.outcome
     == :bad_landing(Faults { is_off_mark: false, is_too_hard: true, is_too_sideways: false })
   expect 200 <= lift.reading.sink <= 220
 }
 
 test "a soft landing beside the mark says how far off it was" {
-  var lift = Lift.new(Job { ..calm_job, trolley_x: 18.5, cable: 9.0 })
-  expect lift.repeat(:lower, tapping)
+  lift = tapped_down(Lift.new(Job { ..calm_job, trolley_x: 18.5, cable: 9.0 }))
+  expect lift.outcome
     == :bad_landing(Faults { is_off_mark: true, is_too_hard: false, is_too_sideways: false })
   expect lift.reading.offset == -150
 }
@@ -53,8 +36,8 @@ test "a soft landing beside the mark says how far off it was" {
 test "a crate that swings onto the mark is going too fast sideways" {
   var lift = Lift.new(Job { ..calm_job, trolley_x: 19.0, cable: 11.2 })
   lift.press(:right)
-  lift.wait(130)
-  expect lift.repeat(:lower, tapping)
+  advance(edit lift, 130)
+  expect tapped_down(lift).outcome
     == :bad_landing(Faults { is_off_mark: false, is_too_hard: false, is_too_sideways: true })
 }
 
@@ -66,19 +49,19 @@ test "lowering the crate anywhere else names what it met" {
     (15.0, :hit_hull),
     (24.0, :hit_cabin),
   )
-  var lift = Lift.new(Job { ..calm_job, trolley_x: x, cable: 7.0 })
-  expect lift.repeat(:lower, tapping) == :accident(cause)
+  lift = tapped_down(Lift.new(Job { ..calm_job, trolley_x: x, cable: 7.0 }))
+  expect lift.outcome == :accident(cause)
 }
 
 test "coming at the barge from below its deck isn't a touchdown" {
-  var lift = Lift.new(Job { ..calm_job, trolley_x: 13.5, cable: 12.2 })
-  expect lift.repeat(:inch_right, 100) == :accident(:hit_hull)
+  lift = Lift.new(Job { ..calm_job, trolley_x: 13.5, cable: 12.2 })
+  expect repeating(lift, :inch_right, 100).outcome == :accident(:hit_hull)
 }
 
 test "a stack has to be cleared" {
-  var low = Lift.new(over_the_top), high = Lift.new(Job { ..over_the_top, cable: 4.0 })
-  expect low.repeat(:right, 100) == :accident(:hit_stack)
-  expect high.repeat(:right, 100) == :out_of_time
+  (low, high) = (Lift.new(over_the_top), Lift.new(Job { ..over_the_top, cable: 4.0 }))
+  expect repeating(low, :right, 100).outcome == :accident(:hit_stack)
+  expect repeating(high, :right, 100).outcome == :out_of_time
 }
 
 test "nothing stands in the way of any part of a job's mark" {
@@ -101,9 +84,9 @@ test "nothing stands in the way of any part of a job's mark" {
 
 test "a gust sets the crate swinging the way that it blows" {
   var lift = Lift.new(squall)
-  lift.wait(400)
+  advance(edit lift, 400)
   expect lift.crane.load().x == 4.5
-  lift.wait(250)
+  advance(edit lift, 250)
   expect lift.crane.load().x > 5.0
 }
 
@@ -112,7 +95,7 @@ test "a landing is judged against the barge as it moves" {
   var lift = Lift.new(Job { ..first_light, trolley_x: 20.0, cable: 11.4, harbor })
 
   // The crate hangs still, and the deck slides and rises to meet it.
-  lift.wait(100)
+  advance(edit lift, 100)
   expect lift.outcome
     == :bad_landing(Faults { is_off_mark: false, is_too_hard: false, is_too_sideways: true })
   expect lift.reading == Reading { height: 0, offset: -20, sink: 35, slide: -72 }
@@ -132,7 +115,7 @@ test "pumping the swing throws the crate" {
 
 test "time runs out on the bell" {
   var lift = Lift.new(Job { ..calm_job, trolley_x: 9.0, cable: 7.0 })
-  lift.wait(7499)
+  advance(edit lift, 7499)
   expect lift.outcome is none
   lift.tick()
   expect lift.outcome == :out_of_time
@@ -143,11 +126,11 @@ test "any play of any job comes to an end" (presses: List<(Control, u8)>) {
   for (control, count) in presses {
     for _ in 0..Int(count) / 4 {
       lift.press(control)
-      lift.wait(holding)
+      advance(edit lift, holding)
     }
   }
 
-  lift.wait(lift.ticks_left())
+  advance(edit lift, lift.ticks_left())
   expect lift.outcome is not none
 }
 

@@ -1,10 +1,10 @@
 import ./crane { Control }
-import ./fixtures { loose_moorings, squall }
+import ./fixtures { advance, loose_moorings, squall }
 import ./jobs { Job, jobs }
 
 fn wind_after(ticks: Int) -> Text {
   var lift = Lift.new(squall)
-  for _ in 0..ticks { lift.tick() }
+  advance(edit lift, ticks)
   wind_warning(lift).text.trim()
 }
 
@@ -32,7 +32,7 @@ test "each gauge has its own number, and AIM points to the mark" (
   var lift = Lift.new(Job { ..loose_moorings, trolley_x: 15.0 + F64(start) / 20.0, cable: 5.0 })
   for control in controls {
     lift.press(control)
-    for _ in 0..37 { lift.tick() }
+    advance(edit lift, 37)
     landing.Reading { height, offset, sink, slide, was_above: _ } = lift.reading
     way = if offset == 0 { "" } else if lift.crane.load().x < lift.deck().x { " →" } else { " ←" }
     expect gauges(lift).map(line => words(line)) == [

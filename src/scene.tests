@@ -1,8 +1,8 @@
 import extra/tui { Frame }
 import ./coach { advice }
 import ./fixtures {
-  first_light, hanging_over, high_up, loose_moorings, night_shift, over_the_top, sample_job,
-  stowed_at, tight_stow,
+  advance, first_light, hanging_over, high_up, loose_moorings, night_shift, over_the_top,
+  sample_job, stowed_at, tight_stow,
 }
 import ./harbor { Harbor }
 import ./jobs { Job, jobs }
@@ -242,11 +242,11 @@ test "a cue is shown whole, even in a wide swing in a small window, and only in 
   var lift = Lift.new(job), cues = 0
   for nudge in 0..8 {
     lift.press(if nudge % 2 == 0 { :left } else { :right })
-    for _ in 0..290 { lift.tick() }
+    advance(edit lift, 290)
   }
 
   for _ in 0..80 {
-    for _ in 0..10 { lift.tick() }
+    advance(edit lift, 10)
     expect lift.outcome is none
     control = advice(lift.crane, lift.deck().x) else continue
     (picture, frame) = painted(lift, columns, rows)
@@ -270,25 +270,21 @@ fn cued_control(lift: Lift) -> Control? {
   Control.all.first_where(control => text.contains(cue(control)))
 }
 
-fn Lift.wait(edit self, ticks: Int) {
-  for _ in 0..ticks { @tick() }
-}
-
 // Takes the next cue, and then leaves the controls alone for more than a swing.
 fn check_next_cue(take start: Lift, reaction: Int) {
   var lift = start
   for _ in 0..20 {
     if cued_control(lift) is some(control) {
-      lift.wait(reaction)
+      advance(edit lift, reaction)
       var ignored = copy lift
       lift.press(control)
-      lift.wait(900)
-      ignored.wait(900)
+      advance(edit lift, 900)
+      advance(edit ignored, 900)
       expect lift.outcome is none or ignored.outcome is not none
       return
     }
 
-    lift.wait(35)
+    advance(edit lift, 35)
   }
 }
 
@@ -305,7 +301,7 @@ test "taking a cue never ends a lift that would have gone on, anywhere along the
       var lift = Lift.new(Job { ..job, trolley_x: 3.0 + F64(step), cable: F64(length) / 10.0 })
       for (control, ticks) in nudges.first_items(8) {
         lift.press(control)
-        lift.wait(Int(ticks))
+        advance(edit lift, Int(ticks))
       }
 
       if lift.outcome is none { check_next_cue(lift, reaction) }
@@ -348,7 +344,7 @@ test "each stack is drawn where the crate would hit it" {
 test "in a swing, the trolley is drawn on its spot, and the dotted line under the crate" {
   var lift = Lift.new(Job { ..first_light, trolley_x: 14.0, is_coached: false })
   for _ in 0..2 { lift.press(:right) }
-  for _ in 0..100 { lift.tick() }
+  advance(edit lift, 100)
   (pivot, load) = (lift.crane.pivot(), lift.crane.load())
   expect pivot.x - load.x > 1.0
 

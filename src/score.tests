@@ -1,26 +1,17 @@
-import ./fixtures { first_light, hanging_over, sample_job, stowed_at, tapped_down }
-import ./jobs { Job, jobs }
-
-// Lowers the crate from a meter above the first job's deck, whose mark is at 20 m.
-fn lowered(trolley_x: F64, ticks_between: Int) -> Lift {
-  var lift = Lift.new(Job { ..first_light, trolley_x, cable: 10.5 })
-  while lift.outcome is none {
-    lift.press(:lower)
-    for _ in 0..ticks_between { lift.tick() }
-  }
-
-  lift
-}
+import ./fixtures { first_light, hanging_over, repeating, sample_job, stowed_at, tapped_down }
 
 test "a closer, softer or quicker landing scores more for that" {
-  quick = score(lowered(20.0, 50)) else panic("it should land")
-  slow = score(lowered(20.6, 200)) else panic("it should land")
+  (centered, wide) = (hanging_over(first_light, [], 0, 100), hanging_over(first_light, [], 60, 100))
+  quick = score(tapped_down(centered)) else panic("it should land")
+  slow = score(repeating(wide, :lower, 200)) else panic("it should land")
   expect quick.aim == 300 and slow.aim == 150
   expect slow.touch > quick.touch and quick.time > slow.time
   expect stars(quick.total()) == "★★★"
 }
 
-test "a failure scores nothing" { expect score(lowered(18.0, 50)) is none }
+test "a failure scores nothing" {
+  expect score(tapped_down(hanging_over(first_light, [], -200, 100))) is none
+}
 
 test "stars are earned at 550 and 750" {
   expect [100, 549, 550, 749, 750].map(total => stars(total).count("★")) == [1, 1, 2, 2, 3]
