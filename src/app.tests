@@ -6,6 +6,7 @@ import ./fixtures {
 import ./harbor { Harbor }
 import ./jobs { Job }
 import ./panel
+import ./readback { words }
 
 fn briefed() -> App {
   var app = App.new()
@@ -113,10 +114,6 @@ test "a landing leads to the next job, and the last one back to the list" {
   }
 
   expect app.phase is :choosing and app.best_scores.size == jobs.size
-}
-
-fn words(lines: [panel.Line]) -> List<Text> {
-  lines.map(line => line.map(run => run.text).join(""))
 }
 
 fn App.card_words(self) -> List<Text> { words(card(self)) }

@@ -2,6 +2,7 @@ import ./crane { Control }
 import ./fixtures { first_light, index_of, over_the_top }
 import ./jobs { Job }
 import ./landing { Accident }
+import ./readback { words }
 
 // A key, how many times it's pressed, and how long the player waits after each.
 type Step = (Control, Int, Duration)
@@ -27,8 +28,6 @@ fn played(job: Job, steps: [Step]) -> App {
 
   app
 }
-
-fn words(lines: [Line]) -> List<Text> { lines.map(line => line.map(run => run.text).join("")) }
 
 // In the first job, inches the crate this far out, and taps it down.
 fn lowered_after(inches: Int) -> List<Text> {

@@ -1,6 +1,7 @@
 import ./crane { Control }
 import ./fixtures { advance, loose_moorings, squall }
 import ./jobs { Job, jobs }
+import ./readback { words }
 
 fn wind_after(ticks: Int) -> Text {
   var lift = Lift.new(squall)
@@ -16,9 +17,8 @@ test "the player is warned of a gust, and of its direction" {
 }
 
 // This leaves out the padding, and the marks, which are proved.
-fn words(line: Line) -> Text {
-  text = line.map(run => run.text).join("").replace("✓", "").replace("✗", "")
-  text.words().list().join(" ")
+fn without_marks(text: Str) -> Text {
+  text.replace("✓", "").replace("✗", "").words().list().join(" ")
 }
 
 fn hundredths(number: Int) -> Text {
@@ -35,7 +35,7 @@ test "each gauge has its own number, and AIM points to the mark" (
     advance(edit lift, 37)
     landing.Reading { height, offset, sink, slide, was_above: _ } = lift.reading
     way = if offset == 0 { "" } else if lift.crane.load().x < lift.deck().x { " →" } else { " ←" }
-    expect gauges(lift).map(line => words(line)) == [
+    expect words(gauges(lift)).map(gauge => without_marks(gauge)) == [
       "AIM {hundredths(offset.abs())} m{way}",
       "HEIGHT {hundredths(height)} m",
       "DROP {hundredths(sink)}/1.00 m/s",
@@ -47,7 +47,7 @@ test "each gauge has its own number, and AIM points to the mark" (
 test "in every job, the wind blows only as shown, and after two seconds' warning" {
   var lift = Lift.new(jobs[each(0..jobs.size)]), shown = List<Text>()
   while lift.outcome is none {
-    shown.push(words(status(lift).last() else panic("the wind comes last")))
+    shown.push(words(status(lift).last_items(1))[0].trim())
     if lift.wind() != 0.0 {
       arrows = if lift.wind() > 0.0 { "→→→" } else { "←←←" }
       expect shown[lift.ticks] == "WIND {arrows} GUST"

@@ -7,26 +7,15 @@ import ./fixtures {
 import ./harbor { Harbor }
 import ./jobs { Job, jobs }
 import ./landing { Reading, judge }
+import ./readback { Cell, cells_where }
 
 // The column and row of each cell that has the crate's color.
 fn crate_cells(lift: Lift, columns: Size, rows: Size) -> List<(Int, Int)> {
   var picture = Picture.new(columns, rows), frame = Frame.new((columns, rows))
   paint_crate(edit picture, crate_as_drawn(picture, lift))
   picture.show(edit frame, false)
-
-  var cells = List<(Int, Int)>()
-  for row, runs in frame.runs() {
-    var column = 0
-    for run in runs {
-      for char in run.text.chars {
-        if run.style.color is :yellow and char != ' ' { cells.push((column, row)) }
-
-        column += 1
-      }
-    }
-  }
-
-  cells
+  cells = cells_where(frame, cell => cell.style.color is :yellow and cell.glyph != ' ')
+  cells.map(cell => (cell.column, cell.row))
 }
 
 test "the crate is drawn where it is, at the window's scale" {
@@ -42,7 +31,8 @@ test "the crate is drawn where it is, at the window's scale" {
 data Sighting { crate: Box, paint: Box, is_green: Bool, pixel_width: F64 }
 
 // Whether the left half and the right half of a cell show any of these inks.
-fn halves_with(inks: [Ink], glyph: Char, style: tui.Style) -> (Bool, Bool) {
+fn halves_with(inks: [Ink], cell: Cell) -> (Bool, Bool) {
+  (glyph, style) = (cell.glyph, cell.style)
   if not " ▘▝▀▖▌▞▛▗▚▐▜▄▙▟█".contains("{glyph}") { return (false, false) }
   is_front = inks.any(ink => ink.color() == style.color)
   is_back = inks.any(ink => ink.color() == style.background)
@@ -56,17 +46,11 @@ fn halves_with(inks: [Ink], glyph: Char, style: tui.Style) -> (Bool, Bool) {
 // since a cell with three inks in it shows only two.
 fn extent(picture: Picture, frame: Frame, inks: [Ink]) -> Box? {
   var columns = List<Int>(), rows = List<Int>()
-  for row, runs in frame.runs() {
-    var column = 0
-    for run in runs {
-      for glyph in run.text.chars {
-        (has_left, has_right) = halves_with(inks, glyph, run.style)
-        if has_left { columns.push(2 * column) }
-        if has_right { columns.push(2 * column + 1) }
-        if has_left or has_right { rows.push(2 * row) }
-        column += 1
-      }
-    }
+  for cell in cells_where(frame, cell => halves_with(inks, cell) != (false, false)) {
+    (has_left, has_right) = halves_with(inks, cell)
+    if has_left { columns.push(2 * cell.column) }
+    if has_right { columns.push(2 * cell.column + 1) }
+    rows.push(2 * cell.row)
   }
 
   Box {
@@ -195,19 +179,9 @@ test "the sling doesn't hide the end of the mark beside the crate" {
 
 // The middle of each cell that has a pointer, in meters across, and the pointer's color.
 fn pointers(picture: Picture, frame: Frame) -> List<(F64, tui.Color)> {
-  var found = List<(F64, tui.Color)>()
-  for runs in frame.runs() {
-    var column = 0
-    for run in runs {
-      for glyph in run.text.chars {
-        x = picture.view.left + F64(2 * column + 1) * picture.pixel_width
-        if glyph == '▾' { found.push((x, run.style.color)) }
-        column += 1
-      }
-    }
-  }
-
-  found
+  cells_where(frame, cell => cell.glyph == '▾').map(cell => {
+    (picture.view.left + F64(2 * cell.column + 1) * picture.pixel_width, cell.style.color)
+  })
 }
 
 test "with few colors or none, each end of the paint has a pointer, unless the crate is in its place" (
@@ -353,12 +327,8 @@ test "in a swing, the trolley is drawn on its spot, and the dotted line under th
   expect is_drawn_on(shown_at(lift, [timber, batten]), crate_at(load))
 
   (_, frame) = painted(lift, 320, 83)
-  dots = frame.runs().filter_map(runs => {
-    place = try runs.find_where(run => run.style.color == plumb_line.color())
-    tui.row_width(runs[..place])
-  })
-
-  expect not dots.is_empty() and dots.all(column => (F64(column) / 10.0).is_near(load.x, 0.11))
+  dots = cells_where(frame, cell => cell.style.color == plumb_line.color())
+  expect not dots.is_empty() and dots.all(dot => (F64(dot.column) / 10.0).is_near(load.x, 0.11))
 }
 
 type Miss = Int where -50 <= it <= 50
