@@ -6,6 +6,7 @@ import tasks
 import ./fake_screen { FakeScreen }
 import ./fixtures { three_high }
 import ./jobs { jobs }
+import ./readback { cells_where }
 
 with Stdin = FakeStdin { input: [], stays_open: true },
   ScreenIo = FakeScreen {},
@@ -400,4 +401,92 @@ test "Ctrl-C still works after a Ctrl-Z, even if the view can't be drawn" {
     },
   )
   expect 2s <= Clock.monotonic() - started < 3s
+}
+
+// The first number on the line of the screen that has `label`.
+fn Player.number_beside(edit self, label: Str) -> Int {
+  line = @screen().lines().first_where(line => line.contains(label)) else panic("it isn't shown")
+  line.words().filter_map(word => word.to_int()).first() else panic("it has no number")
+}
+
+test "the list's total starts at 0, and adds up the jobs that are finished" {
+  var player = Player.new()
+  player.type_keys("\x1b")
+  expect player.number_beside("Total") == 0
+  player.type_keys("\r")
+  player.land_first_crate()
+  player.type_keys("\x1b")
+  expect player.number_beside("Total") == 749
+
+  player.load_one_of_three()
+  player.type_keys("\r")
+  player.type_keys(right, times: 13, wait: 463ms)
+  player.type_keys(down, times: 6)
+
+  // The third crate has to clear the pile, and swings faster on its shorter cable.
+  player.type_keys("\r")
+  player.type_keys("k", times: 4)
+  player.type_keys(right, times: 13, wait: 425ms)
+  player.type_keys(down, times: 6)
+  expect player.screen().contains("3 of 3 aboard.")
+  points = player.number_beside("points")
+  player.type_keys("\x1b")
+  expect points >= 100 and player.number_beside("Total") == 749 + points
+}
+
+test "Space pauses, a nudge then does nothing, and Enter goes on from where the clock stopped" {
+  var player = Player.new()
+  player.type_keys("\r", wait: 2s)
+  player.type_keys(" ")
+  expect player.screen().contains("Paused")
+  player.type_keys(right, wait: 1s)
+  player.type_keys("\r", wait: 1s)
+  expect not player.screen().contains("╭")
+  expect player.screen().contains("TIME 72.0  SWING  0.0 m")
+  expect player.screen().contains("AIM ✗11.00 m")
+}
+
+test "twenty presses of ↑ in the same instant raise the crate only 1.20 m" {
+  var player = Player.new()
+  player.type_keys("\r")
+  player.type_keys("\x1b[A".repeat(20), wait: 4s)
+  expect player.app.lift.crane.is_idle() and player.app.lift.crane.cable() == 5.8
+  expect player.screen().contains("HEIGHT  5.70 m")
+}
+
+test "twenty presses of → in the same instant move the trolley 2 m, just as two do" {
+  var player = Player.new()
+  player.type_keys("\r")
+  player.type_keys(right.repeat(each(2, 20)), wait: 4s)
+  expect player.app.lift.crane.is_idle() and player.app.lift.crane.pivot().x == 11.0
+}
+
+// The column and row of each cell that has a streak of wind.
+fn Player.streaks(edit self) -> List<(Int, Int)> {
+  cells = cells_where(@frame(), cell => cell.style.color == tui.Color.rgb(0xc4, 0xd0, 0xdc))
+  cells.map(cell => (cell.column, cell.row))
+}
+
+test "in Squall, the streaks in the sky go the way that WIND shows, and there are none in a calm" {
+  (time, shown, way) = each((5500ms, "→→→ GUST", 1), (16500ms, "←←← GUST", -1), (19s, "calm", 0))
+  var player = Player.new()
+  player.type_keys("\x1b")
+  player.type_keys("jjj\r\r", wait: time)
+  expect player.screen().contains("Squall") and player.screen().contains("WIND {shown}")
+  before = player.streaks()
+  expect before.is_empty() == (way == 0)
+
+  // They go four columns in this time, though some pass behind things.
+  player.type_keys("", wait: 100ms)
+  after = player.streaks()
+  expect 4 * before.count(((column, row)) => after.has((column + 4 * way, row))) >= 3 * before.size
+}
+
+test "a window of 40 by 12 or 40 by 10 still shows a pause, and why a crate was lost" {
+  var player = Player.new(40, each(12, 10))
+  player.type_keys("\rp")
+  expect player.screen().contains("Paused") and player.screen().contains("Press p to go on.")
+  player.type_keys("p")
+  player.type_keys(down, times: 14)
+  expect player.screen().contains("Crate lost") and player.screen().contains("It hit the quay.")
 }
