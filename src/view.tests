@@ -253,15 +253,22 @@ test "Three High's briefing gives the limit on lean, and all of it shows at 80 b
 // the whole harbor, which is nearly all that a frame costs.
 fn count_passes(edit app: App) -> Int {
   var passes = 0
-  tasks.cancel_when(
-    () => with ScreenIo = keyboard.Relay {} {
-      _ = tasks.limit_waits(2s, () => ui.run_without_undo((edit provider) => {
-        passes += 1
-        with ui.View = edit provider { show(edit app, true) }
-      }))
-    },
-    keyboard.listen,
-  )
+
+  // An inbox is closed for good once its listener is canceled, so each run needs its own.
+  with Keyboard = keyboard.Inbox.new() {
+    tasks.cancel_when(
+      () => with ScreenIo = keyboard.Relay {} {
+        _ = tasks.limit_waits(2s, () => ui.run_without_undo((edit provider) => {
+          passes += 1
+          with ui.View = edit provider { show(edit app, true) }
+        }))
+      },
+      keyboard.listen,
+    )
+  }
+
+  // It ran for the whole time.
+  expect passes >= 2000 / frame_time.ms()
   passes
 }
 
