@@ -2,8 +2,7 @@
 // the view got to them, a window that's slow to draw would bunch them up, and change the outcome.
 import screen_io { ScreenIo }
 import tasks
-import extra/tui { Event }
-import ./keys { Decoder, ctrl_c, ctrl_z }
+import ./keys { Decoder, Keystroke }
 
 const max_read_bytes = 4096
 
@@ -11,7 +10,7 @@ const max_read_bytes = 4096
 const report_period = 500ms
 
 // What was typed at `time`, which counts from the start of the game. It may be nothing.
-pub data Arrival { event: Event?, time: Duration }
+pub data Arrival { keystroke: Keystroke?, time: Duration }
 
 // `unread` has Ctrl-C and Ctrl-Z as bytes, for term_ui to act on. It gets no other keys, because it
 // paints the view again for each one, and would fall further and further behind a held key.
@@ -39,14 +38,13 @@ pub fn Inbox.new() -> Inbox {
 }
 
 // The clock is read under the lock, here and below, so no key is older than a frame that missed it.
-pub fn Inbox.add(edit self, take event: Event?) {
-  if event is some(:key(:char('c'), :ctrl)) { @unread.push(ctrl_c) }
-  if event is some(:key(:char('z'), :ctrl)) {
-    @unread.push(ctrl_z)
-    @is_suspended = true
+pub fn Inbox.add(edit self, take keystroke: Keystroke?) {
+  if keystroke is some(:interrupt(interrupt)) {
+    @unread.push(interrupt.byte)
+    @is_suspended = interrupt is :ctrl_z
   }
 
-  @arrivals.push(Arrival { event, time: Clock.monotonic() - @started })
+  @arrivals.push(Arrival { keystroke, time: Clock.monotonic() - @started })
   if @has_input() { @changed.wake_all() }
 }
 
@@ -84,16 +82,16 @@ pub fn listen() {
   var decoder = Decoder.new()
   loop {
     timeout = decoder.timeout() else report_period
-    events = match tasks.limit_waits(timeout, () => ScreenIo.read(max_read_bytes)) {
+    keystrokes = match tasks.limit_waits(timeout, () => ScreenIo.read(max_read_bytes)) {
       :bytes(bytes) => decoder.read(bytes)
       :timed_out => decoder.give_up()
       :closed | :canceled | :malformed => return Keyboard.close()
     }
 
-    if events.is_empty() { Keyboard.add(none) }
-    for event in events {
-      Keyboard.add(event)
-      if event is :key(:char('c'), :ctrl) { return }
+    if keystrokes.is_empty() { Keyboard.add(none) }
+    for keystroke in keystrokes {
+      Keyboard.add(keystroke)
+      if keystroke is :interrupt(:ctrl_c) { return }
 
       // A key that was taken between Ctrl-Z and the game's return could set the clock going unseen.
       if not Keyboard.changes().wait_until(test: () => Keyboard.is_on_screen()) { return }

@@ -1,19 +1,21 @@
 import sim
 import system { FakeStdin }
+import extra/tui
 import ./fake_screen { FakeScreen }
+import ./keys { Interrupt }
 
 with Stdin = FakeStdin { input: [], stays_open: true },
   ScreenIo = FakeScreen {},
   Keyboard = Inbox.new()
 
 // Listens for this long, and returns the keys that were heard. What the game has no use for is left
-// out, which is a key that has Alt in its own sequence, or bytes that aren't a key.
-fn keys_heard(length: Duration) -> List<Event> {
+// out, which is a key that has Alt in its own sequence.
+fn keys_heard(length: Duration) -> List<Keystroke> {
   sim.set_max_delay(0s)
   tasks.limit_waits(length, listen)
   (arrivals, _) = Keyboard.take_arrivals()
-  events = arrivals.filter_map(arrival => arrival.event)
-  events.filter(event => event is :key(_, :plain | :shift | :ctrl))
+  keystrokes = arrivals.filter_map(arrival => arrival.keystroke)
+  keystrokes.filter(keystroke => keystroke is :key(_, :plain | :shift | :ctrl) | :interrupt(_))
 }
 
 table Sample | sent: Str   | key: tui.Key | mods: tui.Mods {
@@ -34,7 +36,7 @@ data Press { sample: Sample, has_alt: Bool, gaps: [Milliseconds; 7] }
 test "every key is heard once and in order, with up to 0.15 s between bytes" (
   presses: List<Press>,
 ) {
-  var time = 0s, expected = List<Event>()
+  var time = 0s, expected = List<Keystroke>()
   for press in presses {
     // Alt-Esc is the same bytes as Esc twice.
     is_escape = press.sample is :escape
@@ -70,17 +72,17 @@ test "Ctrl-C and Ctrl-Z work at once, whatever key is unfinished" (
   before: List<Fragment>,
   gap: u8,
 ) {
-  (byte, letter): (u8, Char) = each((ctrl_c, 'c'), (ctrl_z, 'z'))
+  (byte, interrupt): (u8, Interrupt) = each((3, :ctrl_c), (26, :ctrl_z))
   for fragment in before { Stdin.input.extend(fragment.sent) }
   Stdin.after(1ms * Int(gap), [byte])
-  expect keys_heard(1ms * Int(gap) + 1ms).last() == Event.key(:char(letter), :ctrl)
+  expect keys_heard(1ms * Int(gap) + 1ms).last() == Keystroke.interrupt(interrupt)
   expect Keyboard.take_input(max_read_bytes) == [byte]
 }
 
 test "what's pasted isn't keys, but a paste that never ends can't shut out Ctrl-C" {
   Stdin.input.extend("\x1b[200~ry]q\x03\x1a\x1b[201~l\x1b[200~ry")
-  Stdin.after(1s, [ctrl_c])
-  expect keys_heard(2s) == [:key(:char('l'), :plain), :key(:char('c'), :ctrl)]
+  Stdin.after(1s, "\x03")
+  expect keys_heard(2s) == [:key(:char('l'), :plain), :interrupt(:ctrl_c)]
 }
 
 test "a terminal's reply isn't keys, though it begins as Alt-] does" {

@@ -1,9 +1,14 @@
 // Turns a terminal's bytes into keys. Esc is a key, but its byte also begins an arrow, and comes
 // before any key that has Alt held, so only what follows it can say which it was.
-import extra/tui { Event, InputParser }
+import extra/tui { Event, InputParser, Key, Mods }
 
-pub const ctrl_c: u8 = 3
-pub const ctrl_z: u8 = 26
+// The keys that take the game off the screen. They always work, even in the middle of another key.
+pub table Interrupt | byte: u8 | letter: Char {
+  ctrl_c            | 3        | 'c'
+  ctrl_z            | 26       | 'z'
+}
+
+pub type Keystroke = key(Key, Mods) | interrupt(Interrupt)
 
 // The bytes of one key may come this far apart, as on a poor connection.
 const max_byte_gap = 150ms
@@ -12,7 +17,7 @@ const max_byte_gap = 150ms
 const max_sequence_bytes = 4096
 
 // `has_escape` is true while the last key was an Esc, which may yet turn out to be Alt.
-pub type Decoder { parser: InputParser, has_escape: Bool = false, decoded: List<Event> = [] }
+pub type Decoder { parser: InputParser, has_escape: Bool = false, decoded: List<Keystroke> = [] }
 
 pub fn Decoder.new() -> Decoder { Decoder { parser: InputParser.new(max_sequence_bytes) } }
 
@@ -23,13 +28,10 @@ pub fn Decoder.timeout(self) -> Duration? {
 }
 
 // Returns the keys that these bytes finish.
-pub fn Decoder.read(edit self, bytes: [u8]) -> List<Event> {
+pub fn Decoder.read(edit self, bytes: [u8]) -> List<Keystroke> {
   for at, byte in bytes {
-    // These are never part of another key. One that comes by itself was typed, so it's not part of
-    // a paste either, whose end may have been lost.
-    if byte == ctrl_c or byte == ctrl_z {
-      @cut_short()
-      if bytes.size == 1 { @parser = InputParser.new(max_sequence_bytes) }
+    if Interrupt.all.any(interrupt => interrupt.byte == byte) {
+      @make_way(is_alone: bytes.size == 1)
     }
 
     @parser.push([byte])
@@ -43,11 +45,18 @@ pub fn Decoder.read(edit self, bytes: [u8]) -> List<Event> {
 }
 
 // Returns the keys that were waiting for more bytes, now that none have come.
-pub fn Decoder.give_up(edit self) -> List<Event> {
+pub fn Decoder.give_up(edit self) -> List<Keystroke> {
   @cut_short()
   if @has_escape { @decoded.push(:key(:escape, :plain)) }
   @has_escape = false
   replace(edit @decoded, [])
+}
+
+// Keeps the parser from taking an interrupt's byte for part of another key. One that comes alone
+// was typed, so it's not part of a paste either, whose end may have been lost.
+fn Decoder.make_way(edit self, is_alone: Bool) {
+  @cut_short()
+  if is_alone { @parser = InputParser.new(max_sequence_bytes) }
 }
 
 // Takes the bytes of any unfinished key as they are.
@@ -58,13 +67,21 @@ fn Decoder.cut_short(edit self) {
 
 fn Decoder.decode(edit self) {
   while @parser.next_without_alt() is some(event) {
-    counts = match event {
-      :key(:char('c' | 'z'), :ctrl) => true
-      :key(:escape, :plain) => @has_escape  // The Esc before this one wasn't Alt after all.
-      else => not @has_escape
+    follows_escape = replace(edit @has_escape, event is :key(:escape, :plain))
+    keystroke = keystroke_for(event) else continue
+    counts = match keystroke {
+      :interrupt(_) => true
+      :key(:escape, :plain) => follows_escape  // The Esc before this one wasn't Alt after all.
+      :key(_, _) => not follows_escape
     }
 
-    @has_escape = event is :key(:escape, :plain)
-    if counts { @decoded.push(event) }
+    if counts { @decoded.push(keystroke) }
   }
+}
+
+// Pasted text, a terminal's reply and the like aren't keys.
+fn keystroke_for(event: Event) -> Keystroke? {
+  :key(key, mods) = event else return none
+  interrupt = Interrupt.all.first_where(each => mods is :ctrl and key == :char(each.letter))
+  if interrupt is some(found) { :interrupt(found) } else { :key(key, mods) }
 }

@@ -5,6 +5,7 @@ import ./app { App, Command }
 import ./cards { card }
 import ./effects
 import ./keyboard { Keyboard }
+import ./keys { Keystroke }
 import ./panel
 import ./picture { Picture }
 import ./scene
@@ -30,17 +31,17 @@ fn play(edit app: App) {
   (arrivals, now) = Keyboard.take_arrivals()
   for arrival in arrivals {
     app.catch_up(arrival.time)
-    if arrival.event is some(event) { handle_event(edit app, event, arrival.time) }
+    if arrival.keystroke is some(keystroke) { handle_key(edit app, keystroke, arrival.time) }
   }
 
   app.catch_up(now)
   if app.has_quit { ui.quit() }
 }
 
-fn handle_event(edit app: App, event: tui.Event, time: Duration) {
-  if event is :key(:char('l'), :ctrl) { ui.repaint() }
-  if event is :key(:char('z'), :ctrl) { app.handle(:suspend, time) }
-  :key(pressed, :plain | :shift) = event else return
+fn handle_key(edit app: App, keystroke: Keystroke, time: Duration) {
+  if keystroke is :key(:char('l'), :ctrl) { ui.repaint() }
+  if keystroke is :interrupt(:ctrl_z) { app.handle(:suspend, time) }
+  :key(pressed, :plain | :shift) = keystroke else return
   key: Key = if pressed is :char(letter) { :char(letter.lower_ascii()) } else { pressed }
   if command_for(key) is some(command) { app.handle(command, time) }
 }
