@@ -6,7 +6,8 @@ import ./keys { Interrupt }
 
 with Stdin = FakeStdin { input: [], stays_open: true },
   ScreenIo = FakeScreen {},
-  Keyboard = Inbox.new()
+  Keyboard = Inbox.new(),
+  Interrupts = interrupts.Mailbox.new()
 
 // Listens for this long, and returns the keys that were heard. What the game has no use for is left
 // out, which is a key that has Alt in its own sequence.
@@ -76,7 +77,7 @@ test "Ctrl-C and Ctrl-Z work at once, whatever key is unfinished" (
   for fragment in before { Stdin.input.extend(fragment.sent) }
   Stdin.after(1ms * Int(gap), [byte])
   expect keys_heard(1ms * Int(gap) + 1ms).last() == Keystroke.interrupt(interrupt)
-  expect Keyboard.take_input(max_read_bytes) == [byte]
+  with ScreenIo = interrupts.Relay {} { expect ScreenIo.read(max_read_bytes) == :bytes([byte]) }
 }
 
 test "what's pasted isn't keys, but a paste that never ends can't shut out Ctrl-C" {

@@ -8,6 +8,7 @@ import screen_io { ScreenIo }
 import terminal
 import extra/term_ui as ui
 import ./app { App }
+import ./interrupts { Interrupts }
 import ./keyboard { Keyboard }
 import ./view
 
@@ -30,10 +31,10 @@ fn run_view() -> ui.Ending {
 type ViewEnded { ending: ui.Ending }
 
 fn run_view_and_keyboard() -> ui.Ending {
-  with Keyboard = keyboard.Inbox.new() {
+  with Keyboard = keyboard.Inbox.new(), Interrupts = interrupts.Mailbox.new() {
     cores.each(2, core => {
       if core == 0 {
-        with ScreenIo = keyboard.Relay {} { fail ViewEnded { ending: run_view() } }
+        with ScreenIo = interrupts.Relay {} { fail ViewEnded { ending: run_view() } }
       }
 
       keyboard.listen()

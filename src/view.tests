@@ -5,12 +5,14 @@ import system { FakeStdin }
 import tasks
 import ./fake_screen { FakeScreen }
 import ./fixtures { three_high }
+import ./interrupts { Interrupts }
 import ./jobs { jobs }
 import ./readback { cells_where }
 
 with Stdin = FakeStdin { input: [], stays_open: true },
   ScreenIo = FakeScreen {},
-  Keyboard = keyboard.Inbox.new()
+  Keyboard = keyboard.Inbox.new(),
+  Interrupts = interrupts.Mailbox.new()
 
 const down = "\x1b[B"
 const left = "\x1b[D"
@@ -254,10 +256,10 @@ test "Three High's briefing gives the limit on lean, and all of it shows at 80 b
 fn count_passes(edit app: App) -> Int {
   var passes = 0
 
-  // An inbox is closed for good once its listener is canceled, so each run needs its own.
-  with Keyboard = keyboard.Inbox.new() {
+  // A mailbox is closed for good once its listener is canceled, so each run needs its own.
+  with Interrupts = interrupts.Mailbox.new() {
     tasks.cancel_when(
-      () => with ScreenIo = keyboard.Relay {} {
+      () => with ScreenIo = interrupts.Relay {} {
         _ = tasks.limit_waits(2s, () => ui.run_without_undo((edit provider) => {
           passes += 1
           with ui.View = edit provider { show(edit app, true) }
@@ -396,7 +398,7 @@ test "Ctrl-C still works after a Ctrl-Z, even if the view can't be drawn" {
   var app = App.new()
   started = Clock.monotonic()
   tasks.cancel_when(
-    () => with ScreenIo = keyboard.Relay {} {
+    () => with ScreenIo = interrupts.Relay {} {
       _ = tasks.limit_waits(
         10s,
         () => ui.run(edit app, (edit _draft, edit _provider) => panic("a bug")),
