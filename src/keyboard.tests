@@ -1,6 +1,5 @@
 import sim
 import system { FakeStdin }
-import extra/tui
 import ./fake_screen { FakeScreen }
 import ./keys { Interrupt }
 

@@ -1,11 +1,10 @@
-// How the screen is put together, and what each key does.
+// How the screen is put together.
 import extra/term_ui as ui
-import extra/tui { Frame, Key }
-import ./app { App, Command }
+import extra/tui { Frame }
+import ./app { App }
 import ./cards { card }
 import ./effects
-import ./keyboard { Keyboard }
-import ./keys { Keystroke }
+import ./keyboard
 import ./panel
 import ./picture { Picture }
 import ./scene
@@ -15,54 +14,16 @@ const frame_time = 33ms
 // This runs several times for each frame, so the state changes only inside a handler. Only `draw`
 // sees the window's size, and it can't change the game.
 pub fn show(edit app: App, has_rich_color: Bool) {
-  if ui.every("frame", frame_time) { play(edit app) }
+  if ui.every("frame", frame_time) { keyboard.play(edit app) }
 
-  // Only Ctrl-C and Ctrl-Z come this way, and the keys that were typed before them count first.
+  // term_ui is about to act on Ctrl-C or Ctrl-Z, but the keys that were typed earlier count first.
+  // If one of them quits, returning true drops the interrupt, so that the game exits normally.
   ui.intercept_keys(_ => {
-    play(edit app)
+    keyboard.play(edit app)
     app.has_quit
   })
 
   ui.canvas((edit frame) => draw(edit frame, app, has_rich_color))
-}
-
-// Brings the game up to now, with each key at the time that it arrived.
-fn play(edit app: App) {
-  (arrivals, now) = Keyboard.take_arrivals()
-  for arrival in arrivals {
-    app.catch_up(arrival.time)
-    if arrival.keystroke is some(keystroke) { handle_key(edit app, keystroke, arrival.time) }
-  }
-
-  app.catch_up(now)
-  if app.has_quit { ui.quit() }
-}
-
-fn handle_key(edit app: App, keystroke: Keystroke, time: Duration) {
-  if keystroke is :key(:char('l'), :ctrl) { ui.repaint() }
-  if keystroke is :interrupt(:ctrl_z) { app.handle(:suspend, time) }
-  :key(pressed, :plain | :shift) = keystroke else return
-  key: Key = if pressed is :char(letter) { :char(letter.lower_ascii()) } else { pressed }
-  if command_for(key) is some(command) { app.handle(command, time) }
-}
-
-fn command_for(key: Key) -> Command? {
-  match key {
-    :left | :char('h') => :move(:left)
-    :right | :char('l') => :move(:right)
-    :up | :char('k') => :move(:raise)
-    :down | :char('j') => :move(:lower)
-    :char('z') => :move(:inch_left)
-    :char('x') => :move(:inch_right)
-    :enter => :confirm
-    :char('p' | ' ') => :pause
-    :escape => :back
-    :char('r') => :retry
-    :char('q') => :quit
-    :char('y') => :yes
-    :char('n') => :no
-    else => none
-  }
 }
 
 const list_keys: List<(Text, Text)> = [("↑↓", "choose a job"), ("Enter", "start"), ("q", "quit")]

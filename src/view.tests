@@ -7,6 +7,7 @@ import ./fake_screen { FakeScreen }
 import ./fixtures { three_high }
 import ./interrupts { Interrupts }
 import ./jobs { jobs }
+import ./keyboard { Keyboard }
 import ./readback { cells_where }
 
 with Stdin = FakeStdin { input: [], stays_open: true },
