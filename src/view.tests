@@ -1,4 +1,3 @@
-// A Session runs the view with no terminal, and the real keyboard listens to a fake one.
 import screen_io { ScreenIo }
 import sim
 import system { FakeStdin }
@@ -8,6 +7,7 @@ import ./fixtures { three_high }
 import ./interrupts { Interrupts }
 import ./jobs { jobs }
 import ./keyboard { Keyboard }
+import ./player { Player, down, left, right, up }
 import ./readback { cells_where }
 
 with Stdin = FakeStdin { input: [], stays_open: true },
@@ -15,43 +15,11 @@ with Stdin = FakeStdin { input: [], stays_open: true },
   Keyboard = keyboard.Inbox.new(),
   Interrupts = interrupts.Mailbox.new()
 
-const down = "\x1b[B"
-const left = "\x1b[D"
-const right = "\x1b[C"
-
-type Player { app: App, session: ui.Session }
-
-// Starts at the first job's briefing.
-fn Player.new(columns: Int = 80, rows: Int = 24) -> Player {
-  sim.set_max_delay(0s)
-  var player = Player { app: App.new(), session: ui.Session.new((columns, rows)) }
-  _ = player.frame()
-  player.type_keys("\r")
-  player
-}
-
-fn Player.frame(edit self) -> Frame {
-  edit app = @app
-  @session.render((edit provider) => with ui.View = edit provider { show(edit app, true) })
-}
-
-fn Player.screen(edit self) -> Text { @frame().text() }
-
-// Types the keys this many times, and waits after each. No frame is drawn during a wait.
-fn Player.type_keys(edit self, keys: Str, times: Int = 1, wait: Duration = 500ms) {
-  for _ in 0..times {
-    Stdin.input.extend(keys)
-    tasks.cancel_when(() => { _ = tasks.sleep(wait) }, keyboard.listen)
-    @session.advance(wait)
-    _ = @frame()
-  }
-}
-
 test "each key moves the crane its own way" {
   (keys, x, cable) = each(
     (right, 10.0, 7.0),
     (left, 8.0, 7.0),
-    ("\x1b[A", 9.0, 6.65),
+    (up, 9.0, 6.65),
     (down, 9.0, 7.35),
     ("lj", 10.0, 7.35),
     ("hk", 8.0, 6.65),
@@ -123,12 +91,6 @@ test "the cue shows when a second nudge will calm the swing" {
   player.type_keys("", wait: 250ms)
   player.type_keys(right, wait: 2s)
   expect player.app.lift.crane.swing.reach(7.0) < 0.3
-}
-
-// Does the first job. Nudges that are spread evenly over a whole swing cancel each other.
-fn Player.land_first_crate(edit self) {
-  @type_keys(right, times: 11, wait: 480ms)
-  @type_keys(down, times: 14)
 }
 
 // The key that the screen is asking for, as a player would read it.
@@ -214,14 +176,6 @@ test "the list keeps the chosen job, the total and the keys in view, and shows w
   }
 }
 
-// Goes from the first job to Three High, and lands its first crate.
-fn Player.load_one_of_three(edit self) {
-  @type_keys("\x1b")
-  @type_keys("kk\r")
-  @type_keys(right, times: 13, wait: 463ms)
-  @type_keys(down, times: 10)
-}
-
 test "with a crate aboard, Esc and r ask first, and n and y answer" {
   var player = Player.new()
   player.load_one_of_three()
@@ -238,7 +192,7 @@ test "with a crate aboard, Esc and r ask first, and n and y answer" {
 test "at 40 by 12, going up from the first job shows Last Boat and the total" {
   var player = Player.new(40, 12)
   player.type_keys("\x1b")
-  player.type_keys("\x1b[A")
+  player.type_keys(up)
   expect player.screen().contains("▸ Last Boat") and player.screen().contains("Total")
 }
 
@@ -459,7 +413,7 @@ test "Space pauses, a nudge then does nothing, and Enter goes on from where the 
 test "twenty presses of ↑ in the same instant raise the crate only 1.20 m" {
   var player = Player.new()
   player.type_keys("\r")
-  player.type_keys("\x1b[A".repeat(20), wait: 4s)
+  player.type_keys(up.repeat(20), wait: 4s)
   expect player.app.lift.crane.is_idle() and player.app.lift.crane.cable() == 5.8
   expect player.screen().contains("HEIGHT  5.70 m")
 }
