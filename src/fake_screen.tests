@@ -1,8 +1,9 @@
-// A screen of 80 by 3 that shows nothing, and reads its keys from the test's standard input.
+// Stand-ins for the screen.
 import colors
 import screen_io { ScreenIo }
 import tasks
 
+// A screen of 80 by 3 that shows nothing, and reads its keys from the test's standard input.
 pub data FakeScreen {}
 
 pub FakeScreen is ScreenIo {
@@ -26,5 +27,17 @@ pub FakeScreen is ScreenIo {
       :timed_out => :timed_out
       else => :canceled
     }
+  }
+}
+
+// A terminal that takes this long over each frame.
+pub data SlowTerminal { frame_time: Duration }
+
+pub SlowTerminal is Stdout {
+  forward write, flush
+
+  fn write_unbuffered(self, data: [u8], more_ms: Int) -> Stdout.write_unbuffered {
+    _ = tasks.sleep(@frame_time)
+    Stdout.write_unbuffered(data, more_ms)
   }
 }

@@ -9,7 +9,7 @@ import ./panel
 import ./picture { Picture }
 import ./scene
 
-const frame_time = 33ms
+pub const frame_time = 33ms
 
 // This runs several times for each frame, so the state changes only inside a handler. Only `draw`
 // sees the window's size, and it can't change the game.

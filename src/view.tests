@@ -1,7 +1,5 @@
 import screen_io { ScreenIo }
-import sim
 import system { FakeStdin }
-import tasks
 import ./fake_screen { FakeScreen }
 import ./fixtures { three_high }
 import ./interrupts { Interrupts }
@@ -14,22 +12,6 @@ with Stdin = FakeStdin { input: [], stays_open: true },
   ScreenIo = FakeScreen {},
   Keyboard = keyboard.Inbox.new(),
   Interrupts = interrupts.Mailbox.new()
-
-test "each key moves the crane its own way" {
-  (keys, x, cable) = each(
-    (right, 10.0, 7.0),
-    (left, 8.0, 7.0),
-    (up, 9.0, 6.65),
-    (down, 9.0, 7.35),
-    ("lj", 10.0, 7.35),
-    ("hk", 8.0, 6.65),
-    ("z", 8.75, 7.0),
-    ("X", 9.25, 7.0),
-  )
-  var player = Player.new()
-  player.type_keys(keys, wait: 2s)
-  expect player.app.lift.crane.pivot().x == x and player.app.lift.crane.cable() == cable
-}
 
 test "a failure says what went wrong, and r starts again" {
   var player = Player.new()
@@ -149,17 +131,6 @@ test "Esc goes back to the list of jobs, which shows the best scores" {
   expect player.screen().contains("▸ Over the Top     ☆☆☆    -")
 }
 
-test "a frame that takes seconds doesn't pause the game, but a suspension does" {
-  var player = Player.new()
-  player.type_keys(right, wait: 5s)
-  expect player.app.phase is :running and player.app.lift.ticks == 500
-
-  // Nothing runs while the program is suspended, not even the keyboard's core.
-  _ = tasks.sleep(5s)
-  player.type_keys(right)
-  expect player.app.phase is :paused and player.app.lift.ticks == 500
-}
-
 test "the list keeps the chosen job, the total and the keys in view, and shows which way it goes on" {
   (columns, rows) = (each(40, 80), each(8, 12, 13, 14, 24))
   var player = Player.new(columns, rows)
@@ -206,113 +177,6 @@ test "Three High's briefing gives the limit on lean, and all of it shows at 80 b
   for part in ["0.60 m", "╰", "TIME 130.0", "AIM ", "SIDE "] { expect screen.contains(part) }
 }
 
-// Runs the view in term_ui's own loop for two seconds, and counts its passes. Each one may paint
-// the whole harbor, which is nearly all that a frame costs.
-fn count_passes(edit app: App) -> Int {
-  var passes = 0
-
-  // A mailbox is closed for good once its listener is canceled, so each run needs its own.
-  with Interrupts = interrupts.Mailbox.new() {
-    tasks.cancel_when(
-      () => with ScreenIo = interrupts.Relay {} {
-        _ = tasks.limit_waits(2s, () => ui.run_without_undo((edit provider) => {
-          passes += 1
-          with ui.View = edit provider { show(edit app, true) }
-        }))
-      },
-      keyboard.listen,
-    )
-  }
-
-  // It ran for the whole time.
-  expect passes >= 2000 / frame_time.ms()
-  passes
-}
-
-// Any input but the keys that end the program or take it off the screen.
-type Typed = List<u8> where 0 < it.size <= 6 and not it.any(byte => byte is 3 | 26 | 'q' | 'Q')
-
-test "no keys, however fast they come, make the view paint more often" (keys: Typed, gap: u8) {
-  sim.set_max_delay(0s)
-  var app = App.new()
-  idle = count_passes(edit app)
-  for repeat in 0..100 { Stdin.after((Int(gap) % 16) * repeat * 1ms, keys) }
-  expect count_passes(edit app) <= idle
-}
-
-test "keys with Alt leave a lift running on the same clock" {
-  var player = Player.new()
-  player.type_keys("\r")
-  for key in ["b", "l", "r", "q", "\r", "\x7f", right, "[1;3C"] { player.type_keys("\x1b{key}") }
-  expect player.app.phase is :running and not player.session.has_quit()
-  expect player.screen().contains("TIME 70.5  SWING  0.0 m") and player.screen().contains("11.00 m")
-}
-
-test "Alt-y neither asks a question nor answers one" {
-  var player = Player.new()
-  player.load_one_of_three()
-  player.type_keys("\r\r")
-  player.type_keys("\x1by")
-  expect player.app.phase is :running and player.screen().contains("CRATE 2/3")
-  player.type_keys("\x1b")
-  player.type_keys("\x1by")
-  expect player.screen().contains("Leave this job?")
-  player.type_keys("y")
-  expect player.screen().contains("DOCKSIDE CRANE")
-}
-
-// Plays Three High's first crate, and goes on to each stage of the game in turn.
-fn at_each_stage() -> Player {
-  var player = Player.new(80, 3)
-  player.load_one_of_three()
-
-  // The landing's card, the next crate, its swing, a pause, two questions, a briefing and the list.
-  stage: List<Text> = each([], ["\r"], ["\rl"], ["\rlp"], ["\rlr"], ["\x1b"], ["ry"], ["\x1b", "y"])
-  for keys in stage { player.type_keys(keys) }
-  player
-}
-
-// What a terminal sends for each key but Esc, Ctrl-C and Ctrl-Z.
-fn ordinary_keys() -> List<Text> {
-  var keys: List<Text> = ["é", "\x1bOP", "\x1bOM", "\x1b[3~", "\x1b[E"]
-  for arrow in ["A", "B", "C", "D"] {
-    for prefix in ["[", "O", "[1;2"] { keys.push("\x1b{prefix}{arrow}") }
-  }
-
-  for code in 0..128 {
-    if code is not 3 | 26 | 27 { keys.push("{Char(u8(code))}") }
-  }
-
-  keys
-}
-
-test "at every stage, any key with Alt is the same as no key" {
-  var player = at_each_stage(), untouched = copy player.app
-  for key in ordinary_keys() {
-    player.type_keys("\x1b{key}", wait: 200ms)
-    untouched.catch_up(player.app.clock)
-    expect player.app == untouched and not player.session.has_quit()
-  }
-}
-
-test "an arrow whose two parts come 0.10 s apart is one nudge" {
-  cut = each(1, 2)
-  var player = Player.new()
-  player.type_keys("\r")
-  Stdin.after(100ms, right[cut..])
-  player.type_keys(right[..cut], wait: 2s)
-  expect player.app.phase is :running and player.app.lift.crane.pivot().x == 10.0
-}
-
-test "Esc shows the list within 0.3 s, whether it's pressed once or twice, or is still held" {
-  (repeats, gap) = each((0, 0ms), (1, 50ms), (30, 33ms))
-  var player = Player.new()
-  player.type_keys("\r")
-  for repeat in 1..=repeats { Stdin.after(gap * repeat, "\x1b") }
-  player.type_keys("\x1b", wait: 300ms - frame_time)
-  expect player.screen().contains("DOCKSIDE CRANE")
-}
-
 test "with a crate aboard, q asks first and stops the clock, and only y quits" {
   var player = Player.new()
   player.load_one_of_three()
@@ -346,27 +210,6 @@ test "q quits at once in the list, in First Light and in Three High with no crat
   expect player.session.has_quit()
 }
 
-test "Ctrl-C still works after a Ctrl-Z, even if the view can't be drawn" {
-  sim.allow_panics(10)
-  Stdin.after(1s, "\x1a")
-  Stdin.after(2s, "\x03")
-  var app = App.new()
-  started = Clock.monotonic()
-  tasks.cancel_when(
-    () => with ScreenIo = interrupts.Relay {} {
-      _ = tasks.limit_waits(
-        10s,
-        () => ui.run(edit app, (edit _draft, edit _provider) => panic("a bug")),
-      )
-    },
-    () => {
-      keyboard.listen()
-      _ = tasks.sleep(forever)
-    },
-  )
-  expect 2s <= Clock.monotonic() - started < 3s
-}
-
 // The first number on the line of the screen that has `label`.
 fn Player.number_beside(edit self, label: Str) -> Int {
   line = @screen().lines().first_where(line => line.contains(label)) else panic("it isn't shown")
@@ -396,33 +239,6 @@ test "the list's total starts at 0, and adds up the jobs that are finished" {
   points = player.number_beside("points")
   player.type_keys("\x1b")
   expect points >= 100 and player.number_beside("Total") == 749 + points
-}
-
-test "Space pauses, a nudge then does nothing, and Enter goes on from where the clock stopped" {
-  var player = Player.new()
-  player.type_keys("\r", wait: 2s)
-  player.type_keys(" ")
-  expect player.screen().contains("Paused")
-  player.type_keys(right, wait: 1s)
-  player.type_keys("\r", wait: 1s)
-  expect not player.screen().contains("╭")
-  expect player.screen().contains("TIME 72.0  SWING  0.0 m")
-  expect player.screen().contains("AIM ✗11.00 m")
-}
-
-test "twenty presses of ↑ in the same instant raise the crate only 1.20 m" {
-  var player = Player.new()
-  player.type_keys("\r")
-  player.type_keys(up.repeat(20), wait: 4s)
-  expect player.app.lift.crane.is_idle() and player.app.lift.crane.cable() == 5.8
-  expect player.screen().contains("HEIGHT  5.70 m")
-}
-
-test "twenty presses of → in the same instant move the trolley 2 m, just as two do" {
-  var player = Player.new()
-  player.type_keys("\r")
-  player.type_keys(right.repeat(each(2, 20)), wait: 4s)
-  expect player.app.lift.crane.is_idle() and player.app.lift.crane.pivot().x == 11.0
 }
 
 // The column and row of each cell that has a streak of wind.
