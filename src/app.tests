@@ -1,4 +1,3 @@
-import ./cards { card }
 import ./fixtures {
   first_light, full_deck, hanging_over, index_of, last_boat, night_shift, over_the_top, sample_job,
   stowed_at, tapped_down, three_high,
@@ -6,7 +5,42 @@ import ./fixtures {
 import ./harbor { Harbor }
 import ./jobs { Job }
 import ./panel
-import ./readback { words }
+import ./readback { card_words, top_bar, words }
+
+// ## Helpers, for any test that plays the game without a screen
+
+// Lets time pass in frames of the given length, from `start` up to `end`.
+fn watch(edit app: App, start: Duration, end: Duration, frame: Duration = 30ms) {
+  var now = start
+  while now < end {
+    app.catch_up(now)
+    now += frame
+  }
+
+  app.catch_up(end)
+}
+
+pub fn press(edit app: App, command: Command, wait: Duration = 0s) {
+  app.handle(command, app.clock)
+  watch(edit app, app.clock, app.clock + wait)
+}
+
+pub fn tap_down(edit app: App) {
+  while app.phase is not :over { press(edit app, :move(:lower), 500ms) }
+}
+
+// The game, with this lift waiting for its first move.
+pub fn waiting_on(lift: Lift) -> App { App { selected: index_of(lift.job), lift, phase: :ready } }
+
+// Sets the next crate down, this far from its mark, just as the clock reaches `ticks`.
+pub fn touching_down_at(ticks: Size, job: Job, offsets: [Int], offset: Int) -> App {
+  earlier = stowed_at(job, offsets)
+  descent = tapped_down(hanging_over(job, earlier, offset, 200)).ticks
+  var app = waiting_on(hanging_over(job, earlier, offset, 200, ticks - descent))
+  tap_down(edit app)
+  expect app.lift.ticks == ticks
+  app
+}
 
 fn briefed() -> App {
   var app = App.new()
@@ -14,23 +48,12 @@ fn briefed() -> App {
   app
 }
 
-// Lets time pass in frames of the given length, from `start` up to `end`.
-fn App.watch(edit self, start: Duration, end: Duration, frame: Duration = 30ms) {
-  var now = start
-  while now < end {
-    @catch_up(now)
-    now += frame
-  }
-
-  @catch_up(end)
-}
-
 test "the clock starts at the first move" {
   var app = briefed()
-  app.watch(0s, 10s)
+  watch(edit app, 0s, 10s)
   expect app.phase is :ready and app.lift.ticks == 0
   app.handle(:move(:right), 10s)
-  app.watch(10s, 11s)
+  watch(edit app, 10s, 11s)
   expect app.phase is :running and app.lift.ticks == 100
 }
 
@@ -49,7 +72,7 @@ test "a pause stops the clock and the controls" {
 test "a game that was suspended comes back paused" {
   var app = briefed()
   app.handle(:move(:right), 0s)
-  app.watch(0s, 1s)
+  watch(edit app, 0s, 1s)
   app.catch_up(10m)
   expect app.phase is :paused and app.lift.ticks == 100
 }
@@ -57,7 +80,7 @@ test "a game that was suspended comes back paused" {
 test "a lift that's over can be tried again" {
   var app = briefed()
   app.handle(:confirm, 0s)
-  app.watch(0s, 80s)
+  watch(edit app, 0s, 80s)
   expect app.phase is :over and app.lift.outcome == :out_of_time
   app.handle(each(:retry, :confirm), 80s)
   expect app.phase is :ready and app.lift == briefed().lift
@@ -67,8 +90,8 @@ test "the frame rate changes nothing" (commands: List<(Command, u8)>, frame: u8)
   var smooth = briefed(), jerky = briefed(), now = 0s
   for (command, gap) in commands {
     next = now + 7ms * Int(gap)
-    smooth.watch(now, next, 5ms)
-    jerky.watch(now, next, 1ms + 7ms * Int(frame))
+    watch(edit smooth, now, next, 5ms)
+    watch(edit jerky, now, next, 1ms + 7ms * Int(frame))
     smooth.handle(command, next)
     jerky.handle(command, next)
     now = next
@@ -116,63 +139,37 @@ test "a landing leads to the next job, and the last one back to the list" {
   expect app.phase is :choosing and app.best_scores.size == jobs.size
 }
 
-fn App.card_words(self) -> List<Text> { words(card(self)) }
-
-fn App.top_bar(self) -> Text { words(panel.status(@lift)).join("  ") }
-
-// The game, with this lift waiting for its first move.
-fn waiting_on(lift: Lift) -> App { App { selected: index_of(lift.job), lift, phase: :ready } }
-
-fn App.press(edit self, command: Command, wait: Duration = 0s) {
-  @handle(command, @clock)
-  @watch(@clock, @clock + wait)
-}
-
-fn App.tap_down(edit self) {
-  while @phase is not :over { @press(:move(:lower), 500ms) }
-}
-
-// Sets the next crate down, this far from its mark, just as the clock reaches `ticks`.
-fn touching_down_at(ticks: Size, job: Job, offsets: [Int], offset: Int) -> App {
-  earlier = stowed_at(job, offsets)
-  descent = tapped_down(hanging_over(job, earlier, offset, 200)).ticks
-  var app = waiting_on(hanging_over(job, earlier, offset, 200, ticks - descent))
-  app.tap_down()
-  expect app.lift.ticks == ticks
-  app
-}
-
 test "between crates the clock stands still, until the first move or a second Enter" {
   (offset, count, prompt, crate) = each(
     (0, "2 of 4 aboard.", "Press Enter for the next crate.", "CRATE 3/4"),
     (51, "1 of 4 aboard.", "Press Enter for a replacement.", "CRATE 2/4"),
   )
   var app = touching_down_at(2500, sample_job, [0], offset)
-  app.press(:move(:lower), 10s)
-  expect app.card_words()[2..] == [count, prompt] and app.best_scores.is_empty()
-  app.press(:confirm, 10s)
-  expect app.top_bar().contains("{crate}  TIME 50.0  SWING  0.0 m")
-  expect app.card_words()[0] == "This one goes on top of the last."
-  app.press(each(:confirm, :move(:raise)), 1s)
+  press(edit app, :move(:lower), 10s)
+  expect card_words(app)[2..] == [count, prompt] and app.best_scores.is_empty()
+  press(edit app, :confirm, 10s)
+  expect top_bar(app).contains("{crate}  TIME 50.0  SWING  0.0 m")
+  expect card_words(app)[0] == "This one goes on top of the last."
+  press(edit app, each(:confirm, :move(:raise)), 1s)
   expect app.phase is :running and app.lift.ticks == 2600
 }
 
 test "time stays spent when the first of several crates fails, but not when the only one does" {
   (job, ticks) = each((sample_job, 2500), (first_light, 0))
   var app = touching_down_at(2500, job, [], -150)
-  app.press(:confirm)
+  press(edit app, :confirm)
   expect app.phase is :ready and app.lift.ticks == ticks
 }
 
 test "a crate that fails on the bell is told both things, and Enter starts afresh" {
   var app = touching_down_at(7500, sample_job, [0], 51)
-  expect app.card_words() == [
+  expect card_words(app) == [
     "Bad landing",
     "Off the mark: 0.51 m right of center (limit 0.50).",
     "Time ran out with 1 of 4 aboard.",
     "Press Enter to try again.",
   ]
-  app.press(:confirm)
+  press(edit app, :confirm)
   expect app.phase is :ready and app.lift == Lift.new(first_light)
 }
 
@@ -180,28 +177,34 @@ test "with a crate aboard, r, Esc and q ask first, and n or Enter goes back to j
   var app = touching_down_at(2500, full_deck, [], 0)
 
   // This stops at the landing's card, at the next crate, in its swing or in a pause.
-  for command in [Command.confirm, :move(:left), :pause][..each(0..=3)] { app.press(command, 1s) }
-  (lift, phase, shown) = (app.lift, app.phase, app.card_words())
+  for command in [Command.confirm, :move(:left), :pause][..each(0..=3)] {
+    press(edit app, command, 1s)
+  }
+
+  (lift, phase, shown) = (app.lift, app.phase, card_words(app))
 
   (key, question): (Command, Str) =
     each((:retry, "Restart this job?"), (:back, "Leave this job?"), (:quit, "Quit the game?"))
-  for command in [key, :move(:lower), :pause, :retry, :back, :quit, key] { app.press(command, 5s) }
-  expect app.card_words()
+  for command in [key, :move(:lower), :pause, :retry, :back, :quit, key] {
+    press(edit app, command, 5s)
+  }
+
+  expect card_words(app)
     == [question, "You would lose the 1 of 3 aboard.", "Press y to go ahead, or n to stay."]
 
-  app.press(each(:no, :confirm))
-  expect app.lift == lift and app.phase == phase and app.card_words() == shown and not app.has_quit
-  app.press(:yes, 1s)
+  press(edit app, each(:no, :confirm))
+  expect app.lift == lift and app.phase == phase and card_words(app) == shown and not app.has_quit
+  press(edit app, :yes, 1s)
   expect app.lift.ticks == lift.ticks + if phase is :running { 100 } else { 0 }
 }
 
 test "y goes ahead, and with no crate aboard Esc then goes straight to the list" {
   var app = waiting_on(Lift.new(full_deck, stowed_at(full_deck, [0]), 2500))
   (key, phase): (Command, Phase) = each((:retry, :ready), (:back, :choosing))
-  for command in [:move(:left), key, :yes] { app.press(command, 1s) }
+  for command in [:move(:left), key, :yes] { press(edit app, command, 1s) }
   expect app.phase == phase and app.lift == Lift.new(full_deck)
-  expect app.top_bar().contains("CRATE 1/3  TIME 140.0")
-  app.press(:back)
+  expect top_bar(app).contains("CRATE 1/3  TIME 140.0")
+  press(edit app, :back)
   expect app.phase is :choosing
 }
 
@@ -209,14 +212,14 @@ test "r and Esc don't ask if no crate is aboard, the job is finished or its time
   (ticks, count, offset): (Size, Size, Int) = each((2500, 0, 46), (2500, 2, 0), (14_000, 1, 0))
   var app = touching_down_at(ticks, full_deck, List.filled(count, 0), offset)
   (key, phase): (Command, Phase) = each((:retry, :ready), (:back, :choosing))
-  app.press(key)
+  press(edit app, key)
   expect app.phase == phase and app.lift == Lift.new(full_deck)
 }
 
 test "q quits at once if no crate is aboard, the job is finished or its time is out" {
   (ticks, count, offset): (Size, Size, Int) = each((2500, 0, 90), (2500, 2, 0), (13_000, 1, 0))
   var app = touching_down_at(ticks, three_high, List.filled(count, 0), offset)
-  app.press(:quit)
+  press(edit app, :quit)
   expect app.has_quit
 }
 
@@ -231,8 +234,8 @@ test "a mark on a crate is centered where that crate landed" {
   )
   job = Job { ..three_high, trolley_x: 21.0 + F64(x) / 100.0 }
   var app = waiting_on(Lift.new(job, stowed_at(job, [30])))
-  app.tap_down()
-  lines = app.card_words()
+  tap_down(edit app)
+  lines = card_words(app)
   expect lines[0] == headline and lines[1].contains(reason) and lines[2] == "{count} of 3 aboard."
 }
 
@@ -247,15 +250,15 @@ test "HEIGHT reaches zero on top of the pile" {
 test "swinging into the side of the marked crate is a hit" {
   (offset, control): (Int, Control) = each((-250, :right), (250, :left))
   var app = waiting_on(hanging_over(three_high, stowed_at(three_high, [0]), offset, -60))
-  app.press(:move(control), 5s)
-  expect app.card_words()[..3] == ["Crate lost", "It hit a crate already aboard.", "1 of 3 aboard."]
+  press(edit app, :move(control), 5s)
+  expect card_words(app)[..3] == ["Crate lost", "It hit a crate already aboard.", "1 of 3 aboard."]
 }
 
 test "coming down on a crate that doesn't have the mark is a hit, and doesn't move it" {
   earlier = stowed_at(full_deck, [10])
   var app = waiting_on(hanging_over(full_deck, earlier, -590, 300))
-  app.tap_down()
-  expect app.card_words()[..3] == ["Crate lost", "It hit a crate already aboard.", "1 of 3 aboard."]
+  tap_down(edit app)
+  expect card_words(app)[..3] == ["Crate lost", "It hit a crate already aboard.", "1 of 3 aboard."]
   expect app.lift.aboard() == earlier and app.lift.reading.height == 160
 }
 
@@ -264,8 +267,8 @@ fn App.lose_in_water(edit self) {
   job = Job { ..last_boat, trolley_x: 14.5, cable: 12.6, gusts: [] }
   @lift = Lift.new(job, @lift.earlier, @lift.ticks)
   descent = 10ms * (tapped_down(@lift).ticks - @lift.ticks)
-  @press(:confirm, 12s - descent)
-  @tap_down()
+  press(edit self, :confirm, 12s - descent)
+  tap_down(edit self)
 }
 
 test "the clock and the barge carry on through a landing and a loss, and the crate rides along" {
@@ -273,17 +276,17 @@ test "the clock and the barge carry on through a landing and a loss, and the cra
   job = Job { ..last_boat, trolley_x, cable: 9.5 }
   descent = tapped_down(Lift.new(job, [], 2200)).ticks - 2200
   var app = waiting_on(Lift.new(job, [], 2500 - descent))
-  app.tap_down()
+  tap_down(edit app)
   deck = app.lift.deck()
-  for wait in [500ms, 500ms, 10s] { app.press(:move(:lower), wait) }
-  expect app.card_words().has("1 of 4 aboard.")
+  for wait in [500ms, 500ms, 10s] { press(edit app, :move(:lower), wait) }
+  expect card_words(app).has("1 of 4 aboard.")
 
-  app.press(:confirm, 10s)
-  expect app.top_bar().contains("CRATE 2/4  TIME 215.0  SWING  0.0 m") and app.lift.deck() == deck
+  press(edit app, :confirm, 10s)
+  expect top_bar(app).contains("CRATE 2/4  TIME 215.0  SWING  0.0 m") and app.lift.deck() == deck
   app.lose_in_water()
   expect app.lift.outcome == :accident(:hit_water)
-  app.press(:confirm, 10s)
-  expect app.top_bar().contains("CRATE 2/4  TIME 203.0") and app.lift.deck().x > deck.x + 0.5
+  press(edit app, :confirm, 10s)
+  expect top_bar(app).contains("CRATE 2/4  TIME 203.0") and app.lift.deck().x > deck.x + 0.5
 
   box = harbor.stowed_box(app.lift.aboard()[0], app.lift.deck())
   expect (box.left + 1.0).is_near(app.lift.deck().x + 1.8 - 0.2, 1e-9)
@@ -291,17 +294,17 @@ test "the clock and the barge carry on through a landing and a loss, and the cra
 
 test "the last crate on the bell finishes the job, with no bonus for time" {
   app = touching_down_at(14_000, full_deck, [0, 0], 0)
-  lines = app.card_words()
+  lines = card_words(app)
   expect lines[0] == "Safely aboard!" and lines[2] == "3 of 3 aboard."
   expect lines[3].ends_with("time +0") and app.best_scores.has(index_of(full_deck))
 }
 
 test "an earlier crate on the bell counts, but the job is out of time" {
   var app = touching_down_at(14_000, full_deck, [0], 0)
-  lines = app.card_words()
+  lines = card_words(app)
   expect lines[0] == "Out of time" and lines[2] == "Time ran out with 2 of 3 aboard."
   expect not lines.any(line => line.contains("in the air")) and app.best_scores.is_empty()
-  app.press(:confirm)
+  press(edit app, :confirm)
   expect app.phase is :ready and app.lift == Lift.new(full_deck)
 }
 
@@ -309,7 +312,7 @@ test "Night Shift leads to Full Deck, and only Last Boat's final card says that 
   for job in jobs {
     for count in 0..job.crate_count() {
       calm = Job { ..job, gusts: [], harbor: Harbor { ..job.harbor, drift: 0.0, swell: 0.0 } }
-      text = touching_down_at(2500, calm, List.filled(count, 0), 0).card_words().join(" ")
+      text = card_words(touching_down_at(2500, calm, List.filled(count, 0), 0)).join(" ")
       expect text.contains("the last job") == (job.name == "Last Boat" and count == 3)
       expect text.contains("Enter for Full Deck") == (job.name == "Night Shift")
     }
@@ -322,20 +325,20 @@ test "a lean of exactly 0.60 m counts, from where the bottom crate really landed
   side = each(-1, 1)
   app = touching_down_at(2500, three_high, [55 * side, 10 * side], 50 * side)
   expect app.lift.aboard().map(crate => crate.x() * side) == [55, 65, 115]
-  expect app.card_words()[0] == "Safely aboard!" and app.best_scores.has(index_of(three_high))
+  expect card_words(app)[0] == "Safely aboard!" and app.best_scores.has(index_of(three_high))
 }
 
 test "a crate that would lean is replaced on the same clock, and the pile stays as it was" {
   var app = touching_down_at(2500, three_high, [55, 10], 51)
-  expect app.card_words() == [
+  expect card_words(app) == [
     "Bad landing",
     "Off the mark: 0.51 m right of center (limit 0.50).",
     "The pile would lean: 0.61 m right of the bottom crate (limit 0.60).",
     "2 of 3 aboard.",
     "Press Enter for a replacement.",
   ]
-  app.press(:confirm, 10s)
-  expect app.top_bar().contains("CRATE 3/3  TIME 105.0")
+  press(edit app, :confirm, 10s)
+  expect top_bar(app).contains("CRATE 3/3  TIME 105.0")
   expect app.lift.aboard() == stowed_at(three_high, [55, 10])
 }
 
@@ -347,7 +350,7 @@ test "AIM warns of a lean that's the landing's only fault, and points the way ba
     expect words(panel.gauges(lift))[0] == "AIM {aim} m {way}"
   }
 
-  expect touching_down_at(2500, three_high, [0, 40 * side], 30 * side).card_words()[..3] == [
+  expect card_words(touching_down_at(2500, three_high, [0, 40 * side], 30 * side))[..3] == [
     "Bad landing",
     "The pile would lean: 0.70 m {word} of the bottom crate (limit 0.60).",
     "2 of 3 aboard.",
@@ -362,12 +365,12 @@ test "lean isn't blamed within its limit, on a second crate, on the deck or for 
     ([0, 0], -300, "It belonged on the crate, not on the deck."),
     ([0, 50], -220, "It hit a crate already aboard."),
   )
-  expect touching_down_at(2500, three_high, offsets, offset).card_words()[1..]
+  expect card_words(touching_down_at(2500, three_high, offsets, offset))[1..]
     == [reason, "{offsets.size} of 3 aboard.", "Press Enter for a replacement."]
 }
 
 test "aim is scored from the crate below, even on a mark that's cut short" {
-  lines = touching_down_at(2500, three_high, [0, 40], -45).card_words()
+  lines = card_words(touching_down_at(2500, three_high, [0, 40], -45))
   expect lines[2] == "3 of 3 aboard." and lines[3].contains("aim +130,")
 }
 

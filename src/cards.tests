@@ -2,7 +2,7 @@ import ./crane { Control }
 import ./fixtures { first_light, index_of, over_the_top }
 import ./jobs { Job }
 import ./landing { Accident }
-import ./readback { words }
+import ./readback { card_words, words }
 
 // A key, how many times it's pressed, and how long the player waits after each.
 type Step = (Control, Int, Duration)
@@ -31,7 +31,7 @@ fn played(job: Job, steps: [Step]) -> App {
 
 // In the first job, inches the crate this far out, and taps it down.
 fn lowered_after(inches: Int) -> List<Text> {
-  words(card(played(first_light, [(:inch_right, inches, 330ms), (:lower, 20, 500ms)])))
+  card_words(played(first_light, [(:inch_right, inches, 330ms), (:lower, 20, 500ms)]))
 }
 
 test "the card names what the crate was lowered onto" {
@@ -45,12 +45,12 @@ test "the card names what the crate was lowered onto" {
 }
 
 test "the card says when a stack was in the way" {
-  expect words(card(played(over_the_top, [(:right, 5, 500ms)])))[1]
+  expect card_words(played(over_the_top, [(:right, 5, 500ms)]))[1]
     == "It hit a stack of containers. Raise it clear, and allow for the swing."
 }
 
 test "the card says when the time ran out" {
-  expect words(card(played(first_light, [(:raise, 1, 1s)]))) == [
+  expect card_words(played(first_light, [(:raise, 1, 1s)])) == [
     "Out of time",
     "The clock ran out with the crate still in the air.",
     "Press Enter to try again.",
@@ -61,7 +61,7 @@ test "the card for a bad landing has the judge's numbers" {
   app = played(first_light, [(:inch_right, 32, 330ms), (:lower, 20, 500ms)])
   expect -320 < app.lift.reading.offset < -280
   distance = "{-app.lift.reading.offset / 100}.{(-app.lift.reading.offset % 100).zero_pad(2)}"
-  expect words(card(app)) == [
+  expect card_words(app) == [
     "Bad landing",
     "Off the mark: {distance} m left of center (limit 1.20).",
     "Press Enter to try again.",
@@ -69,11 +69,11 @@ test "the card for a bad landing has the judge's numbers" {
 }
 
 test "the card for a later job has that job's narrower limit" {
-  reason = words(card(played(over_the_top, [
+  reason = card_words(played(over_the_top, [
     (:raise, 18, 250ms),
     (:right, 14, 510ms),
     (:lower, 30, 500ms),
-  ])))[1]
+  ]))[1]
   expect reason.starts_with("Off the mark") and reason.ends_with("left of center (limit 1.00).")
 }
 

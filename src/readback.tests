@@ -1,9 +1,15 @@
 // Reads back what the game has said or drawn.
 import extra/tui { Frame, Style }
+import ./app { App }
+import ./cards { card }
 import ./panel { Line }
 
 // The text of each line, without its styles.
 pub fn words(lines: [Line]) -> List<Text> { lines.map(line => line.map(run => run.text).join("")) }
+
+pub fn card_words(app: App) -> List<Text> { words(card(app)) }
+
+pub fn top_bar(app: App) -> Text { words(panel.status(app.lift)).join("  ") }
 
 pub data Cell { column: Int, row: Int, glyph: Char, style: Style }
 
