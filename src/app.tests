@@ -1,8 +1,8 @@
 import ./fixtures {
-  first_light, full_deck, hanging_over, index_of, last_boat, night_shift, over_the_top, sample_job,
-  stowed_at, tapped_down, three_high,
+  first_light, full_deck, hanging_over, index_of, last_boat, sample_job, stowed_at, tapped_down,
+  three_high,
 }
-import ./harbor { Harbor }
+import ./harbor
 import ./jobs { Job }
 import ./panel
 import ./readback { card_words, top_bar, words }
@@ -42,7 +42,15 @@ pub fn touching_down_at(ticks: Size, job: Job, offsets: [Int], offset: Int) -> A
   app
 }
 
-fn briefed() -> App {
+// Ends the selected job with the crate set down at this x.
+pub fn set_down_at(edit app: App, trolley_x: F64) {
+  app.lift = Lift.new(Job { ..first_light, trolley_x, cable: 11.3 })
+  app.phase = :ready
+  app.handle(:move(:lower), app.clock)
+  app.catch_up(app.clock + 2s)
+}
+
+pub fn briefed() -> App {
   var app = App.new()
   app.handle(:confirm, 0s)
   app
@@ -99,46 +107,6 @@ test "the frame rate changes nothing" (commands: List<(Command, u8)>, frame: u8)
   }
 }
 
-test "the list of jobs wraps around, and Enter takes the one that's selected" {
-  var app = App.new()
-  app.handle(:move(:raise), 0s)
-  expect app.phase is :choosing and app.lift.job.name == "Last Boat"
-  for _ in 0..2 { app.handle(:move(:lower), 0s) }
-  app.handle(:confirm, 0s)
-  expect app.phase is :ready and app.lift == Lift.new(over_the_top)
-}
-
-// Ends the selected job with the crate set down at this x.
-fn App.set_down_at(edit self, trolley_x: F64) {
-  @lift = Lift.new(Job { ..first_light, trolley_x, cable: 11.3 })
-  @phase = :ready
-  @handle(:move(:lower), @clock)
-  @catch_up(@clock + 2s)
-}
-
-test "a job keeps its best score, through worse landings and failures" {
-  var app = briefed()
-  app.set_down_at(18.0)
-  expect app.best_scores.is_empty()
-  app.set_down_at(20.5)
-  first = app.best_scores[0]
-  app.set_down_at(20.0)
-  expect app.best_scores[0] == first + 125
-  app.set_down_at(each(18.0, 21.0))
-  expect app.best_scores == Map.of_pairs([(0, first + 125)])
-}
-
-test "a landing leads to the next job, and the last one back to the list" {
-  var app = briefed()
-  for index in 0..jobs.size {
-    expect app.phase is :ready and app.lift == Lift.new(jobs[index])
-    app.set_down_at(20.0)
-    app.handle(:confirm, app.clock)
-  }
-
-  expect app.phase is :choosing and app.best_scores.size == jobs.size
-}
-
 test "between crates the clock stands still, until the first move or a second Enter" {
   (offset, count, prompt, crate) = each(
     (0, "2 of 4 aboard.", "Press Enter for the next crate.", "CRATE 3/4"),
@@ -171,56 +139,6 @@ test "a crate that fails on the bell is told both things, and Enter starts afres
   ]
   press(edit app, :confirm)
   expect app.phase is :ready and app.lift == Lift.new(first_light)
-}
-
-test "with a crate aboard, r, Esc and q ask first, and n or Enter goes back to just where the game was" {
-  var app = touching_down_at(2500, full_deck, [], 0)
-
-  // This stops at the landing's card, at the next crate, in its swing or in a pause.
-  for command in [Command.confirm, :move(:left), :pause][..each(0..=3)] {
-    press(edit app, command, 1s)
-  }
-
-  (lift, phase, shown) = (app.lift, app.phase, card_words(app))
-
-  (key, question): (Command, Str) =
-    each((:retry, "Restart this job?"), (:back, "Leave this job?"), (:quit, "Quit the game?"))
-  for command in [key, :move(:lower), :pause, :retry, :back, :quit, key] {
-    press(edit app, command, 5s)
-  }
-
-  expect card_words(app)
-    == [question, "You would lose the 1 of 3 aboard.", "Press y to go ahead, or n to stay."]
-
-  press(edit app, each(:no, :confirm))
-  expect app.lift == lift and app.phase == phase and card_words(app) == shown and not app.has_quit
-  press(edit app, :yes, 1s)
-  expect app.lift.ticks == lift.ticks + if phase is :running { 100 } else { 0 }
-}
-
-test "y goes ahead, and with no crate aboard Esc then goes straight to the list" {
-  var app = waiting_on(Lift.new(full_deck, stowed_at(full_deck, [0]), 2500))
-  (key, phase): (Command, Phase) = each((:retry, :ready), (:back, :choosing))
-  for command in [:move(:left), key, :yes] { press(edit app, command, 1s) }
-  expect app.phase == phase and app.lift == Lift.new(full_deck)
-  expect top_bar(app).contains("CRATE 1/3  TIME 140.0")
-  press(edit app, :back)
-  expect app.phase is :choosing
-}
-
-test "r and Esc don't ask if no crate is aboard, the job is finished or its time is out" {
-  (ticks, count, offset): (Size, Size, Int) = each((2500, 0, 46), (2500, 2, 0), (14_000, 1, 0))
-  var app = touching_down_at(ticks, full_deck, List.filled(count, 0), offset)
-  (key, phase): (Command, Phase) = each((:retry, :ready), (:back, :choosing))
-  press(edit app, key)
-  expect app.phase == phase and app.lift == Lift.new(full_deck)
-}
-
-test "q quits at once if no crate is aboard, the job is finished or its time is out" {
-  (ticks, count, offset): (Size, Size, Int) = each((2500, 0, 90), (2500, 2, 0), (13_000, 1, 0))
-  var app = touching_down_at(ticks, three_high, List.filled(count, 0), offset)
-  press(edit app, :quit)
-  expect app.has_quit
 }
 
 test "a mark on a crate is centered where that crate landed" {
@@ -306,19 +224,6 @@ test "an earlier crate on the bell counts, but the job is out of time" {
   expect not lines.any(line => line.contains("in the air")) and app.best_scores.is_empty()
   press(edit app, :confirm)
   expect app.phase is :ready and app.lift == Lift.new(full_deck)
-}
-
-test "Night Shift leads to Full Deck, and only Last Boat's final card says that it was the last" {
-  for job in jobs {
-    for count in 0..job.crate_count() {
-      calm = Job { ..job, gusts: [], harbor: Harbor { ..job.harbor, drift: 0.0, swell: 0.0 } }
-      text = card_words(touching_down_at(2500, calm, List.filled(count, 0), 0)).join(" ")
-      expect text.contains("the last job") == (job.name == "Last Boat" and count == 3)
-      expect text.contains("Enter for Full Deck") == (job.name == "Night Shift")
-    }
-  }
-
-  expect not night_shift.brief.contains("last")
 }
 
 test "a lean of exactly 0.60 m counts, from where the bottom crate really landed" {

@@ -21,15 +21,6 @@ pub fn last_screen(columns: tui.Dimension = 80, rows: tui.Dimension = 24) -> Tex
   pane.frame(0).text()
 }
 
-test "q quits, and the terminal is put back" {
-  // If the q were lost, the program would rightly keep running.
-  run_as_written()
-  Stdin.after(1s, "l")
-  Stdin.after(2s, "q")
-  expect main() == 0 and Terminal.mode is :normal
-  expect last_screen().contains("First Light")
-}
-
 test "the terminal is put back after SIGTERM" {
   run_as_written()  // If the signal were lost, the program would rightly keep running.
   Signals.after(1s, :term)
@@ -66,22 +57,4 @@ test "the game ends when its input does" {
   Stdin.stays_open = false
   Stdin.after(1s, "\r")
   expect main() == 130 and Terminal.mode is :normal
-}
-
-test "y to \"Quit the game?\" is a success, and Ctrl-C doesn't wait for an answer" {
-  run_as_written()
-
-  // This lands the first crate of Three High, and starts the second.
-  Terminal.rows = 8
-  Stdin.after(100ms, "kk\r")
-  for press in 0..13 { Stdin.after(200ms + 463ms * press, "l") }
-  for press in 0..10 { Stdin.after(6219ms + 500ms * press, "j") }
-  Stdin.after(11500ms, "\r\rq")
-
-  (key, status): (Str, u8) = each(("y", 0), ("\x03", 130))
-  Stdin.after(12s, key)
-  started = Clock.monotonic()
-  expect main() == status and Terminal.mode is :normal
-  expect 12s <= Clock.monotonic() - started < 12100ms
-  expect last_screen(80, 8).contains("Quit the game?")
 }

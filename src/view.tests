@@ -3,9 +3,8 @@ import system { FakeStdin }
 import ./fake_screen { FakeScreen }
 import ./fixtures { three_high }
 import ./interrupts { Interrupts }
-import ./jobs { jobs }
 import ./keyboard { Keyboard }
-import ./player { Player, down, left, right, up }
+import ./player { Player, down, left, right }
 import ./readback { cells_where }
 
 with Stdin = FakeStdin { input: [], stays_open: true },
@@ -121,52 +120,6 @@ test "a good landing shows its score" {
   expect player.screen().contains("Safely aboard!") and player.screen().contains("★★☆ 749 points")
 }
 
-test "Esc goes back to the list of jobs, which shows the best scores" {
-  var player = Player.new()
-  player.land_first_crate()
-  player.type_keys("\r")
-  expect player.screen().contains("Haul the crate up over the stack.")
-  player.type_keys("\x1b")
-  expect player.screen().contains("  First Light      ★★☆  749")
-  expect player.screen().contains("▸ Over the Top     ☆☆☆    -")
-}
-
-test "the list keeps the chosen job, the total and the keys in view, and shows which way it goes on" {
-  (columns, rows) = (each(40, 80), each(8, 12, 13, 14, 24))
-  var player = Player.new(columns, rows)
-  player.type_keys("\x1b")
-  for job in jobs {
-    screen = player.screen()
-    expect screen.contains("▸ {job.name}")
-      and screen.contains("Total")
-      and screen.contains("q quit")
-    is_whole = screen.count("☆☆☆") == jobs.size
-    expect (screen.contains("│ ↑ ") or screen.contains("│ ↓ ")) != is_whole
-    expect is_whole or rows < 14
-    player.type_keys(down)
-  }
-}
-
-test "with a crate aboard, Esc and r ask first, and n and y answer" {
-  var player = Player.new()
-  player.load_one_of_three()
-  expect player.screen().contains("CRATE 1/3") and player.screen().contains("1 of 3 aboard.")
-  player.type_keys("\rl")
-  player.type_keys("\x1b", wait: 5s)
-  expect player.screen().contains("Leave this job?")
-  player.type_keys("n")
-  expect player.screen().contains("CRATE 2/3") and not player.screen().contains("╭")
-  player.type_keys("ry")
-  expect player.screen().contains("Three High  CRATE 1/3  TIME 130.0")
-}
-
-test "at 40 by 12, going up from the first job shows Last Boat and the total" {
-  var player = Player.new(40, 12)
-  player.type_keys("\x1b")
-  player.type_keys(up)
-  expect player.screen().contains("▸ Last Boat") and player.screen().contains("Total")
-}
-
 test "Three High's briefing gives the limit on lean, and all of it shows at 80 by 24" {
   var player = Player.new(80, 24)
   player.type_keys("\x1b")
@@ -175,70 +128,6 @@ test "Three High's briefing gives the limit on lean, and all of it shows at 80 b
   shown = screen.lines().filter_map(line => line.split_text("│").get(1)?.trim()).join(" ")
   expect shown.starts_with("Three High {three_high.brief}") and shown.ends_with("your first move.")
   for part in ["0.60 m", "╰", "TIME 130.0", "AIM ", "SIDE "] { expect screen.contains(part) }
-}
-
-test "with a crate aboard, q asks first and stops the clock, and only y quits" {
-  var player = Player.new()
-  player.load_one_of_three()
-  player.type_keys("\r\r")
-  before = copy player.app.lift
-  for (key, question) in [
-    ("q", "Quit the game?"),
-    ("q", "Quit the game?"),
-    ("r", "Restart this job?"),
-    ("Q", "Quit the game?"),
-    ("\x1b", "Leave this job?"),
-    ("q", "Quit the game?"),
-  ] {
-    player.type_keys(key)
-    expect not player.session.has_quit() and player.screen().contains(question)
-    expect player.screen().contains("You would lose the 1 of 3 aboard.")
-  }
-
-  player.type_keys(each("n", "\r"))
-  expect player.app.phase is :running and player.app.lift.aboard() == before.aboard()
-  expect player.app.lift.ticks == before.ticks + 50
-  player.type_keys("qy")
-  expect player.session.has_quit()
-}
-
-test "q quits at once in the list, in First Light and in Three High with no crate aboard" {
-  stage: List<Text> = each(["\x1b"], ["\r"], ["\x1b", "kk\r\r"])
-  var player = Player.new()
-  for keys in stage { player.type_keys(keys) }
-  player.type_keys("q", wait: frame_time)
-  expect player.session.has_quit()
-}
-
-// The first number on the line of the screen that has `label`.
-fn Player.number_beside(edit self, label: Str) -> Int {
-  line = @screen().lines().first_where(line => line.contains(label)) else panic("it isn't shown")
-  line.words().filter_map(word => word.to_int()).first() else panic("it has no number")
-}
-
-test "the list's total starts at 0, and adds up the jobs that are finished" {
-  var player = Player.new()
-  player.type_keys("\x1b")
-  expect player.number_beside("Total") == 0
-  player.type_keys("\r")
-  player.land_first_crate()
-  player.type_keys("\x1b")
-  expect player.number_beside("Total") == 749
-
-  player.load_one_of_three()
-  player.type_keys("\r")
-  player.type_keys(right, times: 13, wait: 463ms)
-  player.type_keys(down, times: 6)
-
-  // The third crate has to clear the pile, and swings faster on its shorter cable.
-  player.type_keys("\r")
-  player.type_keys("k", times: 4)
-  player.type_keys(right, times: 13, wait: 425ms)
-  player.type_keys(down, times: 6)
-  expect player.screen().contains("3 of 3 aboard.")
-  points = player.number_beside("points")
-  player.type_keys("\x1b")
-  expect points >= 100 and player.number_beside("Total") == 749 + points
 }
 
 // The column and row of each cell that has a streak of wind.
