@@ -225,68 +225,3 @@ test "an earlier crate on the bell counts, but the job is out of time" {
   press(edit app, :confirm)
   expect app.phase is :ready and app.lift == Lift.new(full_deck)
 }
-
-test "a lean of exactly 0.60 m counts, from where the bottom crate really landed" {
-  side = each(-1, 1)
-  app = touching_down_at(2500, three_high, [55 * side, 10 * side], 50 * side)
-  expect app.lift.aboard().map(crate => crate.x() * side) == [55, 65, 115]
-  expect card_words(app)[0] == "Safely aboard!" and app.best_scores.has(index_of(three_high))
-}
-
-test "a crate that would lean is replaced on the same clock, and the pile stays as it was" {
-  var app = touching_down_at(2500, three_high, [55, 10], 51)
-  expect card_words(app) == [
-    "Bad landing",
-    "Off the mark: 0.51 m right of center (limit 0.50).",
-    "The pile would lean: 0.61 m right of the bottom crate (limit 0.60).",
-    "2 of 3 aboard.",
-    "Press Enter for a replacement.",
-  ]
-  press(edit app, :confirm, 10s)
-  expect top_bar(app).contains("CRATE 3/3  TIME 105.0")
-  expect app.lift.aboard() == stowed_at(three_high, [55, 10])
-}
-
-test "AIM warns of a lean that's the landing's only fault, and points the way back" {
-  (side, word, way) = each((-1, "left", "→"), (1, "right", "←"))
-  earlier = stowed_at(three_high, [0, 40 * side])
-  for (offset, aim) in [(20, "✓ 0.20"), (21, "✗ 0.21")] {
-    lift = hanging_over(three_high, earlier, offset * side, 100)
-    expect words(panel.gauges(lift))[0] == "AIM {aim} m {way}"
-  }
-
-  expect card_words(touching_down_at(2500, three_high, [0, 40 * side], 30 * side))[..3] == [
-    "Bad landing",
-    "The pile would lean: 0.70 m {word} of the bottom crate (limit 0.60).",
-    "2 of 3 aboard.",
-  ]
-}
-
-test "lean isn't blamed within its limit, on a second crate, on the deck or for a hit" {
-  (offsets, offset, reason): (List<Int>, Int, Str) = each(
-    ([0, 0], 55, "Off the mark: 0.55 m right of center (limit 0.50)."),
-    ([0, 50], -110, "Off the mark: 1.10 m left of center (limit 0.50)."),
-    ([0], 80, "Off the mark: 0.80 m right of center (limit 0.50)."),
-    ([0, 0], -300, "It belonged on the crate, not on the deck."),
-    ([0, 50], -220, "It hit a crate already aboard."),
-  )
-  expect card_words(touching_down_at(2500, three_high, offsets, offset))[1..]
-    == [reason, "{offsets.size} of 3 aboard.", "Press Enter for a replacement."]
-}
-
-test "aim is scored from the crate below, even on a mark that's cut short" {
-  lines = card_words(touching_down_at(2500, three_high, [0, 40], -45))
-  expect lines[2] == "3 of 3 aboard." and lines[3].contains("aim +130,")
-}
-
-test "Last Boat's piles may still be built on the very ends of their marks" {
-  var aboard = List<cargo.Stowed>()
-  for offset in [60, 50, 60, 50] {
-    // The barge is at the end of its drift, where it's still for a moment.
-    lift = tapped_down(hanging_over(last_boat, aboard, offset, 1, 650))
-    expect lift.outcome == :landed
-    aboard = lift.aboard()
-  }
-
-  expect aboard.map(crate => crate.x()) == [240, 290, -210, -160]
-}

@@ -1,7 +1,7 @@
-const perfect = Reading { height: 0, offset: 0, sink: 20, slide: 0 }
-const no_faults = Faults { is_off_mark: false, is_too_hard: false, is_too_sideways: false }
+pub const perfect = Reading { height: 0, offset: 0, sink: 20, slide: 0 }
+pub const no_faults = Faults { is_off_mark: false, is_too_hard: false, is_too_sideways: false }
 const on_deck = Mark { leeway: 80 }
-const on_crate = Mark { x: 30, tier: 1, leeway: 50 }
+pub const on_crate = Mark { x: 30, tier: 1, leeway: 50 }
 
 fn verdict(reading: Reading) -> Outcome? { judge(reading, on_deck, none, false) }
 
@@ -58,12 +58,4 @@ test "the deck is a bad landing for a crate that belongs on another" {
   expect judge(reading, on_crate, none, false)
     == :bad_landing(Faults { ..no_faults, is_off_mark: true, belonged_on_crate: true })
   expect judge(Reading { ..reading, height: -159 }, on_crate, none, false) is none
-}
-
-test "on a pile of two, a lean of 60 cm counts, and one of 61 is the only fault" {
-  side = each(-1, 1)
-  mark = Mark { ..on_crate, tier: 2, lean: 40 * side }
-  expect judge(Reading { ..perfect, offset: side * each(-50, 20) }, mark, none, false) == :landed
-  expect judge(Reading { ..perfect, offset: side * 21 }, mark, none, false)
-    == :bad_landing(Faults { ..no_faults, would_lean: true })
 }

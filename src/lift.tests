@@ -1,13 +1,11 @@
 import math { tau }
 import ./fixtures {
   advance, extreme_loads, first_light, hanging_over, holding, over_the_top, repeating, sample_job,
-  squall, stowed_at, tapped_down, three_high,
+  squall, stowed_at, tapped_down,
 }
 import ./harbor { Harbor }
 import ./jobs { jobs }
 import ./landing { Faults }
-import ./report
-import ./score { Score, score, stars }
 
 // Its mark is at 20 m, where the deck is met with 11.5 m of cable out.
 const calm_job = Job { ..first_light, harbor: Harbor { berth: 20.0, leeway: 100 } }
@@ -306,52 +304,8 @@ test "running the trolley over a leaning pile drags the cable across it" {
 }
 
 // The lift as it would be if its crate had just touched down like this.
-fn Lift.touching(self, offset: Int, sink: Int, slide: Int) -> Lift {
+pub fn touching(lift: Lift, offset: Int, sink: Int, slide: Int) -> Lift {
   reading = Reading { height: 0, offset, sink, slide }
-  placed = hanging_over(@job, @earlier, offset, 0, @ticks)
-  Lift { ..self, crane: placed.crane, reading, outcome: judge(reading, @mark, none, false) }
-}
-
-test "a finished job averages its crates' bonuses, and leaves out any crate that was lost" {
-  var lift = Lift.new(three_high, [], 8650).touching(0, 60, 10).next()
-  if each(false, true) { lift = lift.touching(0, 101, 50).next() }
-  lift = lift.touching(20, 51, -20).next().touching(-41, 75, 5)
-  earned = score(lift) else panic("the job is finished")
-  expect earned == Score { aim: 178, touch: 171, time: 100 }
-  expect earned.total() == 549 and stars(earned.total()) == "★☆☆"
-}
-
-test "a landing can be off the mark, too hard and leaning, all at once" {
-  lift = Lift.new(three_high, stowed_at(three_high, [0, -5])).touching(-85, 120, 0)
-  outcome = lift.outcome else panic("it has touched down")
-  expect report.explanation(outcome, lift.reading, lift.mark) == [
-    "Off the mark: 0.85 m left of center (limit 0.50).",
-    "Too hard: it hit at 1.20 m/s (limit 1.00).",
-    "The pile would lean: 0.90 m left of the bottom crate (limit 0.60).",
-  ]
-}
-
-type FirstMiss = Int where -60 <= it <= 60
-type SecondMiss = Int where -50 <= it <= 50
-
-test "anywhere on top of any pile of two, lean is blamed just when it's past the limit, and truly" (
-  first: FirstMiss,
-  second: SecondMiss,
-) {
-  earlier = stowed_at(sample_job, [first, second])
-  for offset in -199..=199 {
-    lift = tapped_down(hanging_over(sample_job, earlier, offset, 1))
-    outcome = lift.outcome else panic("it has touched down")
-    lines = report.explanation(outcome, lift.reading, lift.mark)
-
-    // The bottom crate's mark is at 22 m.
-    lean = lift.crane.load().x - 22.0 - F64(first) / 100.0
-    (distance, side) = (lean.abs().to_fixed(2), if lean < 0.0 { "left" } else { "right" })
-    if lean.abs() > 0.605 {
-      expect lines.has("The pile would lean: {distance} m {side} of the bottom crate (limit 0.60).")
-    } else {
-      expect not lines.any(line => line.contains("lean"))
-      expect (outcome == :landed) == (offset.abs() <= 50)
-    }
-  }
+  placed = hanging_over(lift.job, lift.earlier, offset, 0, lift.ticks)
+  Lift { ..lift, crane: placed.crane, reading, outcome: judge(reading, lift.mark, none, false) }
 }

@@ -59,20 +59,3 @@ test "a bad landing's words give each broken limit and the number that broke it"
   expect lines[0].contains(" left ") == (offset < -leeway)
   expect lines[0].contains(" right ") == (offset > leeway)
 }
-
-test "lean is blamed last, with its own side and distance" {
-  (side, word) = each((-1, "left"), (1, "right"))
-  faults = Faults {
-    is_off_mark: false,
-    is_too_hard: false,
-    is_too_sideways: true,
-    would_lean: true,
-  }
-
-  reading = Reading { height: 0, offset: 30 * side, sink: 20, slide: 51 }
-  expect explanation(:bad_landing(faults), reading, Mark { tier: 2, leeway: 50, lean: 40 * side })
-    == [
-      "Too fast sideways: it skidded at 0.51 m/s (limit 0.50).",
-      "The pile would lean: 0.70 m {word} of the bottom crate (limit 0.60).",
-    ]
-}
