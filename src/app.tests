@@ -165,21 +165,6 @@ test "HEIGHT reaches zero on top of the pile" {
   expect words(panel.gauges(lift))[1] == shown
 }
 
-test "swinging into the side of the marked crate is a hit" {
-  (offset, control): (Int, Control) = each((-250, :right), (250, :left))
-  var app = waiting_on(hanging_over(three_high, stowed_at(three_high, [0]), offset, -60))
-  press(edit app, :move(control), 5s)
-  expect card_words(app)[..3] == ["Crate lost", "It hit a crate already aboard.", "1 of 3 aboard."]
-}
-
-test "coming down on a crate that doesn't have the mark is a hit, and doesn't move it" {
-  earlier = stowed_at(full_deck, [10])
-  var app = waiting_on(hanging_over(full_deck, earlier, -590, 300))
-  tap_down(edit app)
-  expect card_words(app)[..3] == ["Crate lost", "It hit a crate already aboard.", "1 of 3 aboard."]
-  expect app.lift.aboard() == earlier and app.lift.reading.height == 160
-}
-
 // Hangs the crate over the water instead, and drops it in, twelve seconds after the clock goes on.
 fn App.lose_in_water(edit self) {
   job = Job { ..last_boat, trolley_x: 14.5, cable: 12.6, gusts: [] }

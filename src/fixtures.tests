@@ -21,6 +21,9 @@ pub fn index_of(job: Job) -> Int {
   jobs.find_where(listed => listed.name == job.name) else panic("it isn't on the list")
 }
 
+// Its mark is at 20 m, where the deck is met with 11.5 m of cable out.
+pub const calm_job = Job { ..first_light, harbor: Harbor { berth: 20.0, leeway: 100 } }
+
 // A pile of three at 22 m, and then one crate at 17 m.
 pub const sample_job = Job {
   ..first_light,
