@@ -4,7 +4,7 @@ import ./harbor { crate_width }
 import ./lift { Lift }
 
 // The trolley takes about 0.4 s to answer a key, and the player takes a moment to answer the cue.
-const lead_seconds = 0.55
+pub const lead_seconds = 0.55
 
 // A nudge calms a swing only if that's more than half as wide as the nudge. These leave a margin.
 const wide_swing = 0.7

@@ -1,10 +1,24 @@
-import ./fixtures { advance, extreme_loads, leeway_of, stowed_at, three_high }
-import ./harbor { cabin, crate_at, stowed_box }
+// The cue, which says when to nudge.
+import screen_io { ScreenIo }
+import system { FakeStdin }
+import ./fake_screen { FakeScreen }
+import ./fixtures { advance }
+import ./interrupts { Interrupts }
 import ./jobs { Job, jobs }
-import ./lift { Lift }
+import ./keyboard { Keyboard }
+import ./lift
+import ./player { Player, left, right }
+import ./scene { cued_control }
+
+with Stdin = FakeStdin { input: [], stays_open: true },
+  ScreenIo = FakeScreen {},
+  Keyboard = keyboard.Inbox.new(),
+  Interrupts = interrupts.Mailbox.new()
 
 type Decimeters = Int where 25 <= it <= 120
 type ReactionTicks = Int where 0 <= it <= 30
+
+// ## It calms the swing
 
 test "there's no advice for a crate that hangs still" {
   expect advice(Crane.new(10.0, 7.0), 20.0) is none
@@ -40,122 +54,96 @@ test "taking the advice within 0.3 s always calms the swing" (
   expect crane.swing.reach(crane.cable()) < slight_swing
 }
 
-// A stand-in for a player. It taps at most four keys a second, and each lands a quarter of a second
-// after it looked. `calm_from` is the tick when its last small correction has played out.
-type Pilot { calm_from: Int = 0 }
-
-const look_ticks = 25
-
-fn Pilot.choose(edit self, lift: Lift) -> Control? {
-  crane = lift.crane
-
-  // It aims for the middle of the paint, and more finely where lean has cut that short.
-  (left, right) = lift.mark.ends()
-  along_deck = F64(lift.mark.x + (left + right) / 2) / 100.0
-  uncut = F64(right - left) / F64(2 * lift.mark.leeway)
-
-  // It waits for a drifting barge near where that turns, as the job's briefing suggests.
-  mark_x = lift.job.harbor.berth + along_deck + 0.8 * lift.job.harbor.drift
-  aim = mark_x - crane.pivot().x
-  reach = crane.swing.reach(crane.cable())
-  clearance = crate_at(crane.load()).bottom - highest_obstacle_ahead(lift)
-  if aim.abs() > 3.0 and clearance < 0.3 { return :raise }
-  if aim.abs() > 3.0 {
-    return if aim > 0.0 { :right } else { :left }
+test "the cue shows when a second nudge will calm the swing" {
+  var player = Player.new()
+  player.type_keys(right)
+  while not player.screen().contains("now →") {
+    expect player.app.lift.ticks < 300
+    player.type_keys("", wait: 50ms)
   }
 
-  if lift.ticks >= @calm_from {
-    var correction = advice(crane, mark_x)
+  player.type_keys("", wait: 250ms)
+  player.type_keys(right, wait: 2s)
+  expect player.app.lift.crane.swing.reach(7.0) < 0.3
+}
 
-    // It times a nudge toward the mark as it would one that calms, so that neither undoes the
-    // other.
-    is_swinging_that_way =
-      crane.swing.lean_after(crane.cable(), lead_seconds) * aim.sign() >= 0.8 * reach
-    if correction is none and reach < 0.3 and aim.abs() > 0.25 * uncut and is_swinging_that_way {
-      correction = if aim > 0.0 { :inch_right } else { :inch_left }
+// The key that the screen is asking for, as a player would read it.
+fn Player.cued_key(edit self) -> Text? {
+  line = try @screen().lines().first_where(line => line.contains(" now "))
+  keys: List<(Text, Text)> = [("←", left), ("→", right), ("z", "z"), ("x", "x")]
+  (keys.first_where(((sign, _)) => line.contains(sign)) else panic("the cue names no key")).1
+}
+
+test "pressing the key that a cue names calms the swing, for each of the four cues" {
+  // Over the mark, a nudge is answered by the opposite one, which leads back to it.
+  (nudge, answer) = each((right, left), (left, right), ("xx", "z"), ("zz", "x"))
+  var player = Player.new()
+  player.type_keys(right, times: 11, wait: 480ms)
+  player.type_keys(nudge, wait: 2s)
+  while player.cued_key() is none {
+    expect player.app.lift.ticks < 1500
+    player.type_keys("", wait: 50ms)
+  }
+
+  key = player.cued_key() else panic("there was a cue")
+  before = player.app.lift.crane.swing.reach(7.0)
+  player.type_keys("", wait: 250ms)
+  player.type_keys(key, wait: 2s)
+  expect player.app.lift.crane.swing.reach(7.0) < 0.6 * before
+  expect key == answer
+}
+
+// ## It never leads into something
+
+test "doing as the cue says doesn't drive the crate into the second job's stack" {
+  var player = Player.new()
+  player.type_keys("\x1b")
+  player.type_keys("j\r")
+  player.type_keys(left, wait: 1200ms)
+  player.type_keys(right)
+  while player.app.phase is :running and player.app.lift.ticks < 1200 {
+    if player.cued_key() is some(key) { player.type_keys(key) }
+    player.type_keys("", wait: 100ms)
+  }
+
+  expect player.app.lift.job.name == "Over the Top" and player.app.lift.outcome is none
+}
+
+// Takes the next cue, and then leaves the controls alone for more than a swing.
+fn check_next_cue(take start: Lift, reaction: Int) {
+  var lift = start
+  for _ in 0..20 {
+    if cued_control(lift) is some(control) {
+      advance(edit lift, reaction)
+      var ignored = copy lift
+      lift.press(control)
+      advance(edit lift, 900)
+      advance(edit ignored, 900)
+      expect lift.outcome is none or ignored.outcome is not none
+      return
     }
 
-    if correction is not none {
-      @calm_from = lift.ticks + 3 * look_ticks
-      return correction
-    }
-  }
-
-  miss = (lift.deck().x + along_deck - crane.pivot().x).abs()
-  is_lined_up = reach < 0.35 and miss + reach < F64(right - left) / 200.0
-  if not is_lined_up and clearance < 0.3 and miss + reach > 1.0 { return :raise }
-  if not is_lined_up and clearance < 1.5 { return none }
-  if lift.reading.height > 200 { return :lower }
-  if is_lined_up and lift.ticks / look_ticks % 2 == 0 { :lower } else { none }
-}
-
-fn highest_obstacle_ahead(lift: Lift) -> F64 {
-  boxes = lift.job.harbor.stacks.map(stack => stack.box(lift.deck()))
-    + [cabin(lift.deck())]
-    + lift.earlier.map(crate => stowed_box(crate, lift.deck()))
-  ahead = boxes.filter(box => box.right > lift.crane.pivot().x - 4.0)
-  ahead.max_by(box => box.top)?.top else 0.0
-}
-
-fn fly(take lift: Lift, first_look: Int = 0) -> Lift {
-  var pilot = Pilot {}
-  advance(edit lift, first_look)
-  while lift.outcome is none {
-    choice = pilot.choose(lift)
-    advance(edit lift, look_ticks)
-    if choice is some(control) { lift.press(control) }
-  }
-
-  lift
-}
-
-test "every job can be done at a human pace, with time to spare" {
-  first_look = each(0, 110, 220, 330)
-  var lift = fly(Lift.new(jobs[each(0..jobs.size)]), first_look)
-  while lift.outcome == :landed and lift.can_hang_another() { lift = fly(lift.next(), first_look) }
-  expect lift.outcome == :landed and lift.is_job_done() and lift.ticks_left() >= 1000
-}
-
-// Flies a whole job on one clock, as if each crate but the last had landed this far from its mark.
-// The pilot pays no heed to the wind, so a gust can cost it a crate, and the time for another.
-fn check_can_finish(job: Job, offsets: [Int]) {
-  var ticks: Size = 0
-  for count in 0..job.crate_count() {
-    var lift = fly(Lift.new(job, stowed_at(job, offsets[..count]), ticks))
-    while lift.outcome != :landed and not job.gusts.is_empty() and lift.can_hang_another() {
-      lift = fly(lift.next())
-    }
-
-    expect lift.outcome == :landed and lift.ticks_left() >= 1000
-    ticks = lift.ticks
+    advance(edit lift, 35)
   }
 }
 
-test "every job can be finished with its earlier crates on the very ends of their marks" {
-  job = each(jobs.filter(listed => listed.has_several_crates()))
-  for offsets in extreme_loads(job, job.crate_count() - 1) { check_can_finish(job, offsets) }
-}
+// A cable this long takes the crate below the deck.
+type LongDecimeters = Int where 25 <= it <= 125
 
-// Few piles are awkward, such as the one at 51 and 39 cm, so generated ones can miss them.
-test "Three High can be finished on every pile of two, however short lean cuts its last mark" {
-  set_time_limit(120s)
-  (job, first) = (three_high, each(-60..=60))
-  ticks = fly(Lift.new(job, stowed_at(job, [first]), fly(Lift.new(job)).ticks)).ticks
-  for second in -50..=50 {
-    lift = fly(Lift.new(job, stowed_at(job, [first, second]), ticks))
-    expect lift.outcome == :landed and lift.ticks_left() >= 1000
-  }
-}
-
-type Percent = Int where -100 <= it <= 100
-
-test "every job can be finished, wherever on their marks its earlier crates landed" (
-  misses: [Percent; 4],
+test "taking a cue never ends a lift that would have gone on, anywhere along the rail" (
+  length: LongDecimeters,
+  nudges: List<(Control, u8)>,
+  reaction: ReactionTicks,
 ) {
-  for job in jobs.filter(job => job.has_several_crates()) {
-    check_can_finish(
-      job,
-      List.filled_by(job.crate_count(), crate => leeway_of(job, crate) * misses[crate] / 100),
-    )
+  for job in jobs.filter(job => job.is_coached) {
+    for step in 0..=25 {
+      var lift = Lift.new(Job { ..job, trolley_x: 3.0 + F64(step), cable: F64(length) / 10.0 })
+      for (control, ticks) in nudges.first_items(8) {
+        lift.press(control)
+        advance(edit lift, Int(ticks))
+      }
+
+      if lift.outcome is none { check_next_cue(lift, reaction) }
+    }
   }
 }

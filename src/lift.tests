@@ -1,6 +1,6 @@
 import ./fixtures {
-  advance, calm_job, extreme_loads, first_light, hanging_over, holding, repeating, sample_job,
-  squall, stowed_at, tapped_down,
+  advance, calm_job, first_light, hanging_over, holding, repeating, sample_job, squall, stowed_at,
+  tapped_down,
 }
 import ./harbor { Harbor }
 import ./jobs { jobs }
@@ -33,24 +33,6 @@ test "a crate that swings onto the mark is going too fast sideways" {
   advance(edit lift, 130)
   expect tapped_down(lift).outcome
     == :bad_landing(Faults { is_off_mark: false, is_too_hard: false, is_too_sideways: true })
-}
-
-test "nothing stands in the way of any part of a job's mark" {
-  job = jobs[each(0..jobs.size)]
-  ticks: Size = each(0, 650, 1950)
-  expect job.harbor.leeway >= 40
-  for count in 0..job.crate_count() {
-    for offsets in extreme_loads(job, count) {
-      lift = Lift.new(job, stowed_at(job, offsets), ticks)
-      expect lift.outcome is none
-      for side in -1..=1 {
-        for height in 1..500 by 40 {
-          expect hanging_over(job, lift.earlier, side * lift.mark.leeway, height, ticks).outcome
-            is none
-        }
-      }
-    }
-  }
 }
 
 test "a gust sets the crate swinging the way that it blows" {

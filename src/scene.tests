@@ -236,51 +236,12 @@ test "a cue is shown whole, even in a wide swing in a small window, and only in 
 }
 
 // The key that the cue is asking for, as a player would read it.
-fn cued_control(lift: Lift) -> Control? {
+pub fn cued_control(lift: Lift) -> Control? {
   var picture = Picture.new(16, 5), frame = Frame.new((16, 5))
   paint_cue(edit picture, lift)
   picture.show(edit frame, false)
   text = frame.text()
   Control.all.first_where(control => text.contains(cue(control)))
-}
-
-// Takes the next cue, and then leaves the controls alone for more than a swing.
-fn check_next_cue(take start: Lift, reaction: Int) {
-  var lift = start
-  for _ in 0..20 {
-    if cued_control(lift) is some(control) {
-      advance(edit lift, reaction)
-      var ignored = copy lift
-      lift.press(control)
-      advance(edit lift, 900)
-      advance(edit ignored, 900)
-      expect lift.outcome is none or ignored.outcome is not none
-      return
-    }
-
-    advance(edit lift, 35)
-  }
-}
-
-type Decimeters = Int where 25 <= it <= 125
-type ReactionTicks = Int where 0 <= it <= 30
-
-test "taking a cue never ends a lift that would have gone on, anywhere along the rail" (
-  length: Decimeters,
-  nudges: List<(Control, u8)>,
-  reaction: ReactionTicks,
-) {
-  for job in jobs.filter(job => job.is_coached) {
-    for step in 0..=25 {
-      var lift = Lift.new(Job { ..job, trolley_x: 3.0 + F64(step), cable: F64(length) / 10.0 })
-      for (control, ticks) in nudges.first_items(8) {
-        lift.press(control)
-        advance(edit lift, Int(ticks))
-      }
-
-      if lift.outcome is none { check_next_cue(lift, reaction) }
-    }
-  }
 }
 
 // At 320 by 83 cells, a cell is 0.1 m wide and 0.2 m tall.

@@ -4,7 +4,7 @@ import ./fake_screen { FakeScreen }
 import ./fixtures { three_high }
 import ./interrupts { Interrupts }
 import ./keyboard { Keyboard }
-import ./player { Player, down, left, right }
+import ./player { Player, down, right }
 import ./readback { cells_where }
 
 with Stdin = FakeStdin { input: [], stays_open: true },
@@ -59,59 +59,6 @@ test "a card briefs the player until the first move, and another shows a pause" 
   expect not player.screen().contains("╭")
   player.type_keys("p")
   expect player.screen().contains("Paused")
-}
-
-test "the cue shows when a second nudge will calm the swing" {
-  var player = Player.new()
-  player.type_keys(right)
-  while not player.screen().contains("now →") {
-    expect player.app.lift.ticks < 300
-    player.type_keys("", wait: 50ms)
-  }
-
-  player.type_keys("", wait: 250ms)
-  player.type_keys(right, wait: 2s)
-  expect player.app.lift.crane.swing.reach(7.0) < 0.3
-}
-
-// The key that the screen is asking for, as a player would read it.
-fn Player.cued_key(edit self) -> Text? {
-  line = try @screen().lines().first_where(line => line.contains(" now "))
-  keys: List<(Text, Text)> = [("←", left), ("→", right), ("z", "z"), ("x", "x")]
-  (keys.first_where(((sign, _)) => line.contains(sign)) else panic("the cue names no key")).1
-}
-
-test "pressing the key that a cue names calms the swing, for each of the four cues" {
-  // Over the mark, a nudge is answered by the opposite one, which leads back to it.
-  (nudge, answer) = each((right, left), (left, right), ("xx", "z"), ("zz", "x"))
-  var player = Player.new()
-  player.type_keys(right, times: 11, wait: 480ms)
-  player.type_keys(nudge, wait: 2s)
-  while player.cued_key() is none {
-    expect player.app.lift.ticks < 1500
-    player.type_keys("", wait: 50ms)
-  }
-
-  key = player.cued_key() else panic("there was a cue")
-  before = player.app.lift.crane.swing.reach(7.0)
-  player.type_keys("", wait: 250ms)
-  player.type_keys(key, wait: 2s)
-  expect player.app.lift.crane.swing.reach(7.0) < 0.6 * before
-  expect key == answer
-}
-
-test "doing as the cue says doesn't drive the crate into the second job's stack" {
-  var player = Player.new()
-  player.type_keys("\x1b")
-  player.type_keys("j\r")
-  player.type_keys(left, wait: 1200ms)
-  player.type_keys(right)
-  while player.app.phase is :running and player.app.lift.ticks < 1200 {
-    if player.cued_key() is some(key) { player.type_keys(key) }
-    player.type_keys("", wait: 100ms)
-  }
-
-  expect player.app.lift.job.name == "Over the Top" and player.app.lift.outcome is none
 }
 
 test "a good landing shows its score" {
