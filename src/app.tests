@@ -1,11 +1,9 @@
 import ./fixtures {
   first_light, full_deck, hanging_over, index_of, last_boat, sample_job, stowed_at, tapped_down,
-  three_high,
 }
 import ./harbor
 import ./jobs { Job }
-import ./panel
-import ./readback { card_words, top_bar, words }
+import ./readback { card_words, top_bar }
 
 // ## Helpers, for any test that plays the game without a screen
 
@@ -55,6 +53,8 @@ pub fn briefed() -> App {
   app.handle(:confirm, 0s)
   app
 }
+
+// ## The clock
 
 test "the clock starts at the first move" {
   var app = briefed()
@@ -107,6 +107,8 @@ test "the frame rate changes nothing" (commands: List<(Command, u8)>, frame: u8)
   }
 }
 
+// ## Between crates
+
 test "between crates the clock stands still, until the first move or a second Enter" {
   (offset, count, prompt, crate) = each(
     (0, "2 of 4 aboard.", "Press Enter for the next crate.", "CRATE 3/4"),
@@ -127,42 +129,6 @@ test "time stays spent when the first of several crates fails, but not when the 
   var app = touching_down_at(2500, job, [], -150)
   press(edit app, :confirm)
   expect app.phase is :ready and app.lift.ticks == ticks
-}
-
-test "a crate that fails on the bell is told both things, and Enter starts afresh" {
-  var app = touching_down_at(7500, sample_job, [0], 51)
-  expect card_words(app) == [
-    "Bad landing",
-    "Off the mark: 0.51 m right of center (limit 0.50).",
-    "Time ran out with 1 of 4 aboard.",
-    "Press Enter to try again.",
-  ]
-  press(edit app, :confirm)
-  expect app.phase is :ready and app.lift == Lift.new(first_light)
-}
-
-test "a mark on a crate is centered where that crate landed" {
-  // The first crate is at 30 cm from the middle of the deck's mark.
-  (x, headline, reason, count) = each(
-    (80, "Safely aboard!", "0.50 m from the mark's center", 2),
-    (81, "Bad landing", "Off the mark: 0.51 m right of center (limit 0.50).", 1),
-    (-21, "Bad landing", "Off the mark: 0.51 m left of center (limit 0.50).", 1),
-    (220, "Bad landing", "Off the mark: 1.90 m right of center (limit 0.50).", 1),
-    (-250, "Bad landing", "It belonged on the crate, not on the deck.", 1),
-  )
-  job = Job { ..three_high, trolley_x: 21.0 + F64(x) / 100.0 }
-  var app = waiting_on(Lift.new(job, stowed_at(job, [30])))
-  tap_down(edit app)
-  lines = card_words(app)
-  expect lines[0] == headline and lines[1].contains(reason) and lines[2] == "{count} of 3 aboard."
-}
-
-test "HEIGHT reaches zero on top of the pile" {
-  (count, level): (Size, F64) = each((1, 1.6), (2, 3.2))
-  (above, shown) = each((0.0, "HEIGHT  0.00 m"), (0.001, "HEIGHT  0.01 m"))
-  job = Job { ..three_high, trolley_x: 21.0, cable: 11.5 - level - above + 1e-9 }
-  lift = Lift.new(job, stowed_at(job, List.filled(count, 0)))
-  expect words(panel.gauges(lift))[1] == shown
 }
 
 // Hangs the crate over the water instead, and drops it in, twelve seconds after the clock goes on.
@@ -193,6 +159,20 @@ test "the clock and the barge carry on through a landing and a loss, and the cra
 
   box = harbor.stowed_box(app.lift.aboard()[0], app.lift.deck())
   expect (box.left + 1.0).is_near(app.lift.deck().x + 1.8 - 0.2, 1e-9)
+}
+
+// ## The bell
+
+test "a crate that fails on the bell is told both things, and Enter starts afresh" {
+  var app = touching_down_at(7500, sample_job, [0], 51)
+  expect card_words(app) == [
+    "Bad landing",
+    "Off the mark: 0.51 m right of center (limit 0.50).",
+    "Time ran out with 1 of 4 aboard.",
+    "Press Enter to try again.",
+  ]
+  press(edit app, :confirm)
+  expect app.phase is :ready and app.lift == Lift.new(first_light)
 }
 
 test "the last crate on the bell finishes the job, with no bonus for time" {

@@ -1,8 +1,57 @@
+import screen_io { ScreenIo }
+import system { FakeStdin }
+import ./app
 import ./crane { Control }
-import ./fixtures { first_light, index_of, over_the_top }
+import ./fake_screen { FakeScreen }
+import ./fixtures { first_light, index_of, over_the_top, three_high }
+import ./interrupts { Interrupts }
 import ./jobs { Job }
+import ./keyboard { Keyboard }
 import ./landing { Accident }
+import ./player { Player, down, right }
 import ./readback { card_words, words }
+
+with Stdin = FakeStdin { input: [], stays_open: true },
+  ScreenIo = FakeScreen {},
+  Keyboard = keyboard.Inbox.new(),
+  Interrupts = interrupts.Mailbox.new()
+
+// ## Briefings and pauses
+
+test "a card briefs the player until the first move, and another shows a pause" {
+  var player = Player.new()
+  expect player.screen().contains("The clock starts with your first move.")
+  player.type_keys(right)
+  expect not player.screen().contains("╭")
+  player.type_keys("p")
+  expect player.screen().contains("Paused")
+}
+
+test "Three High's briefing gives the limit on lean, and all of it shows at 80 by 24" {
+  var player = Player.new(80, 24)
+  player.type_keys("\x1b")
+  player.type_keys("kk\r")
+  screen = player.screen()
+  shown = screen.lines().filter_map(line => line.split_text("│").get(1)?.trim()).join(" ")
+  expect shown.starts_with("Three High {three_high.brief}") and shown.ends_with("your first move.")
+  for part in ["0.60 m", "╰", "TIME 130.0", "AIM ", "SIDE "] { expect screen.contains(part) }
+}
+
+// ## How a lift ended
+
+test "a good landing shows its score" {
+  var player = Player.new()
+  player.land_first_crate()
+  expect player.screen().contains("Safely aboard!") and player.screen().contains("★★☆ 749 points")
+}
+
+test "a failure says what went wrong, and r starts again" {
+  var player = Player.new()
+  player.type_keys(down, times: 14)
+  expect player.screen().contains("It hit the quay.")
+  player.type_keys("r")
+  expect not player.screen().contains("It hit the quay.")
+}
 
 // A key, how many times it's pressed, and how long the player waits after each.
 type Step = (Control, Int, Duration)

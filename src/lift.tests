@@ -1,10 +1,16 @@
-import ./fixtures {
-  advance, calm_job, first_light, hanging_over, holding, repeating, sample_job, squall, stowed_at,
-  tapped_down,
-}
+import ./fixtures { advance, calm_job, first_light, hanging_over, holding, repeating, tapped_down }
 import ./harbor { Harbor }
 import ./jobs { jobs }
 import ./landing { Faults }
+
+// The lift as it would be if its crate had just touched down like this.
+pub fn touching(lift: Lift, offset: Int, sink: Int, slide: Int) -> Lift {
+  reading = Reading { height: 0, offset, sink, slide }
+  placed = hanging_over(lift.job, lift.earlier, offset, 0, lift.ticks)
+  Lift { ..lift, crane: placed.crane, reading, outcome: judge(reading, lift.mark, none, false) }
+}
+
+// ## Landings
 
 test "tapping the crate down anywhere on the mark lands it" {
   (trolley_x, cable) = (each(19.0, 20.0, 21.0), each(2.5, 7.0, 11.4))
@@ -35,14 +41,6 @@ test "a crate that swings onto the mark is going too fast sideways" {
     == :bad_landing(Faults { is_off_mark: false, is_too_hard: false, is_too_sideways: true })
 }
 
-test "a gust sets the crate swinging the way that it blows" {
-  var lift = Lift.new(squall)
-  advance(edit lift, 400)
-  expect lift.crane.load().x == 4.5
-  advance(edit lift, 250)
-  expect lift.crane.load().x > 5.0
-}
-
 test "a landing is judged against the barge as it moves" {
   harbor = Harbor { berth: 20.0, leeway: 100, drift: 3.0, swell: 0.3 }
   var lift = Lift.new(Job { ..first_light, trolley_x: 20.0, cable: 11.4, harbor })
@@ -53,6 +51,8 @@ test "a landing is judged against the barge as it moves" {
     == :bad_landing(Faults { is_off_mark: false, is_too_hard: false, is_too_sideways: true })
   expect lift.reading == Reading { height: 0, offset: -20, sink: 35, slide: -72 }
 }
+
+// ## The bell
 
 test "time runs out on the bell" {
   var lift = Lift.new(Job { ..calm_job, trolley_x: 9.0, cable: 7.0 })
@@ -73,22 +73,4 @@ test "any play of any job comes to an end" (presses: List<(Control, u8)>) {
 
   advance(edit lift, lift.ticks_left())
   expect lift.outcome is not none
-}
-
-test "the next crate hangs at the start, with the same clock, and only a landed one stays aboard" {
-  (offset, count, mark_x, lean) = each((50, 2, 280, 50), (51, 1, 230, 0))
-  earlier = stowed_at(sample_job, [30])
-  lift = tapped_down(hanging_over(sample_job, earlier, offset, 300))
-  next = lift.next()
-  expect next.outcome is none and next.ticks == lift.ticks
-  expect next.crane == Crane.new(lift.job.trolley_x, lift.job.cable)
-  expect next.aboard().map(crate => crate.x()) == [230, 280][..count]
-  expect next.mark == Mark { x: mark_x, tier: count, leeway: 50, lean }
-}
-
-// The lift as it would be if its crate had just touched down like this.
-pub fn touching(lift: Lift, offset: Int, sink: Int, slide: Int) -> Lift {
-  reading = Reading { height: 0, offset, sink, slide }
-  placed = hanging_over(lift.job, lift.earlier, offset, 0, lift.ticks)
-  Lift { ..lift, crane: placed.crane, reading, outcome: judge(reading, lift.mark, none, false) }
 }

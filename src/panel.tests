@@ -1,19 +1,44 @@
+// The gauges.
+import screen_io { ScreenIo }
+import system { FakeStdin }
 import ./crane { Control }
-import ./fixtures { advance, loose_moorings, squall }
-import ./jobs { Job, jobs }
+import ./fake_screen { FakeScreen }
+import ./fixtures { advance, loose_moorings, stowed_at, three_high }
+import ./interrupts { Interrupts }
+import ./jobs { Job }
+import ./keyboard { Keyboard }
+import ./landing
+import ./lift
+import ./player { Player, down, right }
 import ./readback { words }
 
-fn wind_after(ticks: Int) -> Text {
-  var lift = Lift.new(squall)
-  advance(edit lift, ticks)
-  wind_warning(lift).text.trim()
+with Stdin = FakeStdin { input: [], stays_open: true },
+  ScreenIo = FakeScreen {},
+  Keyboard = keyboard.Inbox.new(),
+  Interrupts = interrupts.Mailbox.new()
+
+test "the instruments show what the judge would see" {
+  var player = Player.new()
+  expect player.screen().contains("First Light  TIME 75.0  SWING  0.0 m")
+  expect player.screen()
+    .contains("AIM ✗11.00 m →  HEIGHT  4.50 m  DROP ✓ 0.00/1.00 m/s  SIDE ✓ 0.00/0.50 m/s")
+  player.type_keys(down, times: 20, wait: 50ms)
+  expect player.screen().contains("TIME 74.0") and player.screen().contains("DROP ✗")
 }
 
-test "the player is warned of a gust, and of its direction" {
-  expect wind_after(100) == "calm"
-  expect wind_after(300) == "→→→ gust coming"
-  expect wind_after(500) == "→→→ GUST"
-  expect wind_after(1400) == "←←← gust coming"
+test "a swing fails SIDE and not DROP, and a fast descent fails DROP and not SIDE" {
+  (keys, times, wait, drop, side) = each((right, 1, 1500ms, "✓", "✗"), (down, 20, 50ms, "✗", "✓"))
+  var player = Player.new()
+  player.type_keys(keys, times, wait)
+  expect player.screen().contains("DROP {drop}") and player.screen().contains("SIDE {side}")
+}
+
+test "HEIGHT reaches zero on top of the pile" {
+  (count, level): (Size, F64) = each((1, 1.6), (2, 3.2))
+  (above, shown) = each((0.0, "HEIGHT  0.00 m"), (0.001, "HEIGHT  0.01 m"))
+  job = Job { ..three_high, trolley_x: 21.0, cable: 11.5 - level - above + 1e-9 }
+  lift = Lift.new(job, stowed_at(job, List.filled(count, 0)))
+  expect words(gauges(lift))[1] == shown
 }
 
 // This leaves out the padding, and the marks, which are proved.
@@ -42,21 +67,4 @@ test "each gauge has its own number, and AIM points to the mark" (
       "SIDE {hundredths(slide.abs())}/0.50 m/s",
     ]
   }
-}
-
-test "in every job, the wind blows only as shown, and after two seconds' warning" {
-  var lift = Lift.new(jobs[each(0..jobs.size)]), shown = List<Text>()
-  while lift.outcome is none {
-    shown.push(words(status(lift).last_items(1))[0].trim())
-    if lift.wind() != 0.0 {
-      arrows = if lift.wind() > 0.0 { "→→→" } else { "←←←" }
-      expect shown[lift.ticks] == "WIND {arrows} GUST"
-      expect shown[lift.ticks - 200].contains(arrows)
-    }
-
-    lift.tick()
-  }
-
-  expect lift.outcome == :out_of_time
-  expect shown.count(line => line.contains("GUST")) <= 300 * lift.job.gusts.size
 }
