@@ -1,15 +1,12 @@
 // Paints the working part of the harbor: the quay, the crane, the barge and the crate.
 import ./backdrop { paint_sea, paint_sky, paint_wind }
-import ./cargo { Stowed }
 import ./coach { safe_advice }
 import ./crane { Control, Point, rail_height }
-import ./harbor {
-  Box, cabin, container_height, crate_at, crate_height, crate_width, hull, on_barge, quay,
-}
-import ./landing { Mark, Reading, crate_height_cm }
-import ./lift { Lift, seconds_at }
+import ./harbor { Box, cabin, container_height, crate_at, crate_width, hull, quay }
+import ./lift { Lift }
 import ./motor { Drive }
 import ./picture { Ink, Picture, mix }
+import ./placement { crate_as_drawn, mark_strip, stowed_as_drawn }
 
 const concrete = Ink { rgb: 0x9a9a94, plain: :white }
 const masonry = [Ink { rgb: 0x5e5c5a, plain: :white }, Ink { rgb: 0x6c6965, plain: :white }]
@@ -122,34 +119,6 @@ fn paint_mark(edit picture: Picture, lift: Lift) {
   }
 }
 
-// The crate is on the mark when all of it is within this painted strip.
-fn mark_strip(picture: Picture, deck: Point, mark: Mark) -> Box {
-  (left, right) = mark.ends()
-  middle = on_barge(deck, mark.x, mark.level())
-  top = picture.snap(middle).y
-  Box {
-    left: picture.snap_to_cell(middle.x + (F64(left) / 100.0 - crate_width / 2.0)),
-    right: picture.snap_to_cell(middle.x + (F64(right) / 100.0 + crate_width / 2.0)),
-    bottom: top - 0.4,
-    top,
-  }
-}
-
-// Rounding could put the crate on the other side of the paint's edge from where the judge has it.
-// This is how far to move it so that they agree, which is at most a pixel or two.
-fn shift_to_agree(picture: Picture, deck: Point, mark: Mark, reading: Reading, crate: Box) -> F64 {
-  strip = mark_strip(picture, deck, mark)
-  (left, right) = picture.sides(crate)
-  (room_left, room_right) = (left - strip.left, strip.right - right)
-  if reading.is_on_mark(mark) {
-    min(room_right, 0.0) - min(room_left, 0.0)
-  } else if reading.offset < 0 {
-    -max(room_left + picture.pixel_width, 0.0)
-  } else {
-    max(room_right + picture.pixel_width, 0.0)
-  }
-}
-
 fn paint_stacks(edit picture: Picture, lift: Lift) {
   deck = picture.snap(lift.deck())
   rib_width = max(0.3, picture.pixel_width)
@@ -176,35 +145,6 @@ fn paint_plumb_line(edit picture: Picture, lift: Lift) {
   }
 }
 
-fn crate_as_drawn(picture: Picture, lift: Lift) -> Box {
-  place_crate(picture, lift.deck(), lift.mark, lift.reading)
-}
-
-// This goes by the reading alone, which is all that's kept of a crate once it's aboard.
-fn place_crate(picture: Picture, deck: Point, mark: Mark, reading: Reading) -> Box {
-  base = picture.snap(on_barge(deck, mark.x + reading.offset, mark.level() + reading.height))
-  middle = Point { x: base.x, y: base.y + crate_height / 2.0 }
-  shift = shift_to_agree(picture, deck, mark, reading, crate_at(middle))
-  crate_at(Point { ..middle, x: middle.x + shift })
-}
-
-// A crate aboard stays on the pixels of the barge where it was shown landing. If it were rounded
-// afresh in each frame, it would seem to slide about the deck.
-fn stowed_as_drawn(picture: Picture, lift: Lift, crate: Stowed) -> Box {
-  deck_then = lift.job.harbor.deck(seconds_at(crate.ticks))
-  landed = place_crate(picture, deck_then, crate.mark, crate.reading)
-  drift = picture.snap(lift.deck()).x - picture.snap(deck_then).x
-
-  // Its top is rounded just as the base of the next crate is, so that a pile has no gaps.
-  (deck, level) = (lift.deck(), crate.mark.level())
-  Box {
-    left: landed.left + drift,
-    right: landed.right + drift,
-    bottom: picture.snap(on_barge(deck, crate.x(), level)).y,
-    top: picture.snap(on_barge(deck, crate.x(), level + crate_height_cm)).y,
-  }
-}
-
 // The trolley, the cable and the sling.
 fn paint_rigging(edit picture: Picture, lift: Lift, crate: Box) {
   (pivot, load) = (lift.crane.pivot(), lift.crane.load())
@@ -223,12 +163,12 @@ fn paint_rigging(edit picture: Picture, lift: Lift, crate: Box) {
   picture.fill(Box { ..trolley, bottom }, machinery)
 }
 
-fn paint_crate(edit picture: Picture, crate: Box, boards: Ink = timber, frame: Ink = batten) {
+fn paint_crate(edit picture: Picture, crate: Box, boards: Ink = timber, battens: Ink = batten) {
   picture.shade(crate, point => {
     across = (point.x - crate.left) / crate.width()
     up = (point.y - crate.bottom) / crate.height()
-    is_frame = not (0.1 < across < 0.9 and 0.1 < up < 0.9)
-    if is_frame or (across - up).abs() < 0.12 { frame } else { boards }
+    is_edge = not (0.1 < across < 0.9 and 0.1 < up < 0.9)
+    if is_edge or (across - up).abs() < 0.12 { battens } else { boards }
   })
 }
 

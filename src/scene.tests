@@ -6,29 +6,16 @@ import ./fixtures {
 }
 import ./harbor { Harbor }
 import ./jobs { Job, jobs }
-import ./landing { Reading, judge }
 import ./readback { Cell, cells_where }
 
-// The column and row of each cell that has the crate's color.
-fn crate_cells(lift: Lift, columns: Size, rows: Size) -> List<(Int, Int)> {
+// ## Helpers, which read the finished cells
+
+fn painted(lift: Lift, columns: Size, rows: Size, has_rich_color: Bool = true) -> (Picture, Frame) {
   var picture = Picture.new(columns, rows), frame = Frame.new((columns, rows))
-  paint_crate(edit picture, crate_as_drawn(picture, lift))
-  picture.show(edit frame, false)
-  cells = cells_where(frame, cell => cell.style.color is :yellow and cell.glyph != ' ')
-  cells.map(cell => (cell.column, cell.row))
+  paint(edit picture, lift, 0.0)
+  picture.show(edit frame, has_rich_color)
+  (picture, frame)
 }
-
-test "the crate is drawn where it is, at the window's scale" {
-  lift = Lift.new(Job { ..first_light, trolley_x: 9.0, cable: 6.7 })
-
-  // It spans 8 to 10 m across, and 6 to 7.6 m up.
-  expect crate_cells(lift, 32, 9) == [(8, 4), (9, 4)]
-  expect crate_cells(lift, 64, 18)
-    == [(16, 8), (17, 8), (18, 8), (19, 8), (16, 9), (17, 9), (18, 9), (19, 9)]
-}
-
-// What a player sees of the crate and the mark, in meters.
-data Sighting { crate: Box, paint: Box, is_green: Bool, pixel_width: F64 }
 
 // Whether the left half and the right half of a cell show any of these inks.
 fn halves_with(inks: [Ink], cell: Cell) -> (Bool, Bool) {
@@ -61,14 +48,10 @@ fn extent(picture: Picture, frame: Frame, inks: [Ink]) -> Box? {
   }
 }
 
-fn painted(lift: Lift, columns: Size, rows: Size, has_rich_color: Bool = true) -> (Picture, Frame) {
-  var picture = Picture.new(columns, rows), frame = Frame.new((columns, rows))
-  paint(edit picture, lift, 0.0)
-  picture.show(edit frame, has_rich_color)
-  (picture, frame)
-}
+// What a player sees of the crate and the mark, in meters.
+pub data Sighting { crate: Box, paint: Box, is_green: Bool, pixel_width: F64 }
 
-fn look_at(lift: Lift, columns: Size, rows: Size) -> Sighting {
+pub fn look_at(lift: Lift, columns: Size, rows: Size) -> Sighting {
   (picture, frame) = painted(lift, columns, rows)
   Sighting {
     crate: extent(picture, frame, [timber, batten]) else panic("no crate is shown"),
@@ -78,170 +61,36 @@ fn look_at(lift: Lift, columns: Size, rows: Size) -> Sighting {
   }
 }
 
-// How far the next crate may be to the left and to the right of its mark's center.
-fn room_on(mark: Mark, aboard: [Stowed]) -> (Int, Int) {
-  if mark.tier != 2 { return (mark.leeway, mark.leeway) }
-  second = aboard[aboard.size - 1].reading.offset
-  (min(50, 60 + second), min(50, 60 - second))
+pub type Columns = Int where 40 <= it <= 200
+pub type Rows = Int where 9 <= it <= 60
+pub type Height = Int where 0 <= it <= 200
+pub type Miss = Int where -50 <= it <= 50
+
+pub const drifting_job = Job { ..sample_job, harbor: Harbor { ..sample_job.harbor, drift: 1.5 } }
+
+// The offsets for a pile of three, whose top crate is moved in if it would lean too far.
+pub fn pile_from(misses: [Miss; 3]) -> List<Int> {
+  [misses[0], misses[1], Int(misses[2]).clamp(-60 - misses[1], 60 - misses[1])]
 }
 
-fn check_mark(lift: Lift, columns: Size, rows: Size) {
-  soft_touchdown = Reading { ..lift.reading, height: 0, sink: 0, slide: 0, was_above: true }
-  would_count = judge(soft_touchdown, lift.mark, none, false) == :landed
+// ## Things are drawn where they are
 
-  seen = look_at(lift, columns, rows)
-  expect (seen.paint.left <= seen.crate.left and seen.crate.right <= seen.paint.right)
-    == would_count
-  expect seen.is_green == would_count
-
-  // They don't agree by being drawn in the wrong place.
-  (half_cell, cell) = (seen.pixel_width + 1e-6, 2.0 * seen.pixel_width + 0.01)
-  (left, right) = room_on(lift.mark, lift.earlier)
-  mark_x = lift.deck().x + F64(lift.mark.x) / 100.0
-  expect seen.paint.left.is_near(mark_x - 1.0 - F64(left) / 100.0, half_cell)
-  expect seen.paint.right.is_near(mark_x + 1.0 + F64(right) / 100.0, half_cell)
-  expect ((seen.crate.left + seen.crate.right) / 2.0).is_near(
-    lift.crane.load().x,
-    cell + half_cell / 2.0,
-  )
-}
-
-test "the crate is shown wholly on the paint up to the judge's limit, and not a centimeter past" {
-  job = jobs[each(0..jobs.size)]
-  (columns, rows) = each((40, 9), (80, 21), (133, 37))
-  offset = each(-1, 1) * (job.harbor.leeway + each(0, 1))
-  check_mark(hanging_over(job, [], offset, high_up), columns, rows)
-}
-
-test "a crate that has landed on the mark is shown wholly on the paint" {
-  var lift = Lift.new(Job { ..first_light, trolley_x: 20.8, cable: 11.3 })
-  lift.press(:lower)
-  while lift.outcome is none { lift.tick() }
-  expect lift.outcome == :landed
-  check_mark(lift, 80, 21)
-}
-
-type Columns = Int where 40 <= it <= 200
-type Rows = Int where 9 <= it <= 60
-type Offset = Int where -200 <= it <= 200
-
-test "the paint agrees with the judge at any size, wherever the barge has drifted" (
-  index: u8,
-  offset: Offset,
-  tenths: u8,
-  columns: Columns,
-  rows: Rows,
-) {
-  job = jobs[Int(index) % jobs.size]
-  check_mark(hanging_over(job, [], offset, high_up, 10 * Int(tenths)), columns, rows)
-}
-
-// Offsets on both sides of both ends of the mark.
-fn near_the_limits(job: Job) -> List<Int> {
-  [-45, -30, -15, 0, 1, 20].flat_map(
-    excess => [-1, 1].map(side => side * (job.harbor.leeway + excess))
-  )
-}
-
-type Height = Int where 0 <= it <= 200
-
-test "the paint agrees with the judge all the way down to the deck" (
-  index: u8,
-  tenths: u8,
-  height: Height,
-  columns: Columns,
-  rows: Rows,
-) {
-  job = jobs[Int(index) % jobs.size]
-  for offset in near_the_limits(job) {
-    check_mark(hanging_over(job, [], offset, 0, 10 * Int(tenths)), columns, rows)
-    check_mark(hanging_over(job, [], offset, height, 10 * Int(tenths)), columns, rows)
-  }
-}
-
-test "a crate that's just off the mark keeps its outline against the stack beside it" {
-  (columns, rows, height) = each((40, 11, 0), (53, 13, 0), (59, 9, 0), (67, 18, 191))
-  check_mark(hanging_over(tight_stow, [], each(-71, 71), height), columns, rows)
-}
-
-test "the dotted line doesn't hide the end of the mark that it falls on" {
-  (_, frame) = painted(hanging_over(first_light, [], -190, high_up), 80, 21, has_rich_color: false)
-  expect frame.text().count("▾") == 2
-}
-
-test "the sling doesn't hide the end of the mark beside the crate" {
-  job = Job { ..loose_moorings, harbor: Harbor { ..loose_moorings.harbor, swell: 0.0 } }
-  (_, frame) = painted(hanging_over(job, [], 0, 0, ticks: 1600), 40, 11, has_rich_color: false)
-
-  // In so small a window, the crate itself is over the other end.
-  expect frame.text().count("▾") == 1
-}
-
-// The middle of each cell that has a pointer, in meters across, and the pointer's color.
-fn pointers(picture: Picture, frame: Frame) -> List<(F64, tui.Color)> {
-  cells_where(frame, cell => cell.glyph == '▾').map(cell => {
-    (picture.view.left + F64(2 * cell.column + 1) * picture.pixel_width, cell.style.color)
-  })
-}
-
-test "with few colors or none, each end of the paint has a pointer, unless the crate is in its place" (
-  index: u8,
-  tenths: u8,
-  height: Height,
-  columns: Columns,
-  rows: Rows,
-) {
-  job = jobs[Int(index) % jobs.size]
-  for offset in [-100, -85, -70, 0, 70, 85, 100].map(
-    beyond => beyond + beyond.sign() * job.harbor.leeway
-  ) {
-    lift = hanging_over(job, [], offset, 3 * height, 10 * Int(tenths))
-    seen = look_at(lift, columns, rows)
-    (picture, frame) = painted(lift, columns, rows, has_rich_color: false)
-    shown = pointers(picture, frame)
-    color: tui.Color = if seen.is_green { :green } else { :yellow }
-    is_low = seen.crate.bottom < seen.paint.top + 3.0 * picture.pixel_height
-    for end in [seen.paint.left + seen.pixel_width, seen.paint.right - seen.pixel_width] {
-      is_covered = is_low and seen.crate.left - 1e-6 < end < seen.crate.right + 1e-6
-      expect is_covered or shown.any(((x, ink)) => x.is_near(end, 1e-6) and ink == color)
-    }
-  }
-}
-
-test "a cue is shown whole, even in a wide swing in a small window, and only in a coached job" {
-  (columns, rows) = each((40, 10), (80, 21))
-  job = Job { ..over_the_top, trolley_x: 21.5, cable: 8.0, is_coached: each(true, false) }
-
-  // Nudging to and fro in time with the crate builds a swing of about six meters.
-  var lift = Lift.new(job), cues = 0
-  for nudge in 0..8 {
-    lift.press(if nudge % 2 == 0 { :left } else { :right })
-    advance(edit lift, 290)
-  }
-
-  for _ in 0..80 {
-    advance(edit lift, 10)
-    expect lift.outcome is none
-    control = advice(lift.crane, lift.deck().x) else continue
-    (picture, frame) = painted(lift, columns, rows)
-    expect frame.text().contains(cue(control)) == job.is_coached
-    if extent(picture, frame, [cue_plate]) is some(plate) {
-      expect (plate.left + plate.right > 2.0 * lift.crane.load().x) == (control.travel > 0.0)
-    }
-
-    cues += 1
-  }
-
-  expect cues > 10
-}
-
-// The key that the cue is asking for, as a player would read it.
-pub fn cued_control(lift: Lift) -> Control? {
-  var picture = Picture.new(16, 5), frame = Frame.new((16, 5))
-  paint_cue(edit picture, lift)
+// The column and row of each cell that has the crate's color.
+fn crate_cells(lift: Lift, columns: Size, rows: Size) -> List<(Int, Int)> {
+  var picture = Picture.new(columns, rows), frame = Frame.new((columns, rows))
+  paint_crate(edit picture, crate_as_drawn(picture, lift))
   picture.show(edit frame, false)
-  text = frame.text()
-  Control.all.first_where(control => text.contains(cue(control)))
+  cells = cells_where(frame, cell => cell.style.color is :yellow and cell.glyph != ' ')
+  cells.map(cell => (cell.column, cell.row))
+}
+
+test "the crate is drawn where it is, at the window's scale" {
+  lift = Lift.new(Job { ..first_light, trolley_x: 9.0, cable: 6.7 })
+
+  // It spans 8 to 10 m across, and 6 to 7.6 m up.
+  expect crate_cells(lift, 32, 9) == [(8, 4), (9, 4)]
+  expect crate_cells(lift, 64, 18)
+    == [(16, 8), (17, 8), (18, 8), (19, 8), (16, 9), (17, 9), (18, 9), (19, 9)]
 }
 
 // At 320 by 83 cells, a cell is 0.1 m wide and 0.2 m tall.
@@ -292,33 +141,55 @@ test "in a swing, the trolley is drawn on its spot, and the dotted line under th
   expect not dots.is_empty() and dots.all(dot => (F64(dot.column) / 10.0).is_near(load.x, 0.11))
 }
 
-type Miss = Int where -50 <= it <= 50
-
-const drifting_job = Job { ..sample_job, harbor: Harbor { ..sample_job.harbor, drift: 1.5 } }
-
-// The offsets for a pile of three, whose top crate is moved in if it would lean too far.
-fn pile_from(misses: [Miss; 3]) -> List<Int> {
-  [misses[0], misses[1], Int(misses[2]).clamp(-60 - misses[1], 60 - misses[1])]
+test "a crate aboard is drawn where the next would hit it" {
+  lift = Lift.new(drifting_job, stowed_at(drifting_job, [-30, 50, 10]), 650)
+  expect is_drawn_on(shown_at(lift, [shaded_timber, shaded_batten]), Box {
+    left: 22.2,
+    right: 24.8,
+    bottom: 1.2,
+    top: 6.0,
+  })
 }
 
-test "the paint agrees with the judge on a pile, and beside one" (
-  misses: [Miss; 3],
+test "the paint never hides the whole of the crate that it's on" (
+  miss: Miss,
+  columns: Columns,
+  rows: Rows,
+) {
+  lift = Lift.new(sample_job, stowed_at(sample_job, [miss]))
+  (picture, frame) = painted(lift, columns, rows)
+  expect extent(picture, frame, [shaded_timber, shaded_batten]) is not none
+}
+
+// ## The pointers at the ends of the mark
+
+// The middle of each cell that has a pointer, in meters across, and the pointer's color.
+fn pointers(picture: Picture, frame: Frame) -> List<(F64, tui.Color)> {
+  cells_where(frame, cell => cell.glyph == '▾').map(cell => {
+    (picture.view.left + F64(2 * cell.column + 1) * picture.pixel_width, cell.style.color)
+  })
+}
+
+test "with few colors or none, each end of the paint has a pointer, unless the crate is in its place" (
+  index: u8,
   tenths: u8,
   height: Height,
   columns: Columns,
   rows: Rows,
 ) {
-  for count, leeway in [60, 50, 50, 60] {
-    aboard = stowed_at(drifting_job, pile_from(misses)[..count])
-    (left, right) = room_on(Mark { tier: count % 3, leeway }, aboard)
-    for offset in [-left - 1, -left, right, right + 1] {
-      for above in [0, height] {
-        check_mark(
-          hanging_over(drifting_job, aboard, offset, above, 10 * Int(tenths)),
-          columns,
-          rows,
-        )
-      }
+  job = jobs[Int(index) % jobs.size]
+  for offset in [-100, -85, -70, 0, 70, 85, 100].map(
+    beyond => beyond + beyond.sign() * job.harbor.leeway
+  ) {
+    lift = hanging_over(job, [], offset, 3 * height, 10 * Int(tenths))
+    seen = look_at(lift, columns, rows)
+    (picture, frame) = painted(lift, columns, rows, has_rich_color: false)
+    shown = pointers(picture, frame)
+    color: tui.Color = if seen.is_green { :green } else { :yellow }
+    is_low = seen.crate.bottom < seen.paint.top + 3.0 * picture.pixel_height
+    for end in [seen.paint.left + seen.pixel_width, seen.paint.right - seen.pixel_width] {
+      is_covered = is_low and seen.crate.left - 1e-6 < end < seen.crate.right + 1e-6
+      expect is_covered or shown.any(((x, ink)) => x.is_near(end, 1e-6) and ink == color)
     }
   }
 }
@@ -343,53 +214,53 @@ test "without color, only the current mark has pointers, and they're just above 
   }
 }
 
-test "a crate aboard is drawn where the next would hit it" {
-  lift = Lift.new(drifting_job, stowed_at(drifting_job, [-30, 50, 10]), 650)
-  expect is_drawn_on(shown_at(lift, [shaded_timber, shaded_batten]), Box {
-    left: 22.2,
-    right: 24.8,
-    bottom: 1.2,
-    top: 6.0,
-  })
+test "the dotted line doesn't hide the end of the mark that it falls on" {
+  (_, frame) = painted(hanging_over(first_light, [], -190, high_up), 80, 21, has_rich_color: false)
+  expect frame.text().count("▾") == 2
 }
 
-// How far a crate's sides are painted from the barge's left end, in pixels.
-fn pixels_along_barge(picture: Picture, lift: Lift, crate: Box) -> List<F64> {
-  (end, _) = picture.sides(hull(picture.snap(lift.deck())))
-  (left, right) = picture.sides(crate)
-  [left, right].map(x => ((x - end) / picture.pixel_width).round())
+test "the sling doesn't hide the end of the mark beside the crate" {
+  job = Job { ..loose_moorings, harbor: Harbor { ..loose_moorings.harbor, swell: 0.0 } }
+  (_, frame) = painted(hanging_over(job, [], 0, 0, ticks: 1600), 40, 11, has_rich_color: false)
+
+  // In so small a window, the crate itself is over the other end.
+  expect frame.text().count("▾") == 1
 }
 
-test "a crate aboard is drawn on the spot where it was seen to land, wherever the barge drifts" (
-  miss: Miss,
-  tenths: u8,
-  columns: Columns,
-  rows: Rows,
-) {
-  picture = Picture.new(columns, rows)
-  landed = hanging_over(drifting_job, [], miss, 0, 10 * Int(tenths))
-  spot = pixels_along_barge(picture, landed, crate_as_drawn(picture, landed))
-  for later in 0..2600 by 37 {
-    lift = Lift.new(drifting_job, landed.aboard(), landed.ticks + later)
-    expect pixels_along_barge(picture, lift, stowed_as_drawn(picture, lift, lift.earlier[0]))
-      == spot
+// ## The cue
+
+// The key that the cue is asking for, as a player would read it.
+pub fn cued_control(lift: Lift) -> Control? {
+  var picture = Picture.new(16, 5), frame = Frame.new((16, 5))
+  paint_cue(edit picture, lift)
+  picture.show(edit frame, false)
+  text = frame.text()
+  Control.all.first_where(control => text.contains(cue(control)))
+}
+
+test "a cue is shown whole, even in a wide swing in a small window, and only in a coached job" {
+  (columns, rows) = each((40, 10), (80, 21))
+  job = Job { ..over_the_top, trolley_x: 21.5, cable: 8.0, is_coached: each(true, false) }
+
+  // Nudging to and fro in time with the crate builds a swing of about six meters.
+  var lift = Lift.new(job), cues = 0
+  for nudge in 0..8 {
+    lift.press(if nudge % 2 == 0 { :left } else { :right })
+    advance(edit lift, 290)
   }
-}
 
-test "the paint never hides the whole of the crate that it's on" (
-  miss: Miss,
-  columns: Columns,
-  rows: Rows,
-) {
-  lift = Lift.new(sample_job, stowed_at(sample_job, [miss]))
-  (picture, frame) = painted(lift, columns, rows)
-  expect extent(picture, frame, [shaded_timber, shaded_batten]) is not none
-}
+  for _ in 0..80 {
+    advance(edit lift, 10)
+    expect lift.outcome is none
+    control = advice(lift.crane, lift.deck().x) else continue
+    (picture, frame) = painted(lift, columns, rows)
+    expect frame.text().contains(cue(control)) == job.is_coached
+    if extent(picture, frame, [cue_plate]) is some(plate) {
+      expect (plate.left + plate.right > 2.0 * lift.crane.load().x) == (control.travel > 0.0)
+    }
 
-test "a crate aboard keeps its height when its top and bottom are both halfway through a pixel" {
-  picture = Picture.new(40, each(11..=60))
-  lift = Lift.new(sample_job, stowed_at(sample_job, [0, 0, 0]))
-  for crate in lift.earlier {
-    expect stowed_as_drawn(picture, lift, crate).height().is_near(1.6, 1e-6)
+    cues += 1
   }
+
+  expect cues > 10
 }
