@@ -15,17 +15,17 @@ const slight_swing = 0.2
 pub fn advice(crane: Crane, mark_x: F64) -> Control? {
   if not crane.trolley.is_settled() { return none }
   reach = crane.swing.reach(crane.cable())
-  lean = crane.swing.lean_after(crane.cable(), lead_seconds)
-  if reach < slight_swing or lean.abs() < 0.9 * reach { return none }
+  displacement = crane.swing.displacement_after(crane.cable(), lead_seconds)
+  if reach < slight_swing or displacement.abs() < 0.9 * reach { return none }
 
-  control: Control = match (lean > 0.0, reach >= wide_swing) {
+  control: Control = match (displacement > 0.0, reach >= wide_swing) {
     (true, true) => :right
     (true, false) => :inch_right
     (false, true) => :left
     (false, false) => :inch_left
   }
 
-  is_leaving_mark = (crane.pivot().x - mark_x) * lean.sign() > control.travel.abs() / 2.0
+  is_leaving_mark = (crane.pivot().x - mark_x) * displacement.sign() > control.travel.abs() / 2.0
   if is_leaving_mark or not crane.trolley.has_room(control.travel) { none } else { control }
 }
 

@@ -11,7 +11,7 @@ fn shown(outcome: Outcome, seconds: F64) -> Text {
 test "the burst fits the outcome" {
   expect shown(:landed, 0.5).contains("*") and shown(:accident(:hit_water), 0.5).contains("o")
   expect shown(:accident(:hit_stack), 0.5).contains("/")
-  only_off_mark = Faults { is_off_mark: true, is_too_hard: false, is_too_sideways: false }
+  only_off_mark = Faults { is_past_leeway: true, is_too_hard: false, is_too_sideways: false }
   expect shown(:bad_landing(only_off_mark), 0.5).is_blank()
 }
 

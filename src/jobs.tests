@@ -57,7 +57,7 @@ fn Pilot.choose(edit self, lift: Lift) -> Control? {
     // It times a nudge toward the mark as it would one that calms, so that neither undoes the
     // other.
     is_swinging_that_way =
-      crane.swing.lean_after(crane.cable(), lead_seconds) * aim.sign() >= 0.8 * reach
+      crane.swing.displacement_after(crane.cable(), lead_seconds) * aim.sign() >= 0.8 * reach
     if correction is none and reach < 0.3 and aim.abs() > 0.25 * uncut and is_swinging_that_way {
       correction = if aim > 0.0 { :inch_right } else { :inch_left }
     }

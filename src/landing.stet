@@ -72,10 +72,10 @@ pub type Accident =
   | snagged_cargo
   | thrown
 
-// A bad landing may have several faults at once. A crate that misses its mark `is_off_mark` if it's
-// past the leeway, and `would_lean` if it's past the limit on lean.
+// A bad landing may have several faults at once. A crate that isn't on its mark `is_past_leeway`,
+// or `would_lean` past the limit, or both.
 pub data Faults {
-  is_off_mark: Bool,
+  is_past_leeway: Bool,
   is_too_hard: Bool,
   is_too_sideways: Bool,
   belonged_on_crate: Bool = false,
@@ -116,12 +116,12 @@ pub spec fn is_touchdown(reading: Reading, mark: Mark) -> Bool {
 
 pub spec fn is_fair_blame(faults: Faults, reading: Reading, mark: Mark) -> Bool {
   reading.height <= 0
-    and faults.is_off_mark == (reading.offset < -mark.leeway or reading.offset > mark.leeway)
+    and faults.is_past_leeway == (reading.offset < -mark.leeway or reading.offset > mark.leeway)
     and faults.is_too_hard == (reading.sink > 100)
     and faults.is_too_sideways == (reading.slide < -50 or reading.slide > 50)
     and faults.belonged_on_crate == (mark.tier > 0 and not is_on_marked_crate(reading, mark))
     and faults.would_lean == (is_on_marked_crate(reading, mark) and leans_too_far(reading, mark))
-    and (faults.is_off_mark
+    and (faults.is_past_leeway
       or faults.is_too_hard
       or faults.is_too_sideways
       or faults.belonged_on_crate
@@ -166,7 +166,7 @@ fn judge_touchdown(reading: Reading, mark: Mark, belonged_on_crate: Bool) -> Out
   is_good = reading.is_on_mark(mark) and reading.is_gentle() and reading.is_steady()
   if is_good and not belonged_on_crate { return :landed }
   :bad_landing(Faults {
-    is_off_mark: reading.offset.abs() > mark.leeway,
+    is_past_leeway: reading.offset.abs() > mark.leeway,
     is_too_hard: not reading.is_gentle(),
     is_too_sideways: not reading.is_steady(),
     belonged_on_crate,

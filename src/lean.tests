@@ -105,7 +105,7 @@ test "a landing can be off the mark, too hard and leaning, all at once" {
 test "lean is blamed last, with its own side and distance" {
   (side, word) = each((-1, "left"), (1, "right"))
   faults = Faults {
-    is_off_mark: false,
+    is_past_leeway: false,
     is_too_hard: false,
     is_too_sideways: true,
     would_lean: true,

@@ -22,14 +22,14 @@ test "tapping the crate down anywhere on the mark lands it" {
 test "holding the key all the way down is too hard" {
   lift = repeating(Lift.new(Job { ..calm_job, trolley_x: 20.0, cable: 7.0 }), :lower, holding)
   expect lift.outcome
-    == :bad_landing(Faults { is_off_mark: false, is_too_hard: true, is_too_sideways: false })
+    == :bad_landing(Faults { is_past_leeway: false, is_too_hard: true, is_too_sideways: false })
   expect 200 <= lift.reading.sink <= 220
 }
 
 test "a soft landing beside the mark says how far off it was" {
   lift = tapped_down(Lift.new(Job { ..calm_job, trolley_x: 18.5, cable: 9.0 }))
   expect lift.outcome
-    == :bad_landing(Faults { is_off_mark: true, is_too_hard: false, is_too_sideways: false })
+    == :bad_landing(Faults { is_past_leeway: true, is_too_hard: false, is_too_sideways: false })
   expect lift.reading.offset == -150
 }
 
@@ -38,7 +38,7 @@ test "a crate that swings onto the mark is going too fast sideways" {
   lift.press(:right)
   advance(edit lift, 130)
   expect tapped_down(lift).outcome
-    == :bad_landing(Faults { is_off_mark: false, is_too_hard: false, is_too_sideways: true })
+    == :bad_landing(Faults { is_past_leeway: false, is_too_hard: false, is_too_sideways: true })
 }
 
 test "a landing is judged against the barge as it moves" {
@@ -48,7 +48,7 @@ test "a landing is judged against the barge as it moves" {
   // The crate hangs still, and the deck slides and rises to meet it.
   advance(edit lift, 100)
   expect lift.outcome
-    == :bad_landing(Faults { is_off_mark: false, is_too_hard: false, is_too_sideways: true })
+    == :bad_landing(Faults { is_past_leeway: false, is_too_hard: false, is_too_sideways: true })
   expect lift.reading == Reading { height: 0, offset: -20, sink: 35, slide: -72 }
 }
 

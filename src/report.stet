@@ -26,7 +26,7 @@ fn fault_lines(faults: Faults, reading: Reading, mark: Mark) -> List<Text> {
   var lines = List<Text>()
   if faults.belonged_on_crate {
     lines.push("It belonged on the crate, not on the deck.")
-  } else if faults.is_off_mark {
+  } else if faults.is_past_leeway {
     miss = to_one_side(reading.offset)
     lines.push("Off the mark: {miss} of center (limit {meters(mark.leeway)}).")
   }

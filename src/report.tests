@@ -5,7 +5,7 @@ type Offset = Int where -450 <= it <= 450
 type Speed = Int where -300 <= it <= 300
 
 test "a bad landing lists each of its faults, with the number and the limit" {
-  faults = Faults { is_off_mark: true, is_too_hard: true, is_too_sideways: true }
+  faults = Faults { is_past_leeway: true, is_too_hard: true, is_too_sideways: true }
   reading = Reading { height: 0, offset: -121, sink: 101, slide: -51 }
   expect explanation(:bad_landing(faults), reading, Mark { leeway: 120 }) == [
     "Off the mark: 1.21 m left of center (limit 1.20).",
@@ -15,7 +15,7 @@ test "a bad landing lists each of its faults, with the number and the limit" {
 }
 
 test "a bad landing doesn't mention what went well" {
-  faults = Faults { is_off_mark: true, is_too_hard: false, is_too_sideways: false }
+  faults = Faults { is_past_leeway: true, is_too_hard: false, is_too_sideways: false }
   reading = Reading { height: 0, offset: 300, sink: 20, slide: 0 }
   expect explanation(:bad_landing(faults), reading, Mark { leeway: 120 })
     == ["Off the mark: 3.00 m right of center (limit 1.20)."]
@@ -23,7 +23,7 @@ test "a bad landing doesn't mention what went well" {
 
 test "a crate that's set on the deck beside its pile belonged on the crate" {
   faults = Faults {
-    is_off_mark: true,
+    is_past_leeway: true,
     is_too_hard: true,
     is_too_sideways: false,
     belonged_on_crate: true,

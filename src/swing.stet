@@ -105,7 +105,7 @@ fn Swing.half_cosine(self) -> F64 { (1.0 - fraction(@chord).powi(2) / 4.0).sqrt(
 pub fn Swing.reach(self, cable: F64) -> F64 { cable * fraction(@chord).hypot(fraction(@pace)) }
 
 // Roughly how far to the right of the trolley the crate will be, if it's left alone that long.
-pub fn Swing.lean_after(self, cable: F64, seconds: F64) -> F64 {
+pub fn Swing.displacement_after(self, cable: F64, seconds: F64) -> F64 {
   angle = frequency(cable) * seconds
   cable * (fraction(@chord) * angle.cos() + fraction(@pace) * angle.sin())
 }
