@@ -5,8 +5,8 @@ import ./fixtures {
   calm_job, full_deck, hanging_over, holding, over_the_top, repeating, sample_job, stowed_at,
   tapped_down, three_high,
 }
+import ./harbor { Stack }
 import ./jobs { Job }
-import ./landing { Accident }
 import ./lift { Lift }
 import ./readback { card_words }
 import ./referee { tick_with_referee }
@@ -44,6 +44,13 @@ test "backing the trolley over a stack snags the cable" {
   }
 
   expect lift.outcome == :accident(:snagged)
+}
+
+test "the cable can snag on a stack that the crate is clear of" {
+  harbor = Harbor { berth: 22.0, leeway: 100, stacks: [Stack { x: 9.0, containers: 3 }] }
+  load = Point { x: 6.5, y: 3.0 }
+  expect collision(harbor, [], Point { x: 10.0, y: 13.5 }, load, 0.0) == :snagged
+  expect collision(harbor, [], Point { x: 9.0, y: 13.5 }, load, 0.0) is none
 }
 
 // ## The crates aboard

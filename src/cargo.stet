@@ -31,12 +31,6 @@ pub data Stowed { mark: Mark, reading: Reading, ticks: Size }
 
 pub fn Stowed.x(self) -> Int { @mark.x + @reading.offset }
 
-// Whether a crate with the middle of its base here is on or in this one. It goes by the judge's
-// centimeters, so that rounding can't turn a landing on the top into a hit.
-pub fn Stowed.is_hit_at(self, x: Int, height: Int) -> Bool {
-  (x - @x()).abs() < crate_width_cm and -crate_height_cm < height - @mark.level() <= crate_height_cm
-}
-
 // The mark for the crate that follows those aboard. Piles are built one at a time, so a crate that
 // isn't for the deck goes on the one before it.
 pub fn next_mark(slots: [Slot], deck_leeway: Leeway, aboard: [Stowed]) -> Mark {

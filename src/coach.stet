@@ -1,4 +1,5 @@
 // Says when a nudge would calm the swing, so that a new player can learn the timing.
+import ./accidents { collision }
 import ./crane { Control, Crane, Point }
 import ./harbor { crate_width }
 import ./lift { Lift }
@@ -44,7 +45,7 @@ fn is_way_clear(lift: Lift, travel: F64) -> Bool {
   y = pivot.y - crane.winch.max_position()
   for step in 0..=steps {
     x = pivot.x + distance * F64(step) / F64(steps)
-    obstacle = lift.job.harbor.collision(Point { ..pivot, x }, Point { x, y }, lift.seconds())
+    obstacle = collision(lift.job.harbor, [], Point { ..pivot, x }, Point { x, y }, lift.seconds())
     if obstacle is not none { return false }
   }
 

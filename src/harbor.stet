@@ -1,8 +1,9 @@
-// Where everything that's solid is, in meters. The judge and the picture both go by these boxes.
+// Where everything that's solid is, in meters. The picture and the search for an accident both go
+// by these boxes, except that a crate aboard is hit by the judge's centimeters.
 import math { tau }
 import ./cargo { Slot, Stowed, is_sound_plan }
 import ./crane { Point }
-import ./landing { Accident, Leeway, crate_height_cm, crate_width_cm, deck_reach }
+import ./landing { Leeway, crate_height_cm, crate_width_cm, deck_reach }
 
 pub const crate_width = F64(crate_width_cm) / 100.0
 pub const crate_height = F64(crate_height_cm) / 100.0
@@ -73,15 +74,30 @@ pub fn on_barge(deck: Point, x: Int, height: Int) -> Point {
   Point { x: deck.x + F64(x) / 100.0, y: deck.y + F64(height) / 100.0 }
 }
 
-pub fn stowed_box(crate: Stowed, deck: Point) -> Box {
-  crate_at(on_barge(deck, crate.x(), crate.mark.level() + crate_height_cm / 2))
+// Where the middle of a crate's base is, as seen from the middle of the deck.
+pub fn base_from(deck: Point, load: Point) -> Point {
+  Point { x: load.x - deck.x, y: load.y - crate_height / 2.0 - deck.y }
 }
 
-// Whether a cable from `pivot` down to `load` passes through the top of the box.
-pub fn is_snagged_on(box: Box, pivot: Point, load: Point) -> Bool {
-  if load.y >= box.top { return false }
-  x = pivot.x + (load.x - pivot.x) * (pivot.y - box.top) / (pivot.y - load.y)
-  box.left < x < box.right
+// A height is rounded up to whole centimeters, so that it's 0 only when the crate is down.
+pub fn rounded_up(meters: F64) -> Int {
+  claim (result <= 0) == (meters <= 0.0)
+
+  // Even the least height is still above zero in centimeters, and so rounds up to one.
+  prove if meters > 1000.0 { meters * 100.0 >= 1.0 }
+  prove if 0.0 < meters <= 1000.0 { meters * 100.0 > 0.0 }
+  prove if meters * 100.0 > 0.0 { (meters * 100.0).ceil().round() >= 1.0 }
+
+  whole((meters * 100.0).ceil())
+}
+
+pub fn whole(centimeters: F64) -> Int {
+  centimeters.round().to_int() else panic("the crate has left the harbor")
+}
+
+// The box that a cable can snag on.
+pub fn stowed_box(crate: Stowed, deck: Point) -> Box {
+  crate_at(on_barge(deck, crate.x(), crate.mark.level() + crate_height_cm / 2))
 }
 
 // The barge drifts up to `drift` to each side of `berth`, and rises and falls by `swell`. It has
@@ -101,58 +117,4 @@ pub fn Harbor.deck(self, seconds: F64) -> Point {
     x: @berth + @drift * (tau * seconds / drift_period).sin(),
     y: deck_height + @swell * (tau * seconds / swell_period).sin(),
   }
-}
-
-// Whether a crate whose middle is at `load` reaches into the box. It's 2 m wide and 1.6 m tall.
-spec fn reaches_into(load: Point, box: Box) -> Bool {
-  load.x + 1.0 > box.left
-    and load.x - 1.0 < box.right
-    and load.y + 0.8 > box.bottom
-    and load.y - 0.8 < box.top
-}
-
-// Whether it would be true to tell the player this. The harbor has no part in throwing a crate,
-// and doesn't know what's aboard.
-pub spec fn has_happened(
-  accident: Accident,
-  harbor: Harbor,
-  pivot: Point,
-  load: Point,
-  seconds: F64,
-) -> Bool {
-  deck = harbor.deck(seconds)
-  match accident {
-    :hit_quay => reaches_into(load, quay)
-    :hit_hull => reaches_into(load, hull(deck))
-    :hit_cabin => reaches_into(load, cabin(deck))
-    :hit_stack => any stack in harbor.stacks { reaches_into(load, stack.box(deck)) }
-    :snagged => any stack in harbor.stacks { is_snagged_on(stack.box(deck), pivot, load) }
-    :hit_water => load.y - 0.8 <= 0.0
-    :thrown | :hit_cargo | :snagged_cargo => false
-  }
-}
-
-// What a crate that hangs from `pivot` to `load` has run into, if anything. The open deck counts as
-// hull here, since it's for the judge to tell a touchdown from a crash.
-pub fn Harbor.collision(self, pivot: Point, load: Point, seconds: F64) -> Accident? {
-  claim if result is some(cause) { has_happened(cause, self, pivot, load, seconds) }
-  claim every cause: Accident {
-    if result is none { not has_happened(cause, self, pivot, load, seconds) }
-  }
-
-  crate = crate_at(load)
-  deck = @deck(seconds)
-  if @stacks.any(stack => crate.overlaps(stack.box(deck))) { return :hit_stack }
-  if @stacks.any(stack => is_snagged_on(stack.box(deck), pivot, load)) { return :snagged }
-  if crate.overlaps(quay) { return :hit_quay }
-  if crate.overlaps(cabin(deck)) { return :hit_cabin }
-  if crate.overlaps(hull(deck)) { return :hit_hull }
-  if crate.bottom <= 0.0 { :hit_water } else { none }
-}
-
-test "the cable can snag on a stack that the crate is clear of" {
-  harbor = Harbor { berth: 22.0, leeway: 100, stacks: [Stack { x: 9.0, containers: 3 }] }
-  load = Point { x: 6.5, y: 3.0 }
-  expect harbor.collision(Point { x: 10.0, y: 13.5 }, load, 0.0) == :snagged
-  expect harbor.collision(Point { x: 9.0, y: 13.5 }, load, 0.0) is none
 }

@@ -1,19 +1,17 @@
 // One attempt at one of a job's crates. Nothing here knows about the screen or the real clock, so
 // the same keys on the same ticks always end the same way.
+import ./accidents { accident, has_happened }
 import ./cargo {
   Stowed, follows_plan, has_no_overlap, is_mark_for, keeps_cargo, next_mark, stands_upright,
 }
 import ./crane { Control, Crane, Point }
-import ./harbor { crate_height, has_happened, is_snagged_on, stowed_box }
+import ./harbor { base_from, rounded_up, whole }
 import ./jobs { Job }
 import ./landing {
   Accident, Mark, Outcome, Reading, is_fair_blame, is_soft_touchdown_on_mark, is_touchdown, judge,
 }
 import ./swing { energy, tick_seconds, ticks_per_second }
 import ./wind
-
-// The crate slips its sling at 60 degrees, well before a real cable would go slack.
-const min_cosine = 0.5
 
 // `earlier` has the crates that were aboard when it began, and `ticks` is the whole job's clock.
 pub type Lift {
@@ -73,14 +71,6 @@ spec fn is_next_centimeter_up(centimeters: Int, meters: F64) -> Bool {
   (meters * 100.0).ceil().round().to_int() is some(next) and centimeters == next
 }
 
-// Whether a crate with its base at `base` is on or in one that's aboard, to the centimeter.
-spec fn touches(base: Point, crate: Stowed) -> Bool {
-  (base.x * 100.0).round().to_int() is some(x)
-    and (base.y * 100.0).ceil().round().to_int() is some(y)
-    and -200 < x - crate.mark.x - crate.reading.offset < 200
-    and -160 < y - 160 * crate.mark.tier <= 160
-}
-
 spec fn is_true_lean(lean: Int, base: Point, bottom: Stowed) -> Bool {
   lean.abs() > 60 and is_nearest_centimeter(bottom.mark.x + bottom.reading.offset + lean, base.x)
 }
@@ -92,14 +82,9 @@ spec fn is_true_of(
   crane: Crane,
   ticks: Size,
 ) -> Bool {
-  deck = job.harbor.deck(seconds_at(ticks))
   match cause {
     :thrown => crane.swing.cosine() < 0.5
-    :hit_cargo => any crate in earlier { touches(place(job, crane, ticks), crate) }
-    :snagged_cargo => any crate in earlier {
-      is_snagged_on(stowed_box(crate, deck), crane.pivot(), crane.load())
-    }
-    else => has_happened(cause, job.harbor, crane.pivot(), crane.load(), seconds_at(ticks))
+    else => has_happened(cause, job.harbor, earlier, crane.pivot(), crane.load(), seconds_at(ticks))
   }
 }
 
@@ -110,9 +95,9 @@ pub fn Lift.new(take job: Job, take earlier: List<Stowed> = [], ticks: Size = 0)
 
   mark = next_mark(job.harbor.slots, job.harbor.leeway, earlier)
   crane = Crane.new(job.trolley_x, job.cable)
-  base = base_from(job.harbor.deck(seconds_at(ticks)), crane)
+  base = base_from(job.harbor.deck(seconds_at(ticks)), crane.load())
   reading = measure(base, base, mark)
-  outcome = judge(reading, mark, accident(job, earlier, crane, seconds_at(ticks)), false)
+  outcome = judge(reading, mark, accident(job.harbor, earlier, crane, seconds_at(ticks)), false)
   Lift { job, earlier, mark, crane, ticks, reading, outcome }
 }
 
@@ -189,19 +174,13 @@ pub fn Lift.tick(edit self) {
   claim if old @outcome is none { @reading.was_above == ((old @reading).height > 0) }
 
   if @outcome is not none { return }
-  before = base_from(@deck(), @crane)
+  before = base_from(@deck(), @crane.load())
   is_time_up = @ticks_left() == 1
   @crane.tick(@wind())
   @ticks += 1
   now = seconds_at(@ticks)
-  @reading = measure(before, base_from(@job.harbor.deck(now), @crane), @mark)
-  @outcome = judge(@reading, @mark, accident(@job, @earlier, @crane, now), is_time_up)
-}
-
-// Where the middle of the crate's base is, as seen from the middle of the deck.
-fn base_from(deck: Point, crane: Crane) -> Point {
-  load = crane.load()
-  Point { x: load.x - deck.x, y: load.y - crate_height / 2.0 - deck.y }
+  @reading = measure(before, base_from(@job.harbor.deck(now), @crane.load()), @mark)
+  @outcome = judge(@reading, @mark, accident(@job.harbor, @earlier, @crane, now), is_time_up)
 }
 
 // Speeds come from how far the crate really moved in the tick, so they include the swing, both
@@ -216,40 +195,4 @@ fn measure(before: Point, now: Point, mark: Mark) -> Reading {
     slide: whole((now.x - before.x) / tick_seconds * 100.0),
     was_above: rounded_up(before.y) > mark.level(),
   }
-}
-
-// A height is rounded up to whole centimeters, so that it's 0 only when the crate is down.
-fn rounded_up(meters: F64) -> Int {
-  claim (result <= 0) == (meters <= 0.0)
-
-  // Even the least height is still above zero in centimeters, and so rounds up to one.
-  prove if meters > 1000.0 { meters * 100.0 >= 1.0 }
-  prove if 0.0 < meters <= 1000.0 { meters * 100.0 > 0.0 }
-  prove if meters * 100.0 > 0.0 { (meters * 100.0).ceil().round() >= 1.0 }
-
-  whole((meters * 100.0).ceil())
-}
-
-fn whole(centimeters: F64) -> Int {
-  centimeters.round().to_int() else panic("the crate has left the harbor")
-}
-
-fn accident(job: Job, earlier: [Stowed], crane: Crane, seconds: F64) -> Accident? {
-  if crane.swing.cosine() < min_cosine { return :thrown }
-  if cargo_collision(earlier, job.harbor.deck(seconds), crane) is some(cause) { return cause }
-  job.harbor.collision(crane.pivot(), crane.load(), seconds)
-}
-
-// The top of the marked crate counts here too, since it's for the judge to tell a touchdown from a
-// hit.
-fn cargo_collision(earlier: [Stowed], deck: Point, crane: Crane) -> Accident? {
-  claim (result == some(:hit_cargo))
-    == any crate in earlier { touches(base_from(deck, crane), crate) }
-
-  base = base_from(deck, crane)
-  (x, height) = (whole(base.x * 100.0), rounded_up(base.y))
-  if earlier.any(crate => crate.is_hit_at(x, height)) { return :hit_cargo }
-  (pivot, load) = (crane.pivot(), crane.load())
-  is_snagged = earlier.any(crate => is_snagged_on(stowed_box(crate, deck), pivot, load))
-  if is_snagged { :snagged_cargo } else { none }
 }
