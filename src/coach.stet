@@ -30,7 +30,9 @@ pub fn advice(crane: Crane, mark_x: F64) -> Control? {
   if is_leaving_mark or not crane.trolley.has_room(control.travel) { none } else { control }
 }
 
-// The advice for a lift, unless taking it could run the crate into something.
+// The advice for a lift, unless taking it could run the crate into something. Only a coached job
+// shows it, and each of those has one crate, for the middle of the deck. So that's where the mark
+// is, and there's never a crate aboard to avoid. A test holds the jobs to this.
 pub fn safe_advice(lift: Lift) -> Control? {
   control = try advice(lift.crane, lift.deck().x)
   if is_way_clear(lift, control.travel) { control } else { none }

@@ -1,6 +1,7 @@
 // The cue, which says when to nudge.
 import screen_io { ScreenIo }
 import system { FakeStdin }
+import ./cargo { Slot }
 import ./fake_screen { FakeScreen }
 import ./fixtures { advance }
 import ./interrupts { Interrupts }
@@ -94,6 +95,10 @@ test "pressing the key that a cue names calms the swing, for each of the four cu
 }
 
 // ## It never leads into something
+
+test "a coached job has one crate, for the middle of the deck, as safe_advice assumes" {
+  expect jobs.all(job => not job.is_coached or job.harbor.slots == [Slot { x: 0, tier: 0 }])
+}
 
 test "doing as the cue says doesn't drive the crate into the second job's stack" {
   var player = Player.new()
