@@ -1,43 +1,47 @@
 // What the card over the harbor says at each stage of the game.
 import ./app { App, Exit }
-import ./jobs { jobs }
-import ./landing { Outcome }
+import ./jobs { Job, jobs }
+import ./landing { Mark, Outcome }
 import ./lift { Lift }
 import ./panel { Line, bad, faint, good, normal, run, strong }
 import ./report
 import ./score { score, stars }
 
 // This is empty while the crate is being moved. The list of jobs scrolls to fit in `max_lines`.
-pub fn card(app: App, max_lines: Int = Int.max_value()) -> List<Line> {
+pub fn card(app: App, max_lines: Int) -> List<Line> {
   match app.phase {
-    :choosing => job_list(app, max_lines)
-    :ready if app.lift.ticks > 0 => [
-      [
-        run(
-          if app.lift.mark.is_on_crate() {
-            "This one goes on top of the last."
-          } else {
-            "This one goes on the deck."
-          }
-        ),
-      ],
-      [run("The clock goes on at your next move.", faint)],
-    ]
-    :ready => [
-      [run(app.lift.job.name, strong)],
-      [run(app.lift.job.brief)],
-      [run("Tap ↓ to land on the mark. Holding is too fast.")],
-      [run("The clock starts with your first move.", faint)],
-    ]
-    :paused => [[run("Paused", strong)], [run("Press p to go on.")]]
+    :choosing => job_list_card(app, max_lines)
+    :ready if app.lift.has_job_begun() => next_crate_card(app.lift.mark)
+    :ready => briefing_card(app.lift.job)
     :running => []
+    :paused => pause_card()
     :over => result_card(app, app.lift.outcome else panic("a lift that's over has an outcome"))
-    :asking(exit, _) => [
-      [run(question(exit), strong)],
-      [run("You would lose the {count_aboard(app.lift)}.")],
-      [run("Press y to go ahead, or n to stay.", faint)],
-    ]
+    :asking(exit, _) => question_card(exit, app.lift)
   }
+}
+
+fn briefing_card(job: Job) -> List<Line> {
+  [
+    [run(job.name, strong)],
+    [run(job.brief)],
+    [run("Tap ↓ to land on the mark. Holding is too fast.")],
+    [run("The clock starts with your first move.", faint)],
+  ]
+}
+
+fn next_crate_card(mark: Mark) -> List<Line> {
+  place = if mark.is_on_crate() { "top of the last" } else { "the deck" }
+  [[run("This one goes on {place}.")], [run("The clock goes on at your next move.", faint)]]
+}
+
+fn pause_card() -> List<Line> { [[run("Paused", strong)], [run("Press p to go on.")]] }
+
+fn question_card(exit: Exit, lift: Lift) -> List<Line> {
+  [
+    [run(question(exit), strong)],
+    [run("You would lose the {count_aboard(lift)}.")],
+    [run("Press y to go ahead, or n to stay.", faint)],
+  ]
 }
 
 table question(exit: Exit) -> Str {
@@ -46,7 +50,7 @@ table question(exit: Exit) -> Str {
   :quit    => "Quit the game?"
 }
 
-fn job_list(app: App, max_lines: Int) -> List<Line> {
+fn job_list_card(app: App, max_lines: Int) -> List<Line> {
   // The title and the total take a line each.
   count = (max_lines - 2).clamp(1, jobs.size)
   first = (app.selected - count / 2).clamp(0, jobs.size - count)
@@ -81,10 +85,8 @@ fn job_list(app: App, max_lines: Int) -> List<Line> {
 fn result_card(app: App, outcome: Outcome) -> List<Line> {
   // A landing on the bell counts, but it's too late for the crates that remain.
   is_too_late = app.lift.ticks_left() == 0 and not app.lift.is_job_done()
-  ending: Outcome = if outcome is :landed and is_too_late { :out_of_time } else { outcome }
-  var lines: List<Line> = [
-    [run(report.headline(ending), if ending is :landed { good } else { bad })],
-  ]
+  style = if outcome is :landed and not is_too_late { good } else { bad }
+  var lines: List<Line> = [[run(report.headline(outcome, is_too_late), style)]]
   for line in report.explanation(outcome, app.lift.reading, app.lift.mark) {
     lines.push([run(line)])
   }

@@ -127,6 +127,10 @@ pub fn Lift.aboard(self) -> List<Stowed> {
   crates
 }
 
+// This goes by the job's clock and not by the crates aboard, since a replacement for the first
+// crate has none aboard either.
+pub fn Lift.has_job_begun(self) -> Bool { @ticks > 0 }
+
 pub fn Lift.is_job_done(self) -> Bool { @aboard().size == @job.crate_count() }
 
 // Whether the job goes on after this lift. One with a single crate starts afresh instead.

@@ -7,7 +7,8 @@ import ./panel { Line }
 // The text of each line, without its styles.
 pub fn words(lines: [Line]) -> List<Text> { lines.map(line => line.map(run => run.text).join("")) }
 
-pub fn card_words(app: App) -> List<Text> { words(card(app)) }
+// The card, in a window that has room for all of it.
+pub fn card_words(app: App) -> List<Text> { words(card(app, max_lines: Int.max_value())) }
 
 pub fn top_bar(app: App) -> Text { words(panel.status(app.lift)).join("  ") }
 

@@ -1,13 +1,13 @@
 // The words that tell the player how a lift ended.
 import ./landing { Accident, Faults, Mark, Outcome, Reading, max_lean, max_sink, max_slide }
 
-pub fn headline(outcome: Outcome) -> Str {
-  match outcome {
-    :landed => "Safely aboard!"
-    :bad_landing(_) => "Bad landing"
-    :accident(_) => "Crate lost"
-    :out_of_time => "Out of time"
-  }
+// `is_too_late` is true if the time has run out on a job that isn't finished.
+pub table headline(outcome: Outcome, is_too_late: Bool) -> Str {
+  :landed         | false => "Safely aboard!"
+  :landed         | true  => "Out of time"
+  :bad_landing(_) | _     => "Bad landing"
+  :accident(_)    | _     => "Crate lost"
+  :out_of_time    | _     => "Out of time"
 }
 
 // `reading` is the one that the judge saw.
