@@ -58,3 +58,34 @@ test "the game ends when its input does" {
   Stdin.after(1s, "\r")
   expect main() == 130 and Terminal.mode is :normal
 }
+
+// Schedules the keys of the first landing in README.md.
+fn type_first_landing(beat: Duration) {
+  Stdin.after(1s, "\r")
+  for press in 0..11 + 14 {
+    Stdin.after(2s + beat * press, if press < 11 { "\x1b[C" } else { "\x1b[B" })
+  }
+
+  Stdin.after(17s, "q")
+}
+
+test "the first landing in README.md ends with the card that it shows" {
+  run_as_written()
+  type_first_landing(480ms)
+  expect main() == 0
+  for line in [
+    "Safely aboard!",
+    "Down at 0.74 m/s, 0.11 m from the mark's center.",
+    "★★★ 750 points  aim +272, touch +126, time +252",
+    "Press Enter for Over the Top, or r to do better.",
+  ] {
+    expect last_screen().contains(line)
+  }
+}
+
+test "the first landing in README.md works at any beat from 0.45 to 0.51 s" {
+  run_as_written()
+  Terminal.rows = 8
+  type_first_landing(5ms * each(90..=102))
+  expect main() == 0 and last_screen(80, 8).contains("Safely aboard!")
+}
